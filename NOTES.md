@@ -1,0 +1,21 @@
+# Notes
+
+## Open questions
+SPEC.md is a short brief, so these were decided without the owner.
+
+- **Is the minimum day charge for the job, or for each day?** For the job. Labor that comes to less
+  is topped up to it, and materials come on top. The brief gives no speed to count days by.
+- **Is the size threshold an area?** Yes, an opening's width times its height. One that exceeds it
+  comes off the labor in full, and one that equals it doesn't come off at all.
+- **Can an opening that is smaller than a brick reduce the bricks needed?** It reduces the
+  brickwork, which is rounded up to whole bricks once for the job, so the count may not move.
+- **Are cuts charged?** No. The brief names extra rates only for openings, corners and height.
+
+## Rules that must always hold
+1. I never buy bricks for, or charge for, the same corner twice.
+2. Every opening takes brickwork off the job, and never adds to the bricks that I need.
+3. An opening only takes anything off my labor if it's larger than my threshold.
+4. I order enough for the job and its waste, and never a whole pack too many.
+5. A higher course never pays me less for a brick than a lower one.
+6. My labor is never below my minimum day charge, and the lines of the quote add up to its total.
+7. A job that can't be built is refused with the reason, and not priced.

@@ -1,0 +1,47 @@
+// wall-estimate [JOB]
+//
+// Reads a job from the named file, or from standard input if there's none, and prints its quote.
+import cli
+import io
+import system
+import ./estimate
+import ./job { Job }
+import ./report
+
+// Prices the brick walls that a JSON file describes.
+data Options { file: cli.File? }
+
+Options is cli.Cli { file as "JOB" }
+
+// The ways that a run can fail. Each one holds the message for the user.
+type Failure = refused(Text) | read_failed(Text) | write_failed(Text)
+
+fn run(options: Options) {
+  source = io.reader_or_stdin(options.file?.path()).read_all() catch e {
+    fail Failure.read_failed("{e}")
+  }
+
+  quote = estimate.quote(Job.from_json(source)) catch e { fail Failure.refused("{e}") }
+  output = report.text(quote)
+  io.with_stdout(printer => printer(output)) catch e {
+    fail Failure.write_failed("the output is incomplete: {e}")
+  }
+}
+
+// Prints the message on standard error, with any control characters escaped, and returns the code.
+fn report_error(exit_code: u8, message: Str) -> u8 {
+  io.report(exit_code, "wall-estimate: {system.unquoted_line(message)}")
+}
+
+fn main() -> u8 {
+  options = cli.read<Options>("wall-estimate") catch e { return cli.report(e) }
+  run(options) catch failure {
+    return match failure {
+      :refused(message) => report_error(1, message)
+      :read_failed(message) => report_error(2, message)
+      :write_failed(message) => report_error(3, message)
+    }
+  }
+
+  0
+}

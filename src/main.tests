@@ -1,0 +1,44 @@
+// These tests run the real main on a simulated machine.
+import server/scenarios { CommandResult, run_command }
+
+const garden_wall: Str = embed "../examples/garden-wall.json"
+const garden_wall_quote: Str = embed "../examples/garden-wall.txt"
+
+fn with_tool(scene: fn()) {
+  scenarios.run(main, autostart: false, files: [("job.json", garden_wall)], scene)
+}
+
+// Runs the example with one piece of its text replaced.
+fn run_changed(from: Str, to: Str) -> CommandResult {
+  run_command("", input: garden_wall.replace(from, to))
+}
+
+fn refusal(message: Str) -> CommandResult {
+  CommandResult { exit_code: 1, stderr: "wall-estimate: {message}\n" }
+}
+
+test "a job is read from a file or from standard input" with scenarios {
+  with_tool(() => {
+    expect run_command("job.json") == CommandResult { stdout: garden_wall_quote }
+    expect run_command("", input: garden_wall) == CommandResult { stdout: garden_wall_quote }
+  })
+}
+
+test "a file that can't be read ends the tool with 2" with scenarios {
+  with_tool(() => {
+    expect run_command("x")
+      == CommandResult { exit_code: 2, stderr: "wall-estimate: \"x\": no such file or folder\n" }
+  })
+}
+
+test "a mistake in the file is refused, with its place" with scenarios {
+  with_tool(() => {
+    expect run_changed("6740", "0")
+      == refusal("walls.street.length: must be more than 0 and at most 100000000")
+    expect run_changed("102.5", "102.55")
+      == refusal("masonry.brick.width: must have at most 1 digits after the point")
+    expect run_changed("perpend", "perp").stderr.contains("Did you mean perpend?")
+    expect run_changed(`"side": `, `"street": `) == refusal("walls.street: appears twice")
+    expect run_command("", input: "[]") == refusal("the job: must be an object")
+  })
+}

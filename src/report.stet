@@ -1,0 +1,19 @@
+// Lays a quote out for a person to read.
+import unicode
+import ./estimate { Quote }
+import ./masonry { Millimeters }
+
+pub fn text(quote: Quote) -> Text { walls_table(quote) }
+
+fn walls_table(quote: Quote) -> Text {
+  var rows: List<List<Text>> = [["Wall", "Courses", "Built height"]]
+  for wall in quote.walls {
+    rows.push([wall.name, wall.courses.with_commas(), millimeters(wall.built_height)])
+  }
+
+  unicode.format_table(rows, [:left, :right, :right])
+}
+
+fn millimeters(length: Millimeters) -> Text {
+  "{length.text().without_trailing_zeros().with_commas()} mm"
+}

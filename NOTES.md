@@ -19,3 +19,10 @@ SPEC.md is a short brief, so these were decided without the owner.
 5. A higher course never pays me less for a brick than a lower one.
 6. My labor is never below my minimum day charge, and the lines of the quote add up to its total.
 7. A job that can't be built is refused with the reason, and not priced.
+
+## Other rules
+- A job has one brick, one pair of joint sizes and one bond, and all its walls start at one level.
+- Bricks are counted by area, as if every offcut were used. Waste has to cover those that aren't.
+- Bricks are taken to be solid. The mortar's waste has to cover frogs and holes.
+- A bond with headers is refused unless the brick is at least twice as long as it is wide.
+- A length is at most 100 km, so that an area fits in 64 bits. A job is refused if a total doesn't.

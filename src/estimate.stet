@@ -1,15 +1,21 @@
 // The library's entry point, which turns a job into a quote.
+import ./buildable
 import ./job { Job }
-import ./masonry { Millimeters }
-import ./problem { Problem }
+import ./masonry { Liters, Millimeters }
+import ./measure
 
-pub data Quote { walls: List<WallSummary> }
+pub data Quote {
+  walls: List<WallSummary>,
+  bricks: Int,     // before waste
+  mortar: Liters,  // before waste
+}
 
 pub data WallSummary { name: Text, courses: Int, built_height: Millimeters }
 
 pub fn quote(job: Job) -> Quote {
-  if job.walls.is_empty() { fail Problem.no_walls }
-  Quote { walls: summarize_walls(job) }
+  buildable.check(job)
+  bricks = measure.bricks(job)
+  Quote { walls: summarize_walls(job), bricks, mortar: job.masonry.mortar_to_lay(bricks) }
 }
 
 fn summarize_walls(job: Job) -> List<WallSummary> {

@@ -1,4 +1,6 @@
+import ./bond { Bond }
 import ./job { Wall }
+import ./problem { Problem }
 import ./samples { job_of }
 
 test "a wall is built up to the next whole course" {
@@ -10,3 +12,45 @@ test "a wall is built up to the next whole course" {
 }
 
 test "a job with no walls is refused" { expect quote(job_of([])) fails Problem.no_walls }
+
+test "a wall of whole bricks takes exactly that many" {
+  wall = Wall { length: 890, height: 2250 }  // 4 bricks by 30 courses
+  expect quote(job_of([wall])).bricks == 120
+  expect quote(job_of([wall], each(Bond.all[1..]))).bricks == 240
+}
+
+test "parts of a brick are added up across walls before they're rounded" {
+  pier = Wall { length: 327.5, height: 75 }  // a brick and a half
+  expect quote(job_of([pier])).bricks == 2
+  expect quote(job_of([pier, pier])).bricks == 3
+}
+
+// The trade's tables give 0.018 and 0.045 cubic meters for a square meter of solid bricks.
+test "mortar is the part of the wall that isn't brick" {
+  wall = Wall { length: 890, height: 1125 }  // a little over a square meter
+  expect quote(job_of([wall])).mortar == 17.9
+  expect quote(job_of([wall], :english)).mortar == 45.8
+}
+
+test "bricks that are laid dry need no mortar" {
+  var job = job_of([Wall { length: 860, height: 650 }])
+  job.masonry.joints.bed = 0
+  job.masonry.joints.perpend = 0
+  expect quote(job).bricks == 40
+  expect quote(job).mortar == 0
+}
+
+test "a brick that's too wide for headers can only be laid in stretcher bond" {
+  var job = job_of([Wall { length: 890, height: 75 }], :flemish)
+  job.masonry.brick.width = 107.5
+  expect quote(job).bricks == 8
+  job.masonry.brick.width = 107.6
+  expect quote(job) fails Problem.brick_too_wide
+  job.masonry.bond = :stretcher
+  expect quote(job).bricks == 4
+}
+
+test "a job whose area overflows is refused" {
+  var job = job_of(List.filled(10, Wall { length: 100_000_000, height: 100_000_000 }))
+  expect quote(job) fails Problem.too_large
+}

@@ -2,8 +2,11 @@
 //
 // Lengths are entered in millimeters, and worked with as their `units`, which are whole tenths of a
 // millimeter. So nothing is rounded unless the code says so.
+import ./bond { Bond }
+import ./checked
 
 pub type Millimeters = Decimal(1)
+pub type Liters = Decimal(1)
 
 // No wall comes near 100 km. That's about the most for which an area still fits in 64 bits.
 pub type Distance = Millimeters where 0 <= it <= 100_000_000
@@ -14,10 +17,17 @@ pub data Brick { length: Length, width: Length, height: Length }
 // A bed joint lies under each course, and a perpend joint stands between two bricks in a course.
 pub data Joints { bed: Distance, perpend: Distance }
 
-pub data Masonry { brick: Brick, joints: Joints }
+pub data Masonry { brick: Brick, joints: Joints, bond: Bond }
 
 // The height of one course, which is a brick and the bed under it.
 pub fn Masonry.gauge(self) -> Int { @brick.height.units + @joints.bed.units }
+
+// The length of wall that one stretcher takes up, with its joint.
+pub fn Masonry.pitch(self) -> Int { @brick.length.units + @joints.perpend.units }
+
+pub fn Masonry.thickness(self) -> Length {
+  if @bond.has_headers() { @brick.length } else { @brick.width }
+}
 
 pub fn Masonry.courses_to_reach(self, height: Length) -> Int {
   // The wall is as high as was asked for, and wouldn't be with one course less.
@@ -29,3 +39,19 @@ pub fn Masonry.courses_to_reach(self, height: Length) -> Int {
 
 // The height that a wall comes out at, since it's built in whole courses.
 pub fn Masonry.built_height(self, height: Length) -> Int { @courses_to_reach(height) * @gauge() }
+
+// Counts the whole bricks behind an area of wall face. A header shows half the face of a stretcher,
+// and reaches through both leaves, so only the number of leaves matters and not the pattern.
+pub fn Masonry.bricks_to_fill(self, area: Int) -> Int {
+  checked.scale_up(area, @bond.leaves, @pitch() * @gauge())
+}
+
+// Mortar fills all of the wall that isn't brick, including the joint between two leaves.
+pub fn Masonry.mortar_to_lay(self, bricks: Int) -> Liters {
+  // These are the volumes behind the face of one stretcher, where each leaf has one brick.
+  wall = checked.times(@pitch() * @gauge(), @thickness().units)
+  clay = checked.times(@brick.length.units * @brick.height.units, @brick.width.units * @bond.leaves)
+  Liters.units(checked.scale_up(bricks, wall - clay, @bond.leaves * volume_of_deciliter))
+}
+
+const volume_of_deciliter = 100_000_000  // in cubes of a tenth of a millimeter

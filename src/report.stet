@@ -3,7 +3,12 @@ import unicode
 import ./estimate { Quote }
 import ./masonry { Millimeters }
 
-pub fn text(quote: Quote) -> Text { walls_table(quote) }
+pub fn text(quote: Quote) -> Text { [walls_table(quote), quantities(quote)].join("\n") }
+
+fn quantities(quote: Quote) -> Text {
+  bricks = quote.bricks.with_noun("brick")
+  "The walls take {bricks} and {quote.mortar.text().with_commas()} liters of mortar.\n"
+}
 
 fn walls_table(quote: Quote) -> Text {
   var rows: List<List<Text>> = [["Wall", "Courses", "Built height"]]

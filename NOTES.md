@@ -26,3 +26,5 @@ SPEC.md is a short brief, so these were decided without the owner.
 - Bricks are taken to be solid. The mortar's waste has to cover frogs and holes.
 - A bond with headers is refused unless the brick is at least twice as long as it is wide.
 - A length is at most 100 km, so that an area fits in 64 bits. A job is refused if a total doesn't.
+- An opening that reaches the top of its wall stays open when the wall is rounded up to a course.
+- An opening is refused if it leaves its wall, overlaps another or is no wider than a perpend joint.

@@ -5,7 +5,14 @@
     "bond": "flemish"
   },
   "walls": {
-    "street": { "length": 6740, "height": 1800 },
+    "street": {
+      "length": 6740,
+      "height": 1800,
+      "openings": [
+        { "from_start": 1790, "width": 910, "height": 1800 },
+        { "from_start": 4490, "sill": 75, "width": 235, "height": 150 }
+      ]
+    },
     "side": { "length": 3590, "height": 1000 }
   }
 }

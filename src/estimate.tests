@@ -1,7 +1,7 @@
 import ./bond { Bond }
 import ./job { Wall }
 import ./problem { Problem }
-import ./samples { job_of }
+import ./samples { job_of, opening }
 
 test "a wall is built up to the next whole course" {
   walls = [Wall { length: 890, height: 900 }, Wall { length: 890, height: 900.1 }]
@@ -53,4 +53,24 @@ test "a brick that's too wide for headers can only be laid in stretcher bond" {
 test "a job whose area overflows is refused" {
   var job = job_of(List.filled(10, Wall { length: 100_000_000, height: 100_000_000 }))
   expect quote(job) fails Problem.too_large
+}
+
+test "a doorway takes the place of the bricks that would fill it" {
+  wall = Wall { length: 2690, height: 2400, openings: [opening(890, 0, 910, 2100)] }
+  expect quote(job_of([wall])).bricks == 12 * 32 - 4 * 28
+}
+
+test "a hole of one brick saves one brick" {
+  wall = Wall { length: 890, height: 750, openings: [opening(215, 75, 235, 75)] }
+  expect quote(job_of([wall])).bricks == 39
+}
+
+test "a gateway stays open when the wall is rounded up to a whole course" {
+  wall = Wall { length: 2690, height: 1000, openings: [opening(890, 0, 910, 1000)] }
+  expect quote(job_of([wall])).bricks == 8 * 14
+}
+
+test "an opening at the end of a wall just shortens it" {
+  wall = Wall { length: 1790, height: 3000, openings: [opening(each(0, 890), 0, 900, 3000)] }
+  expect quote(job_of([wall])).bricks == 4 * 40
 }

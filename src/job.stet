@@ -1,6 +1,6 @@
 // What the bricklayer enters.
 import json { Json }
-import ./masonry { Length, Masonry }
+import ./masonry { Distance, Length, Masonry }
 import ./problem { Problem }
 
 pub data Job {
@@ -8,7 +8,27 @@ pub data Job {
   walls: Map<Text, Wall>,  // by name
 }
 
-pub data Wall { length: Length, height: Length }
+pub data Wall { length: Length, height: Length, openings: List<Opening> = [] }
+
+// A door, a window or any other rectangular gap.
+pub data Opening {
+  from_start: Distance,  // from the start of the wall to the opening's nearer side
+  sill: Distance = 0,    // from the foot of the wall to the bottom of the opening
+  width: Length,
+  height: Length,
+}
+
+// These are the opening's edges, in tenths of a millimeter from the start and the foot of its wall.
+pub fn Opening.left(self) -> Int { @from_start.units }
+pub fn Opening.right(self) -> Int { @from_start.units + @width.units }
+pub fn Opening.bottom(self) -> Int { @sill.units }
+pub fn Opening.top(self) -> Int { @sill.units + @height.units }
+
+// A gap that reaches the top of the wall, such as a gateway, stays open when the wall is rounded up
+// to a whole course.
+pub fn Opening.built_top(self, wall: Wall, masonry: Masonry) -> Int {
+  if @top() == wall.height.units { masonry.built_height(wall.height) } else { @top() }
+}
 
 pub Job is Json
 

@@ -42,3 +42,13 @@ test "a mistake in the file is refused, with its place" with scenarios {
     expect run_command("", input: "[]") == refusal("the job: must be an object")
   })
 }
+
+test "a job that can't be built is refused, with the reason" with scenarios {
+  with_tool(() => {
+    expect run_changed("4490", "6600")
+      == refusal(`opening 2 of wall "street" reaches outside the wall`)
+    expect run_changed("4490", "2000") == refusal(`opening 2 of wall "street" overlaps opening 1`)
+    expect run_changed("910", "0.9")
+      == refusal(`opening 1 of wall "street" is no wider than a joint`)
+  })
+}

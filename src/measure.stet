@@ -4,7 +4,7 @@
 // has no perpend after it, so a wall is measured one joint longer than it is. That makes 890 mm of
 // standard bricks come to exactly four.
 import ./checked
-import ./job { Job, Wall }
+import ./job { Job, Opening, Wall }
 import ./masonry { Masonry }
 
 // Counts the bricks in the job. Fractions of a brick are added up before they're rounded.
@@ -15,5 +15,20 @@ pub fn bricks(job: Job) -> Int {
 }
 
 fn wall_area(masonry: Masonry, wall: Wall) -> Int {
-  (wall.length.units + masonry.joints.perpend.units) * masonry.built_height(wall.height)
+  solid = (wall.length.units + masonry.joints.perpend.units) * masonry.built_height(wall.height)
+  solid - wall.openings.sum(opening => opening_area(masonry, wall, opening))
+}
+
+// An opening in the middle of a wall splits each course in two, and both parts are measured one
+// joint longer. So a doorway of 910 mm takes the place of exactly four standard bricks.
+fn opening_area(masonry: Masonry, wall: Wall, opening: Opening) -> Int {
+  joint = masonry.joints.perpend.units
+  left = if opening.left() == 0 { 0 } else { opening.left() + joint }
+  right = if opening.right() == wall.length.units {
+    opening.right() + joint
+  } else {
+    opening.right()
+  }
+
+  (right - left) * (opening.built_top(wall, masonry) - opening.bottom())
 }

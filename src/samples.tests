@@ -1,7 +1,7 @@
 // Values that the tests share.
 import ./bond { Bond }
-import ./job { Job, Wall }
-import ./masonry { Brick, Joints, Masonry }
+import ./job { Job, Opening, Wall }
+import ./masonry { Brick, Distance, Joints, Length, Masonry }
 
 // The British standard brick, which takes up 225 by 75 mm with its joints.
 pub fn standard(bond: Bond = :stretcher) -> Masonry {
@@ -17,4 +17,8 @@ pub fn job_of(walls: [Wall], bond: Bond = :stretcher) -> Job {
   var named = Map<Text, Wall>()
   for at, wall in walls { named["{Char(u8(97 + at))}"] = wall }
   Job { masonry: standard(bond), walls: named }
+}
+
+pub fn opening(from_start: Distance, sill: Distance, width: Length, height: Length) -> Opening {
+  Opening { from_start, sill, width, height }
 }

@@ -14,5 +14,6 @@
       ]
     },
     "side": { "length": 3590, "height": 1000 }
-  }
+  },
+  "corners": [{ "end_of": "street", "start_of": "side" }]
 }

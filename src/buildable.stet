@@ -1,12 +1,15 @@
 // Refuses a job that can't be built.
-import ./job { Job, Opening, Wall }
+import ./corners { Ends }
+import ./job { Corner, Job, Opening, Wall }
 import ./masonry { Masonry }
 import ./problem { OpeningFault, Problem }
 
 pub fn check(job: Job) {
   if job.walls.is_empty() { fail Problem.no_walls }
   if not suits_bond(job.masonry) { fail Problem.brick_too_wide }
-  for name, wall in job.walls { check_wall(job.masonry, name, wall) }
+  check_corners(job.corners)
+  ends = corners.ends_by_wall(job)
+  for name, wall in job.walls { check_wall(job.masonry, name, wall, ends[name]) }
 }
 
 // Two headers take the place of one stretcher, and two stretchers lie side by side along a header.
@@ -14,20 +17,50 @@ fn suits_bond(masonry: Masonry) -> Bool {
   not masonry.bond.has_headers() or masonry.brick.width * 2 <= masonry.brick.length
 }
 
-fn check_wall(masonry: Masonry, name: Str, wall: Wall) {
-  for at, opening in wall.openings {
-    if opening_fault(masonry, wall, opening, wall.openings[..at]) is some(fault) {
-      fail Problem.bad_opening(name, at + 1, fault)
+fn check_corners(list: [Corner]) {
+  // No corner is entered twice, even with its walls the other way around.
+  claim if succeeds {
+    every later in 0..list.size {
+      every earlier in 0..later {
+        not joins(list[earlier], list[later].end_of, list[later].start_of)
+      }
+    }
+  }
+
+  for at, corner in list {
+    if corner.end_of == corner.start_of { fail Problem.corner_with_itself(corner.end_of) }
+    if list[..at].find_where(other => clash(corner, other)) is some(earlier) {
+      fail Problem.corners_clash(earlier + 1, at + 1)
     }
   }
 }
 
-fn opening_fault(
-  masonry: Masonry,
-  wall: Wall,
-  opening: Opening,
-  earlier: [Opening],
-) -> OpeningFault? {
+spec fn joins(corner: Corner, a: Text, b: Text) -> Bool {
+  (corner.end_of, corner.start_of) == (a, b) or (corner.end_of, corner.start_of) == (b, a)
+}
+
+// An end of a wall can turn only one way, and two straight walls can meet only once.
+fn clash(a: Corner, b: Corner) -> Bool {
+  is_reversed = a.end_of == b.start_of and a.start_of == b.end_of
+  a.end_of == b.end_of or a.start_of == b.start_of or is_reversed
+}
+
+fn check_wall(masonry: Masonry, name: Str, wall: Wall, ends: Ends) {
+  corner_count = [ends.start, ends.end].count(height => height > 0)
+  if wall.length < masonry.thickness() * corner_count { fail Problem.too_short_for_corners(name) }
+
+  for at, opening in wall.openings {
+    if placement_fault(masonry, wall, ends, opening) is some(fault) {
+      fail Problem.bad_opening(name, at + 1, fault)
+    }
+
+    if wall.openings[..at].find_where(other => overlap(opening, other)) is some(earlier) {
+      fail Problem.bad_opening(name, at + 1, :overlaps(earlier + 1))
+    }
+  }
+}
+
+fn placement_fault(masonry: Masonry, wall: Wall, ends: Ends, opening: Opening) -> OpeningFault? {
   if opening.right() > wall.length.units or opening.top() > wall.height.units {
     return :outside_wall
   }
@@ -35,7 +68,10 @@ fn opening_fault(
   // Such a gap only leaves out mortar, and measuring it as an opening would add bricks.
   if opening.width <= masonry.joints.perpend { return :too_narrow }
 
-  earlier.find_where(other => overlap(opening, other)).map(at => OpeningFault.overlaps(at + 1))
+  thickness = masonry.thickness().units
+  is_in_start = opening.left() < thickness and opening.bottom() < ends.start
+  is_in_end = opening.right() > wall.length.units - thickness and opening.bottom() < ends.end
+  if is_in_start or is_in_end { :in_corner } else { none }
 }
 
 fn overlap(a: Opening, b: Opening) -> Bool {

@@ -1,4 +1,4 @@
-import ./samples { job_of, opening }
+import ./samples { corner, job_of, joined, opening }
 
 fn check_openings(openings: List<Opening>) {
   check(job_of([Wall { length: 2000, height: 1000, openings }]))
@@ -34,4 +34,52 @@ test "openings may touch, but not overlap" {
 test "an opening has to be wider than a joint" {
   check_openings([opening(500, 300, 10.1, 65)])
   expect check_openings([opening(500, 300, 10, 65)]) fails Problem.bad_opening("a", 1, :too_narrow)
+}
+
+fn check_with_corners(list: List<Corner>) {
+  check(Job { ..job_of(List.filled(3, Wall { length: 2000, height: 1000 })), corners: list })
+}
+
+test "a corner joins two different walls of the job" {
+  expect check_with_corners([each(corner("a", "x"), corner("x", "a"))]) fails Problem.unknown_wall(
+    "x"
+  )
+  expect check_with_corners([corner("a", "a")]) fails Problem.corner_with_itself("a")
+}
+
+test "a corner can't be entered twice, and an end of a wall has only one" {
+  again = each(corner("a", "b"), corner("b", "a"), corner("a", "c"), corner("c", "b"))
+  expect check_with_corners([corner("a", "b"), again]) fails Problem.corners_clash(1, 2)
+}
+
+test "a wall has to be long enough for its corners" {
+  long = Wall { length: 2000, height: 1000 }
+  check(joined([Wall { length: 102.5, height: 1000 }, Wall { length: 205, height: 1000 }, long]))
+  expect check(joined([
+    Wall { length: 102.4, height: 1000 },
+    long,
+  ])) fails Problem.too_short_for_corners("a")
+  expect check(joined([
+    long,
+    Wall { length: 204.9, height: 1000 },
+    long,
+  ])) fails Problem.too_short_for_corners("b")
+}
+
+// The opening is in a wall of 2 m by 2 m, between two that are built 1,050 mm high.
+fn check_between_corners(gap: Opening) {
+  low = Wall { length: 2000, height: 1000 }
+  check(joined([low, Wall { length: 2000, height: 2000, openings: [gap] }, low]))
+}
+
+test "an opening may be beside a corner or above it, but not in it" {
+  check_between_corners(opening(102.5, 0, 1795, 500))
+  check_between_corners(opening(0, 1050, 2000, 500))
+
+  gap = each(
+    opening(102.4, 0, 500, 500),
+    opening(1397.6, 0, 500, 500),
+    opening(0, 1049.9, 500, 500),
+  )
+  expect check_between_corners(gap) fails Problem.bad_opening("b", 1, :in_corner)
 }

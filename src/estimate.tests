@@ -1,7 +1,7 @@
 import ./bond { Bond }
 import ./job { Wall }
 import ./problem { Problem }
-import ./samples { job_of, opening }
+import ./samples { corner, job_of, joined, opening }
 
 test "a wall is built up to the next whole course" {
   walls = [Wall { length: 890, height: 900 }, Wall { length: 890, height: 900.1 }]
@@ -73,4 +73,23 @@ test "a gateway stays open when the wall is rounded up to a whole course" {
 test "an opening at the end of a wall just shortens it" {
   wall = Wall { length: 1790, height: 3000, openings: [opening(each(0, 890), 0, 900, 3000)] }
   expect quote(job_of([wall])).bricks == 4 * 40
+}
+
+test "a corner is counted once" {
+  wall = Wall { length: 890, height: 750 }
+  expect quote(job_of([wall, wall])).bricks == 80
+  expect quote(joined([wall, wall])).bricks == 75
+  expect quote(joined([wall, wall], :english)).bricks == 140
+}
+
+test "a hollow pier of two bricks square has six bricks in a course" {
+  var job = joined(List.filled(4, Wall { length: 440, height: 750 }))
+  job.corners.push(corner("d", "a"))
+  expect quote(job).bricks == 60
+}
+
+test "a corner is only shared up to the top of the lower wall" {
+  low = Wall { length: 890, height: 290 }
+  high = Wall { length: 890, height: 750 }
+  expect quote(joined(each([low, high], [high, low]))).bricks == 4 * 4 + 4 * 10 - 2
 }

@@ -6,8 +6,13 @@ import ./problem { Problem }
 pub data Job {
   masonry: Masonry,
   walls: Map<Text, Wall>,  // by name
+  corners: List<Corner> = [],
 }
 
+// A right angle, where the end of one wall meets the start of another.
+pub data Corner { end_of: Text, start_of: Text }
+
+// A wall's length is taken along its outside face, to the outside of any corner.
 pub data Wall { length: Length, height: Length, openings: List<Opening> = [] }
 
 // A door, a window or any other rectangular gap.

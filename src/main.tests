@@ -50,5 +50,8 @@ test "a job that can't be built is refused, with the reason" with scenarios {
     expect run_changed("4490", "2000") == refusal(`opening 2 of wall "street" overlaps opening 1`)
     expect run_changed("910", "0.9")
       == refusal(`opening 1 of wall "street" is no wider than a joint`)
+    expect run_changed("4490", "6400") == refusal(`opening 2 of wall "street" cuts into a corner`)
+    expect run_changed(`"side": `, `"back": `)
+      == refusal(`a corner names "side", which isn't a wall`)
   })
 }

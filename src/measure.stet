@@ -4,13 +4,15 @@
 // has no perpend after it, so a wall is measured one joint longer than it is. That makes 890 mm of
 // standard bricks come to exactly four.
 import ./checked
-import ./job { Job, Opening, Wall }
+import ./corners
+import ./job { Corner, Job, Opening, Wall }
 import ./masonry { Masonry }
 
 // Counts the bricks in the job. Fractions of a brick are added up before they're rounded.
 pub fn bricks(job: Job) -> Int {
   var area = 0
   for _, wall in job.walls { area = checked.plus(area, wall_area(job.masonry, wall)) }
+  for corner in job.corners { area -= corner_area(job, corner) }
   job.masonry.bricks_to_fill(area)
 }
 
@@ -31,4 +33,11 @@ fn opening_area(masonry: Masonry, wall: Wall, opening: Opening) -> Int {
   }
 
   (right - left) * (opening.built_top(wall, masonry) - opening.bottom())
+}
+
+// In each course, one wall runs through the corner. The other stops short of it by the first one's
+// thickness and a joint, and this is the area that it doesn't have.
+fn corner_area(job: Job, corner: Corner) -> Int {
+  width = job.masonry.thickness().units + job.masonry.joints.perpend.units
+  width * corners.shared_height(job, corner)
 }

@@ -1,14 +1,18 @@
 // The reasons for which a job is refused.
 
+// Corners, and a wall's openings, are numbered from 1 in the order in which they were entered.
 pub type Problem =
   | malformed(place: Text, reason: Text)
   | no_walls
   | brick_too_wide
   | bad_opening(wall: Text, number: Int, fault: OpeningFault)
+  | unknown_wall(name: Text)
+  | corner_with_itself(wall: Text)
+  | corners_clash(earlier: Int, later: Int)
+  | too_short_for_corners(wall: Text)
   | too_large
 
-// A wall's openings are numbered from 1, in the order in which they were entered.
-pub type OpeningFault = outside_wall | too_narrow | overlaps(number: Int)
+pub type OpeningFault = outside_wall | too_narrow | in_corner | overlaps(number: Int)
 
 pub Problem is Shown {
   fn text(self) -> Text {
@@ -17,6 +21,11 @@ pub Problem is Shown {
       :no_walls => "the job has no walls"
       :brick_too_wide => "a bond with headers needs a brick at least twice as long as it is wide"
       :bad_opening(wall, number, fault) => "opening {number} of wall \"{wall}\" {fault.describe()}"
+      :unknown_wall(name) => "a corner names \"{name}\", which isn't a wall"
+      :corner_with_itself(wall) => "wall \"{wall}\" can't make a corner with itself"
+      :corners_clash(earlier, later) =>
+        "corners {earlier} and {later} join the same two walls, or the same end of one"
+      :too_short_for_corners(wall) => "wall \"{wall}\" is too short to hold its corners"
       :too_large => "the job's totals are too large to work out"
     }
   }
@@ -26,6 +35,7 @@ fn OpeningFault.describe(self) -> Text {
   match self {
     :outside_wall => "reaches outside the wall"
     :too_narrow => "is no wider than a joint"
+    :in_corner => "cuts into a corner"
     :overlaps(number) => "overlaps opening {number}"
   }
 }

@@ -1,6 +1,6 @@
 // Values that the tests share.
 import ./bond { Bond }
-import ./job { Job, Opening, Wall }
+import ./job { Corner, Job, Opening, Wall }
 import ./masonry { Brick, Distance, Joints, Length, Masonry }
 
 // The British standard brick, which takes up 225 by 75 mm with its joints.
@@ -22,3 +22,13 @@ pub fn job_of(walls: [Wall], bond: Bond = :stretcher) -> Job {
 pub fn opening(from_start: Distance, sill: Distance, width: Length, height: Length) -> Opening {
   Opening { from_start, sill, width, height }
 }
+
+// The same, with each wall turning a corner into the next.
+pub fn joined(walls: [Wall], bond: Bond = :stretcher) -> Job {
+  var job = job_of(walls, bond)
+  names = job.walls.keys()
+  for at in 1..names.size { job.corners.push(corner(names[at - 1], names[at])) }
+  job
+}
+
+pub fn corner(end_of: Str, start_of: Str) -> Corner { Corner { end_of, start_of } }

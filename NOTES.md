@@ -31,3 +31,7 @@ SPEC.md is a short brief, so these were decided without the owner.
 - An opening is refused if it cuts into a corner, and so is a wall too short to hold its corners.
 - A corner is shared up to the top of the lower wall. It's taken to be a right angle.
 - An end of a wall has at most one corner, and two walls share at most one.
+- Cuts are counted with each wall set out from its own start, and no broken bond in the middle.
+- A piece within one perpend's width of a whole brick, or of nothing, is made up in the joints and
+  isn't a cut. Nor is one that a header can fill, in a thick wall or at a corner.
+- A brick that a sill or a head passes through is a cut, once for each opening that does so.

@@ -1,5 +1,8 @@
 // The laying patterns. A stretcher is a brick that shows its long face, and a header lies across
 // the wall and shows its end.
+//
+// Places along a course are counted from the start of the wall in quarters of a stretcher with its
+// joint. So a stretcher covers four, and a header two.
 
 // A bond with headers makes a wall that's two bricks' widths thick, so it has two leaves.
 pub table Bond        | leaves: Int {
@@ -11,3 +14,38 @@ pub table Bond        | leaves: Int {
 }
 
 pub fn Bond.has_headers(self) -> Bool { @leaves == 2 }
+
+// A course repeats some stretchers and then some headers. One repeat begins at `offset`.
+pub type Course { stretchers: u8 = 0, headers: u8 = 0, offset: u8 = 0 }
+  where stretchers > 0 or headers > 0
+
+// Courses are numbered from 0 at the foot of the wall.
+pub fn Bond.course(self, number: Int) -> Course {
+  is_odd = number % 2 == 1
+  stretchers = Course { stretchers: 1, offset: if is_odd { 2 } else { 0 } }
+  headers = Course { headers: 1, offset: 1 }
+  match self {
+    :stretcher => stretchers
+    :english => if is_odd { headers } else { stretchers }
+    :flemish => Course { stretchers: 1, headers: 1, offset: if is_odd { 3 } else { 0 } }
+    :english_garden_wall => if number % 4 == 3 { headers } else { stretchers }
+    :flemish_garden_wall => Course { stretchers: 3, headers: 1, offset: if is_odd { 7 } else { 0 } }
+  }
+}
+
+// The quarters that a brick, or a row of them, covers on the face of the wall, up to but not
+// including `to`.
+pub data Face { from: Int, to: Int }
+
+pub fn Course.face_at(self, quarter: Int) -> Face {
+  claim result.from <= quarter < result.to
+
+  headers_begin = 4 * Int(@stretchers)
+  into_repeat = (quarter - @offset).floor_mod(headers_begin + 2 * Int(@headers))
+  size = if into_repeat < headers_begin { 4 } else { 2 }
+  from = quarter - into_repeat % size
+  Face { from, to: from + size }
+}
+
+// Counts the bricks behind whole faces. Where there are two leaves, a stretcher hides another.
+pub fn Bond.bricks_behind(self, faces: Face) -> Int { (faces.to - faces.from) * @leaves / 4 }

@@ -1,5 +1,7 @@
 // The library's entry point, which turns a job into a quote.
 import ./buildable
+import ./corners
+import ./cuts
 import ./job { Job }
 import ./masonry { Liters, Millimeters }
 import ./measure
@@ -10,7 +12,7 @@ pub data Quote {
   mortar: Liters,  // before waste
 }
 
-pub data WallSummary { name: Text, courses: Int, built_height: Millimeters }
+pub data WallSummary { name: Text, courses: Int, built_height: Millimeters, cuts: Int }
 
 pub fn quote(job: Job) -> Quote {
   buildable.check(job)
@@ -19,9 +21,11 @@ pub fn quote(job: Job) -> Quote {
 }
 
 fn summarize_walls(job: Job) -> List<WallSummary> {
+  ends = corners.ends_by_wall(job)
   job.walls.map((name, wall) => WallSummary {
     name,
     courses: job.masonry.courses_to_reach(wall.height),
     built_height: Millimeters.units(job.masonry.built_height(wall.height)),
+    cuts: cuts.count(job.masonry, wall, ends[name]),
   })
 }

@@ -6,8 +6,8 @@ import ./samples { corner, job_of, joined, opening }
 test "a wall is built up to the next whole course" {
   walls = [Wall { length: 890, height: 900 }, Wall { length: 890, height: 900.1 }]
   expect quote(job_of(walls)).walls == [
-    WallSummary { name: "a", courses: 12, built_height: 900 },
-    WallSummary { name: "b", courses: 13, built_height: 975 },
+    WallSummary { name: "a", courses: 12, built_height: 900, cuts: 12 },
+    WallSummary { name: "b", courses: 13, built_height: 975, cuts: 12 },
   ]
 }
 
@@ -92,4 +92,12 @@ test "a corner is only shared up to the top of the lower wall" {
   low = Wall { length: 890, height: 290 }
   high = Wall { length: 890, height: 750 }
   expect quote(joined(each([low, high], [high, low]))).bricks == 4 * 4 + 4 * 10 - 2
+}
+
+test "a room that's set out in whole and half bricks needs no cuts" {
+  front = Wall { length: each(4490, 4602.5), height: 2400 }
+  side = Wall { length: 2690, height: 2400 }
+  var job = joined([front, side, front, side])
+  job.corners.push(corner("d", "a"))
+  expect quote(job).walls.map(wall => wall.cuts) == [0, 0, 0, 0]
 }

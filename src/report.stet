@@ -11,12 +11,17 @@ fn quantities(quote: Quote) -> Text {
 }
 
 fn walls_table(quote: Quote) -> Text {
-  var rows: List<List<Text>> = [["Wall", "Courses", "Built height"]]
+  var rows: List<List<Text>> = [["Wall", "Courses", "Built height", "Cuts"]]
   for wall in quote.walls {
-    rows.push([wall.name, wall.courses.with_commas(), millimeters(wall.built_height)])
+    rows.push([
+      wall.name,
+      wall.courses.with_commas(),
+      millimeters(wall.built_height),
+      wall.cuts.with_commas(),
+    ])
   }
 
-  unicode.format_table(rows, [:left, :right, :right])
+  unicode.format_table(rows, [:left, :right, :right, :right])
 }
 
 fn millimeters(length: Millimeters) -> Text {

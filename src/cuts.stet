@@ -1,0 +1,80 @@
+// Counts the bricks that have to be cut, by setting each course out from the start of its wall.
+import ./bond { Course, Face }
+import ./corners { Ends }
+import ./job { Wall }
+import ./masonry { Masonry }
+
+pub fn count(masonry: Masonry, wall: Wall, ends: Ends) -> Int {
+  openings = wall.openings.sorted_by(opening => opening.left())
+  var cuts = 0
+  for number in 0..masonry.courses_to_reach(wall.height) {
+    row = Row { masonry, course: masonry.bond.course(number) }
+    top = (number + 1) * masonry.gauge()
+    bottom = top - masonry.brick.height.units
+
+    var run_start = Edge { at: 0, is_corner: top <= ends.start }
+    for opening in openings {
+      opening_top = opening.built_top(wall, masonry)
+      if opening.bottom() <= bottom and top <= opening_top {
+        cuts += row.cuts_in_run(run_start, Edge { at: opening.left() })
+        run_start = Edge { at: opening.right() }
+      } else if opening.bottom() < top and bottom < opening_top {
+        // The sill or the head falls inside this course, so the bricks along it are cut lengthwise.
+        cuts += row.bricks_between(opening.left(), opening.right())
+      }
+    }
+
+    cuts += row.cuts_in_run(run_start, Edge { at: wall.length.units, is_corner: top <= ends.end })
+  }
+
+  cuts
+}
+
+// One course, at the size of the job's bricks.
+type Row { masonry: Masonry, course: Course }
+
+// Where an unbroken run of bricks begins or ends, in tenths of a millimeter along the wall.
+type Edge { at: Int, is_corner: Bool = false }
+
+// A quarter of a brick isn't always a whole tenth of a millimeter, so bricks are set out in
+// fortieths. In those, a quarter is as many as the pitch is in tenths.
+fn fortieths(tenths: Int) -> Int { 4 * tenths }
+fn Row.quarter(self) -> Int { @masonry.pitch() }
+fn Row.joint(self) -> Int { fortieths(@masonry.joints.perpend.units) }
+fn Row.face_at(self, place: Int) -> Face { @course.face_at(place / @quarter()) }
+
+fn Row.bricks_between(self, left: Int, right: Int) -> Int {
+  first = @face_at(fortieths(left) + @joint())
+  last = @face_at(fortieths(right) - 1)
+  @masonry.bond.bricks_behind(Face { from: first.from, to: last.to })
+}
+
+// Only the first and the last brick of a run can be cut. A bricklayer makes up a difference of one
+// joint's width by opening or tightening the joints, so a sliver of that size is never laid.
+fn Row.cuts_in_run(self, start: Edge, end: Edge) -> Int {
+  from = fortieths(start.at)
+  to = fortieths(end.at) + @joint()
+  if to - from <= 2 * @joint() { return 0 }
+
+  first = @face_at(from + @joint())
+  last = @face_at(to - @joint() - 1)
+  if first == last {
+    return @cuts_to_fit(first, to - from, start.is_corner or end.is_corner)
+  }
+
+  @cuts_to_fit(first, first.to * @quarter() - from, start.is_corner)
+    + @cuts_to_fit(last, to - last.from * @quarter(), end.is_corner)
+}
+
+// Counts the cuts where the pattern wants `face`, and there's `room` for it and its joint.
+fn Row.cuts_to_fit(self, face: Face, room: Int, is_corner: Bool) -> Int {
+  if room >= (face.to - face.from) * @quarter() - @joint() { return 0 }
+
+  // A brick can be turned to show its end if the wall is thick enough, or goes around a corner.
+  can_turn = @masonry.bond.has_headers() or is_corner
+  header = fortieths(@masonry.brick.width.units) + @joint()
+  if can_turn and (room - header).abs() <= @joint() { return 0 }
+
+  // A closer is narrower than a header, and reaches through both leaves.
+  if room < header { 1 } else { @masonry.bond.bricks_behind(face) }
+}

@@ -1,0 +1,60 @@
+import ./bond { Bond }
+import ./job { Opening }
+import ./masonry { Length }
+import ./samples { opening, standard }
+
+// Counts the cuts in a wall of four courses that has no corners.
+fn cuts_in(length: Length, bond: Bond = :stretcher, openings: List<Opening> = []) -> Int {
+  count(standard(bond), Wall { length, height: 300, openings }, Ends {})
+}
+
+test "stretcher bond needs two half bricks in every other course" {
+  expect cuts_in(890) == 4
+  expect cuts_in(1002.5) == 4  // With half a brick more, there's one in each course.
+}
+
+test "joints make up a small difference in length, and a larger one is cut" {
+  expect cuts_in(each(880, 900)) == 4
+  expect cuts_in(each(879.9, 900.1)) == 6
+}
+
+test "a bond with headers needs a closer at each end of the courses that are offset" {
+  expect cuts_in(890, :english) == 4
+  expect cuts_in(890, :flemish) == 4
+  expect cuts_in(890, :english_garden_wall) == 2
+}
+
+test "a stretcher that's cut in a thick wall has another behind it" {
+  expect cuts_in(830, :english) == 2 * 2 + 2 * 1
+}
+
+test "at a corner, the other wall's brick fills the place of a half" {
+  wall = Wall { length: 890, height: 300 }  // 3,000 tenths
+  expect count(standard(), wall, Ends { start: 3000, end: 3000 }) == 0
+  expect count(standard(), wall, Ends { start: 3000 }) == 2
+  expect count(standard(), wall, Ends { end: 1500 }) == 3
+}
+
+test "an opening is cut around at its sides" {
+  expect cuts_in(2690, openings: [opening(890, 0, 910, 300)]) == 8
+  expect cuts_in(2690, openings: [opening(1790, 0, 460, 300), opening(440, 0, 460, 300)]) == 12
+}
+
+test "a sill or a head that misses a joint is cut along its length" {
+  expect cuts_in(2690, openings: [opening(890, 180, 910, 120)]) == 4 + 4 + 2
+  expect cuts_in(2690, openings: [opening(890, 0, 910, 100)]) == 4 + 5
+}
+
+test "a hole inside one brick is one cut" {
+  expect cuts_in(890, openings: [opening(300, 20, 40, 40)]) == 4 + 1
+}
+
+test "no perpend stands on the one below it" {
+  bond = each(Bond.all)
+  for number in 0..8 {
+    for quarter in 0..56 {
+      has_joint = bond.course(number).face_at(quarter).from == quarter
+      expect not has_joint or bond.course(number + 1).face_at(quarter).from != quarter
+    }
+  }
+}

@@ -35,3 +35,4 @@ SPEC.md is a short brief, so these were decided without the owner.
 - A piece within one perpend's width of a whole brick, or of nothing, is made up in the joints and
   isn't a cut. Nor is one that a header can fill, in a thick wall or at a corner.
 - A brick that a sill or a head passes through is a cut, once for each opening that does so.
+- Before waste, the job's bricks are rounded up to a whole brick, and its mortar to 0.1 liter.

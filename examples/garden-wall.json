@@ -4,6 +4,16 @@
     "joints": { "bed": 10, "perpend": 10 },
     "bond": "flemish"
   },
+  "materials": {
+    "bricks": { "waste_percent": 5, "pack_size": 400, "pack_price": 310 },
+    "mortar": {
+      "waste_percent": 10,
+      "ingredients": {
+        "Cement": { "kg_per_m3": 300, "pack_kg": 25, "pack_price": 6.50 },
+        "Sand": { "kg_per_m3": 1500, "pack_kg": 850, "pack_price": 55 }
+      }
+    }
+  },
   "walls": {
     "street": {
       "length": 6740,

@@ -4,12 +4,14 @@ import ./corners
 import ./cuts
 import ./job { Job }
 import ./masonry { Liters, Millimeters }
+import ./materials { Order }
 import ./measure
 
 pub data Quote {
   walls: List<WallSummary>,
   bricks: Int,     // before waste
   mortar: Liters,  // before waste
+  materials: Order,
 }
 
 pub data WallSummary { name: Text, courses: Int, built_height: Millimeters, cuts: Int }
@@ -17,7 +19,9 @@ pub data WallSummary { name: Text, courses: Int, built_height: Millimeters, cuts
 pub fn quote(job: Job) -> Quote {
   buildable.check(job)
   bricks = measure.bricks(job)
-  Quote { walls: summarize_walls(job), bricks, mortar: job.masonry.mortar_to_lay(bricks) }
+  mortar = job.masonry.mortar_to_lay(bricks)
+  materials = job.materials.order(bricks, mortar)
+  Quote { walls: summarize_walls(job), bricks, mortar, materials }
 }
 
 fn summarize_walls(job: Job) -> List<WallSummary> {

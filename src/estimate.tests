@@ -101,3 +101,10 @@ test "a room that's set out in whole and half bricks needs no cuts" {
   job.corners.push(corner("d", "a"))
   expect quote(job).walls.map(wall => wall.cuts) == [0, 0, 0, 0]
 }
+
+test "packs are rounded up once for the job, and not for each wall" {
+  order = quote(job_of(List.filled(3, Wall { length: 890, height: 750 }))).materials
+  expect order.bricks.with_waste == 126
+  expect order.bricks.packs.count == 1
+  expect order.mortar.map(line => line.packs.count) == [1, 1]
+}

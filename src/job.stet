@@ -1,10 +1,12 @@
 // What the bricklayer enters.
 import json { Json }
 import ./masonry { Distance, Length, Masonry }
+import ./materials { Materials }
 import ./problem { Problem }
 
 pub data Job {
   masonry: Masonry,
+  materials: Materials,
   walls: Map<Text, Wall>,  // by name
   corners: List<Corner> = [],
 }

@@ -1,29 +1,58 @@
 // Lays a quote out for a person to read.
 import unicode
 import ./estimate { Quote }
-import ./masonry { Millimeters }
+import ./materials { Order, Packs }
+import ./money { Money }
 
-pub fn text(quote: Quote) -> Text { [walls_table(quote), quantities(quote)].join("\n") }
+type Row = List<Text>
 
-fn quantities(quote: Quote) -> Text {
-  bricks = quote.bricks.with_noun("brick")
-  "The walls take {bricks} and {quote.mortar.text().with_commas()} liters of mortar.\n"
+pub fn text(quote: Quote) -> Text {
+  [walls_table(quote), quantities(quote), prices_table(quote)].join("\n")
 }
 
 fn walls_table(quote: Quote) -> Text {
-  var rows: List<List<Text>> = [["Wall", "Courses", "Built height", "Cuts"]]
+  var rows: List<Row> = [["Wall", "Courses", "Built height", "Cuts"]]
   for wall in quote.walls {
-    rows.push([
-      wall.name,
-      wall.courses.with_commas(),
-      millimeters(wall.built_height),
-      wall.cuts.with_commas(),
-    ])
+    height = "{number(wall.built_height)} mm"
+    rows.push([wall.name, wall.courses.with_commas(), height, wall.cuts.with_commas()])
   }
 
   unicode.format_table(rows, [:left, :right, :right, :right])
 }
 
-fn millimeters(length: Millimeters) -> Text {
-  "{length.text().without_trailing_zeros().with_commas()} mm"
+fn quantities(quote: Quote) -> Text {
+  "The walls take {quote.bricks.with_noun("brick")} and {number(quote.mortar)} liters of mortar.\n"
 }
+
+fn prices_table(quote: Quote) -> Text {
+  unicode.format_table(material_rows(quote.materials), [:left, :left, :right])
+}
+
+fn material_rows(order: Order) -> List<Row> {
+  bricks = order.bricks
+  var rows: List<Row> = [
+    packs_row(
+      "Bricks",
+      bricks.with_waste.with_commas(),
+      bricks.pack_size.with_commas(),
+      bricks.packs,
+    ),
+  ]
+  for line in order.mortar {
+    rows.push(
+      packs_row(line.name, "{number(line.with_waste)} kg", "{number(line.pack_kg)} kg", line.packs)
+    )
+  }
+
+  rows.push(["Materials", "", amount(order.total)])
+  rows
+}
+
+fn packs_row(name: Str, needed: Str, pack_size: Str, packs: Packs) -> Row {
+  bought = "{packs.count.with_noun("pack")} of {pack_size} at {amount(packs.price)}"
+  ["  {name}", "{needed} with waste: {bought}", amount(packs.cost)]
+}
+
+fn number<D: Decimal>(value: D) -> Text { value.text().without_trailing_zeros().with_commas() }
+
+fn amount(value: Money) -> Text { value.text().with_commas() }

@@ -2,6 +2,7 @@
 import ./bond { Bond }
 import ./job { Corner, Job, Opening, Wall }
 import ./masonry { Brick, Distance, Joints, Length, Masonry }
+import ./materials { BrickSupply, Ingredient, Materials, MortarSupply }
 
 // The British standard brick, which takes up 225 by 75 mm with its joints.
 pub fn standard(bond: Bond = :stretcher) -> Masonry {
@@ -12,11 +13,21 @@ pub fn standard(bond: Bond = :stretcher) -> Masonry {
   }
 }
 
+pub fn materials() -> Materials {
+  var ingredients = Map<Text, Ingredient>()
+  ingredients["Cement"] = Ingredient { kg_per_m3: 300, pack_kg: 25, pack_price: 6 }
+  ingredients["Sand"] = Ingredient { kg_per_m3: 1500, pack_kg: 850, pack_price: 55 }
+  Materials {
+    bricks: BrickSupply { waste_percent: 5, pack_size: 400, pack_price: 300 },
+    mortar: MortarSupply { waste_percent: 10, ingredients },
+  }
+}
+
 // A job whose walls are named a, b, c and so on.
 pub fn job_of(walls: [Wall], bond: Bond = :stretcher) -> Job {
   var named = Map<Text, Wall>()
   for at, wall in walls { named["{Char(u8(97 + at))}"] = wall }
-  Job { masonry: standard(bond), walls: named }
+  Job { masonry: standard(bond), materials: materials(), walls: named }
 }
 
 pub fn opening(from_start: Distance, sill: Distance, width: Length, height: Length) -> Opening {

@@ -1,0 +1,80 @@
+// Adds waste to the job's bricks and mortar, and rounds them up to whole packs.
+import ./checked
+import ./masonry { Liters }
+import ./money { Money, Price }
+
+pub type Percent = Decimal(1)
+pub type Waste = Percent where it >= 0
+pub type Kilograms = Decimal(1)
+pub type PackWeight = Kilograms where it > 0
+pub type Positive = Int where it > 0
+
+// How the bricklayer buys his materials.
+pub data Materials { bricks: BrickSupply, mortar: MortarSupply }
+
+pub data BrickSupply { waste_percent: Waste, pack_size: Positive, pack_price: Price }
+
+// The ingredients are by name, such as cement and sand, or just one for a ready mix.
+pub data MortarSupply { waste_percent: Waste, ingredients: Map<Text, Ingredient> }
+
+pub data Ingredient {
+  kg_per_m3: Positive,  // how much goes into a cubic meter of mortar
+  pack_kg: PackWeight,
+  pack_price: Price,
+}
+
+// What to buy for the whole job.
+pub data Order { bricks: BrickOrder, mortar: List<IngredientOrder>, total: Money }
+
+pub data BrickOrder { with_waste: Int, pack_size: Int, packs: Packs }
+pub data IngredientOrder { name: Text, with_waste: Kilograms, pack_kg: Kilograms, packs: Packs }
+pub data Packs { count: Int, price: Money, cost: Money }
+
+const hundred_percent = 1000  // in a Percent's units
+const liters_in_cubic_meter = 1000
+
+// Takes the totals of the whole job, so that nothing is rounded up to a pack more than once.
+pub fn Materials.order(self, bricks: Int, mortar: Liters) -> Order {
+  brick_order = @bricks.order(bricks)
+  var total = brick_order.packs.cost, ingredients = List<IngredientOrder>()
+  for name, ingredient in @mortar.ingredients {
+    order = ingredient.order(name, mortar, @mortar.waste_percent)
+    total = money.plus(total, order.packs.cost)
+    ingredients.push(order)
+  }
+
+  Order { bricks: brick_order, mortar: ingredients, total }
+}
+
+fn BrickSupply.order(self, bricks: Int) -> BrickOrder {
+  with_waste = checked.scale_up(bricks, whole_with(@waste_percent), hundred_percent)
+  BrickOrder {
+    with_waste,
+    pack_size: @pack_size,
+    packs: packs_to_hold(with_waste, @pack_size, @pack_price),
+  }
+}
+
+fn Ingredient.order(self, name: Str, mortar: Liters, waste: Waste) -> IngredientOrder {
+  // Liters and Kilograms both count in tenths.
+  weight = checked.scale_up(
+    checked.times(mortar.units, @kg_per_m3),
+    whole_with(waste),
+    hundred_percent * liters_in_cubic_meter,
+  )
+
+  IngredientOrder {
+    name,
+    with_waste: Kilograms.units(weight),
+    pack_kg: @pack_kg,
+    packs: packs_to_hold(weight, @pack_kg.units, @pack_price),
+  }
+}
+
+// A hundred percent and the waste, in a Percent's units.
+fn whole_with(waste: Waste) -> Int { checked.plus(hundred_percent, waste.units) }
+
+fn packs_to_hold(amount: Int, pack_size: Positive, price: Price) -> Packs {
+  count = amount.ceil_div(pack_size)
+  Packs { count, price, cost: money.times(price, count) }
+}

@@ -36,3 +36,6 @@ SPEC.md is a short brief, so these were decided without the owner.
   isn't a cut. Nor is one that a header can fill, in a thick wall or at a corner.
 - A brick that a sill or a head passes through is a cut, once for each opening that does so.
 - Before waste, the job's bricks are rounded up to a whole brick, and its mortar to 0.1 liter.
+- A charge by the thousand is for whole bricks, rounded up, and is itself rounded up to a cent.
+- Waste earns no labor. Every opening earns the extra for openings, whatever its size.
+- A corner earns one extra, whatever its height.

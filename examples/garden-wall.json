@@ -14,6 +14,14 @@
       }
     }
   },
+  "rates": {
+    "per_thousand_bricks": 600,
+    "at_height": [{ "above": 1500, "extra_per_thousand": 100 }],
+    "per_opening": 25,
+    "per_corner": 30,
+    "opening_threshold_m2": 0.5,
+    "minimum_day_charge": 220
+  },
   "walls": {
     "street": {
       "length": 6740,

@@ -3,25 +3,31 @@ import ./buildable
 import ./corners
 import ./cuts
 import ./job { Job }
+import ./labor { Labor }
 import ./masonry { Liters, Millimeters }
 import ./materials { Order }
-import ./measure
+import ./measure { Scope }
+import ./money { Money }
 
 pub data Quote {
   walls: List<WallSummary>,
   bricks: Int,     // before waste
   mortar: Liters,  // before waste
   materials: Order,
+  labor: Labor,
+  total: Money,
 }
 
 pub data WallSummary { name: Text, courses: Int, built_height: Millimeters, cuts: Int }
 
 pub fn quote(job: Job) -> Quote {
   buildable.check(job)
-  bricks = measure.bricks(job)
+  bricks = measure.bricks(job, Scope {})
   mortar = job.masonry.mortar_to_lay(bricks)
-  materials = job.materials.order(bricks, mortar)
-  Quote { walls: summarize_walls(job), bricks, mortar, materials }
+  order = job.materials.order(bricks, mortar)
+  work = labor.price(job)
+  total = money.plus(order.total, work.total)
+  Quote { walls: summarize_walls(job), bricks, mortar, materials: order, labor: work, total }
 }
 
 fn summarize_walls(job: Job) -> List<WallSummary> {

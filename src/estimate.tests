@@ -108,3 +108,14 @@ test "packs are rounded up once for the job, and not for each wall" {
   expect order.bricks.packs.count == 1
   expect order.mortar.map(line => line.packs.count) == [1, 1]
 }
+
+test "a small opening comes off the bricks, and not off the labor" {
+  priced =
+    quote(job_of([Wall { length: 890, height: 750, openings: [opening(215, 75, 460, 150)] }]))
+  expect priced.bricks == 36
+  expect priced.labor.laying.count == 40
+}
+
+test "materials come on top of the minimum day charge" {
+  expect quote(job_of([Wall { length: 890, height: 750 }])).total == 300 + 6 + 55 + 220
+}

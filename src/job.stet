@@ -1,12 +1,14 @@
 // What the bricklayer enters.
 import json { Json }
-import ./masonry { Distance, Length, Masonry }
+import ./masonry { Area, Distance, Length, Masonry }
 import ./materials { Materials }
 import ./problem { Problem }
+import ./rates { Rates }
 
 pub data Job {
   masonry: Masonry,
   materials: Materials,
+  rates: Rates,
   walls: Map<Text, Wall>,  // by name
   corners: List<Corner> = [],
 }
@@ -31,11 +33,17 @@ pub fn Opening.right(self) -> Int { @from_start.units + @width.units }
 pub fn Opening.bottom(self) -> Int { @sill.units }
 pub fn Opening.top(self) -> Int { @sill.units + @height.units }
 
+pub fn Opening.is_larger_than(self, area: Area) -> Bool {
+  @width.units * @height.units > area.units
+}
+
 // A gap that reaches the top of the wall, such as a gateway, stays open when the wall is rounded up
 // to a whole course.
 pub fn Opening.built_top(self, wall: Wall, masonry: Masonry) -> Int {
   if @top() == wall.height.units { masonry.built_height(wall.height) } else { @top() }
 }
+
+pub fn Job.opening_count(self) -> Int { @walls.values().sum(wall => wall.openings.size) }
 
 pub Job is Json
 

@@ -43,6 +43,15 @@ test "a mistake in the file is refused, with its place" with scenarios {
   })
 }
 
+test "a top-up is shown, and an extra that doesn't apply isn't" with scenarios {
+  with_tool(() => {
+    lines = run_changed("220", "2000").stdout.lines().map(line => line.words().list().join(" "))
+    expect lines.has("Top-up to the minimum day charge 898.40")
+    expect lines.has("Labor 2,000.00")
+    expect not run_changed(`"above": 1500`, `"above": 1800`).stdout.contains("Above")
+  })
+}
+
 test "a job that can't be built is refused, with the reason" with scenarios {
   with_tool(() => {
     expect run_changed("4490", "6600")

@@ -12,6 +12,10 @@ pub type Liters = Decimal(1)
 pub type Distance = Millimeters where 0 <= it <= 100_000_000
 pub type Length = Millimeters where 0 < it <= 100_000_000
 
+// With eight places, an area's units are squares of a tenth of a millimeter.
+pub type SquareMeters = Decimal(8)
+pub type Area = SquareMeters where it >= 0
+
 pub data Brick { length: Length, width: Length, height: Length }
 
 // A bed joint lies under each course, and a perpend joint stands between two bricks in a course.
@@ -39,6 +43,11 @@ pub fn Masonry.courses_to_reach(self, height: Length) -> Int {
 
 // The height that a wall comes out at, since it's built in whole courses.
 pub fn Masonry.built_height(self, height: Length) -> Int { @courses_to_reach(height) * @gauge() }
+
+// The top of the highest course that doesn't rise above `height`.
+pub fn Masonry.last_course_line(self, height: Distance) -> Size {
+  height.units / @gauge() * @gauge()
+}
 
 // Counts the whole bricks behind an area of wall face. A header shows half the face of a stretcher,
 // and reaches through both leaves, so only the number of leaves matters and not the pattern.

@@ -6,38 +6,48 @@
 import ./checked
 import ./corners
 import ./job { Corner, Job, Opening, Wall }
-import ./masonry { Masonry }
+import ./masonry { Area, Masonry }
 
-// Counts the bricks in the job. Fractions of a brick are added up before they're rounded.
-pub fn bricks(job: Job) -> Int {
+// What to measure. The defaults take in the whole of the walls, and leave out every opening.
+pub data Scope {
+  level: Size = 0,      // Only what's above this height counts. It's in tenths of a millimeter.
+  threshold: Area = 0,  // An opening counts as solid wall unless it's larger than this.
+}
+
+// Counts the bricks in a job that can be built. Fractions of a brick are added up before they're
+// rounded.
+internal fn bricks(job: Job, scope: Scope) -> Int {
   var area = 0
-  for _, wall in job.walls { area = checked.plus(area, wall_area(job.masonry, wall)) }
-  for corner in job.corners { area -= corner_area(job, corner) }
+  for _, wall in job.walls {
+    area = checked.plus(area, wall_area(job.masonry, wall, scope))
+  }
+
+  for corner in job.corners { area -= corner_area(job, corner, scope) }
   job.masonry.bricks_to_fill(area)
 }
 
-fn wall_area(masonry: Masonry, wall: Wall) -> Int {
-  solid = (wall.length.units + masonry.joints.perpend.units) * masonry.built_height(wall.height)
-  solid - wall.openings.sum(opening => opening_area(masonry, wall, opening))
+fn Scope.height_within(self, bottom: Int, top: Int) -> Int { max(top - max(bottom, @level), 0) }
+
+fn wall_area(masonry: Masonry, wall: Wall, scope: Scope) -> Int {
+  length = wall.length.units + masonry.joints.perpend.units
+  solid = length * scope.height_within(0, masonry.built_height(wall.height))
+  solid - wall.openings.sum(opening => opening_area(masonry, wall, opening, scope))
 }
 
 // An opening in the middle of a wall splits each course in two, and both parts are measured one
 // joint longer. So a doorway of 910 mm takes the place of exactly four standard bricks.
-fn opening_area(masonry: Masonry, wall: Wall, opening: Opening) -> Int {
+fn opening_area(masonry: Masonry, wall: Wall, opening: Opening, scope: Scope) -> Int {
+  if not opening.is_larger_than(scope.threshold) { return 0 }
+
   joint = masonry.joints.perpend.units
   left = if opening.left() == 0 { 0 } else { opening.left() + joint }
-  right = if opening.right() == wall.length.units {
-    opening.right() + joint
-  } else {
-    opening.right()
-  }
-
-  (right - left) * (opening.built_top(wall, masonry) - opening.bottom())
+  right = opening.right() + if opening.right() == wall.length.units { joint } else { 0 }
+  (right - left) * scope.height_within(opening.bottom(), opening.built_top(wall, masonry))
 }
 
 // In each course, one wall runs through the corner. The other stops short of it by the first one's
 // thickness and a joint, and this is the area that it doesn't have.
-fn corner_area(job: Job, corner: Corner) -> Int {
+fn corner_area(job: Job, corner: Corner, scope: Scope) -> Int {
   width = job.masonry.thickness().units + job.masonry.joints.perpend.units
-  width * corners.shared_height(job, corner)
+  width * scope.height_within(0, corners.shared_height(job, corner))
 }

@@ -1,6 +1,7 @@
 // Lays a quote out for a person to read.
 import unicode
 import ./estimate { Quote }
+import ./labor { Charge, Labor }
 import ./materials { Order, Packs }
 import ./money { Money }
 
@@ -25,7 +26,12 @@ fn quantities(quote: Quote) -> Text {
 }
 
 fn prices_table(quote: Quote) -> Text {
-  unicode.format_table(material_rows(quote.materials), [:left, :left, :right])
+  var rows = material_rows(quote.materials)
+  rows.push([])
+  rows.append(labor_rows(quote.labor))
+  rows.push([])
+  rows.push(["Total", "", amount(quote.total)])
+  unicode.format_table(rows, [:left, :left, :right])
 }
 
 fn material_rows(order: Order) -> List<Row> {
@@ -51,6 +57,34 @@ fn material_rows(order: Order) -> List<Row> {
 fn packs_row(name: Str, needed: Str, pack_size: Str, packs: Packs) -> Row {
   bought = "{packs.count.with_noun("pack")} of {pack_size} at {amount(packs.price)}"
   ["  {name}", "{needed} with waste: {bought}", amount(packs.cost)]
+}
+
+// An extra is left out if there's nothing that it applies to.
+fn labor_rows(labor: Labor) -> List<Row> {
+  var rows: List<Row> = [bricks_row("Laying", labor.laying)]
+  for line in labor.at_height {
+    if line.charge.count > 0 {
+      rows.push(bricks_row("Above {number(line.above)} mm", line.charge))
+    }
+  }
+
+  if labor.openings.count > 0 { rows.push(items_row("Openings", labor.openings)) }
+  if labor.corners.count > 0 { rows.push(items_row("Corners", labor.corners)) }
+  if labor.top_up > 0 {
+    rows.push(["  Top-up", "to the minimum day charge", amount(labor.top_up)])
+  }
+
+  rows.push(["Labor", "", amount(labor.total)])
+  rows
+}
+
+fn bricks_row(name: Str, charge: Charge) -> Row {
+  detail = "{charge.count.with_noun("brick")} at {amount(charge.rate)} per 1,000"
+  ["  {name}", detail, amount(charge.amount)]
+}
+
+fn items_row(name: Str, charge: Charge) -> Row {
+  ["  {name}", "{charge.count.with_commas()} at {amount(charge.rate)}", amount(charge.amount)]
 }
 
 fn number<D: Decimal>(value: D) -> Text { value.text().without_trailing_zeros().with_commas() }

@@ -3,6 +3,7 @@ import ./bond { Bond }
 import ./job { Corner, Job, Opening, Wall }
 import ./masonry { Brick, Distance, Joints, Length, Masonry }
 import ./materials { BrickSupply, Ingredient, Materials, MortarSupply }
+import ./rates { HeightRate, Rates }
 
 // The British standard brick, which takes up 225 by 75 mm with its joints.
 pub fn standard(bond: Bond = :stretcher) -> Masonry {
@@ -23,11 +24,22 @@ pub fn materials() -> Materials {
   }
 }
 
+pub fn rates() -> Rates {
+  Rates {
+    per_thousand_bricks: 600,
+    at_height: [HeightRate { above: 1500, extra_per_thousand: 100 }],
+    per_opening: 25,
+    per_corner: 30,
+    opening_threshold_m2: 0.5,
+    minimum_day_charge: 220,
+  }
+}
+
 // A job whose walls are named a, b, c and so on.
 pub fn job_of(walls: [Wall], bond: Bond = :stretcher) -> Job {
   var named = Map<Text, Wall>()
   for at, wall in walls { named["{Char(u8(97 + at))}"] = wall }
-  Job { masonry: standard(bond), materials: materials(), walls: named }
+  Job { masonry: standard(bond), materials: materials(), rates: rates(), walls: named }
 }
 
 pub fn opening(from_start: Distance, sill: Distance, width: Length, height: Length) -> Opening {

@@ -1,0 +1,53 @@
+// Prices the bricklayer's work.
+import ./checked
+import ./job { Job }
+import ./masonry { Distance }
+import ./measure { Scope }
+import ./money { Money, Price }
+import ./rates { HeightRate }
+
+pub data Labor {
+  laying: Charge,  // for every brick, as if the small openings were solid wall
+  at_height: List<HeightCharge>,
+  openings: Charge,
+  corners: Charge,
+  top_up: Money,  // what the rest falls short of the minimum day charge
+  total: Money,
+}
+
+// A rate for bricks is for a thousand of them, and any other is for one.
+pub data Charge { count: Int, rate: Money, amount: Money }
+
+pub data HeightCharge { above: Distance, charge: Charge }
+
+// The job has to be one that can be built.
+internal fn price(job: Job) -> Labor {
+  laying = per_thousand(paid_bricks_above(job, 0), job.rates.per_thousand_bricks)
+  at_height = job.rates.at_height.map(rate => height_charge(job, rate))
+  openings = per_item(job.opening_count(), job.rates.per_opening)
+  corners = per_item(job.corners.size, job.rates.per_corner)
+
+  var earned = money.plus(laying.amount, money.plus(openings.amount, corners.amount))
+  for line in at_height { earned = money.plus(earned, line.charge.amount) }
+
+  total = max(earned, job.rates.minimum_day_charge)
+  Labor { laying, at_height, openings, corners, top_up: total - earned, total }
+}
+
+fn height_charge(job: Job, rate: HeightRate) -> HeightCharge {
+  charge = per_thousand(paid_bricks_above(job, rate.above), rate.extra_per_thousand)
+  HeightCharge { above: rate.above, charge }
+}
+
+fn paid_bricks_above(job: Job, height: Distance) -> Int {
+  level = job.masonry.last_course_line(height)
+  measure.bricks(job, Scope { level, threshold: job.rates.opening_threshold_m2 })
+}
+
+fn per_thousand(bricks: Int, rate: Price) -> Charge {
+  Charge { count: bricks, rate, amount: Money.units(checked.scale_up(bricks, rate.units, 1000)) }
+}
+
+fn per_item(count: Int, rate: Price) -> Charge {
+  Charge { count, rate, amount: money.times(rate, count) }
+}

@@ -1,0 +1,60 @@
+import ./job { Opening, Wall }
+import ./samples { job_of, joined, opening }
+
+// This is 20 bricks by 32 courses.
+fn tall_wall(openings: List<Opening> = []) -> Wall { Wall { length: 4490, height: 2400, openings } }
+
+test "laying is charged by the thousand, with an extra for the courses at height" {
+  labor = price(job_of([tall_wall()]))
+  expect labor.laying == Charge { count: 640, rate: 600, amount: 384 }
+  expect labor.at_height.map(line => line.charge) == [Charge { count: 240, rate: 100, amount: 24 }]
+  expect labor.total == 408
+}
+
+test "a course earns an extra if any of it is above the height" {
+  var job = job_of([tall_wall()])
+  heights: List<Distance> = [0, 1499.9, 1500, 1574.9, 2400, 9000]
+  job.rates.at_height = heights.map(above => HeightRate { above, extra_per_thousand: 100 })
+  expect price(job).at_height.map(line => line.charge.count) == [640, 260, 240, 240, 0, 0]
+}
+
+test "extras for height add up, in whatever order they're entered" {
+  var job = job_of([tall_wall()])
+  job.rates.at_height.insert(each(0, 1), HeightRate { above: 2250, extra_per_thousand: 50 })
+  expect price(job).total == 408 + 2
+}
+
+test "an opening up to the threshold leaves the laying as it was, and earns its extra" {
+  labor = price(job_of([tall_wall([opening(890, 1200, 1000, 500)])]))
+  expect labor.laying.count == 640
+  expect labor.at_height[0].charge.count == 240
+  expect labor.total == 408 + 25
+}
+
+test "an opening over the threshold comes off in full, at the rates of its courses" {
+  labor = price(job_of([tall_wall([opening(890, 1200, 910, 600)])]))
+  expect labor.laying.count == 640 - 4 * 8
+  expect labor.at_height[0].charge.count == 240 - 4 * 4
+  expect price(job_of([tall_wall([opening(890, 1200, 1000, 500.1)])])).laying.count == 611
+}
+
+test "small openings aren't added together to pass the threshold" {
+  small = [opening(500, 0, 1000, 400), opening(1500, 0, 1000, 400)]
+  expect price(job_of([tall_wall(small)])).laying.count == 640
+}
+
+test "a corner's bricks and its extra are each charged once" {
+  labor = price(joined([tall_wall(), tall_wall()]))
+  expect labor.laying.count == 2 * 640 - 16
+  expect labor.at_height[0].charge.count == 2 * 240 - 6
+  expect labor.corners == Charge { count: 1, rate: 30, amount: 30 }
+}
+
+test "a small job is topped up to the minimum day charge" {
+  labor = price(job_of([Wall { length: 890, height: 750 }]))
+  expect labor.laying.amount == 24
+  expect labor.top_up == 196
+  expect labor.total == 220
+}
+
+test "part of a cent is rounded up" { expect per_thousand(1, 600.01).amount == 0.61 }

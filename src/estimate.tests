@@ -1,6 +1,9 @@
 import ./bond { Bond }
 import ./job { Wall }
+import ./masonry { Masonry }
+import ./materials { Materials }
 import ./problem { Problem }
+import ./rates { Rates }
 import ./samples { corner, job_of, joined, opening }
 
 test "a wall is built up to the next whole course" {
@@ -118,4 +121,24 @@ test "a small opening comes off the bricks, and not off the labor" {
 
 test "materials come on top of the minimum day charge" {
   expect quote(job_of([Wall { length: 890, height: 750 }])).total == 300 + 6 + 55 + 220
+}
+
+test "any sizes and prices are either quoted or refused, without a panic" (
+  masonry: Masonry,
+  supplies: Materials,
+  rates: Rates,
+  first: Wall,
+  second: Wall,
+) {
+  // The time grows with the number of courses. test/large.sh has a wall of the greatest height.
+  walls = [first, second].map(wall => Wall {
+    ..wall,
+    height: min(wall.height, masonry.brick.height * 1000),
+  })
+
+  solid = walls.map(wall => Wall { ..wall, openings: [] })
+  for shape in [joined(walls), job_of(walls), joined(solid), job_of(solid)] {
+    priced = quote(Job { ..shape, masonry, materials: supplies, rates }) catch _ { continue }
+    expect priced.bricks >= 0 and priced.mortar >= 0 and priced.total >= rates.minimum_day_charge
+  }
 }

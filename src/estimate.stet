@@ -21,6 +21,15 @@ pub data Quote {
 pub data WallSummary { name: Text, courses: Int, built_height: Millimeters, cuts: Int }
 
 pub fn quote(job: Job) -> Quote {
+  claim if succeeds {
+    materials.is_right_order(job.materials, result.bricks, result.mortar, result.materials)
+  }
+
+  claim if succeeds { labor.adds_up(result.labor, job.rates.minimum_day_charge) }
+  claim if succeeds {
+    result.total.units == result.materials.total.units + result.labor.total.units
+  }
+
   buildable.check(job)
   bricks = measure.bricks(job, Scope {})
   mortar = job.masonry.mortar_to_lay(bricks)

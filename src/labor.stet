@@ -22,6 +22,8 @@ pub data HeightCharge { above: Distance, charge: Charge }
 
 // The job has to be one that can be built.
 internal fn price(job: Job) -> Labor {
+  claim if succeeds { adds_up(result, job.rates.minimum_day_charge) }
+
   laying = per_thousand(paid_bricks_above(job, 0), job.rates.per_thousand_bricks)
   at_height = job.rates.at_height.map(rate => height_charge(job, rate))
   openings = per_item(job.opening_count(), job.rates.per_opening)
@@ -50,4 +52,14 @@ fn per_thousand(bricks: Int, rate: Price) -> Charge {
 
 fn per_item(count: Int, rate: Price) -> Charge {
   Charge { count, rate, amount: money.times(rate, count) }
+}
+
+// The total is the sum of the lines. It's never below the minimum, nor topped up past it.
+pub spec fn adds_up(labor: Labor, minimum: Price) -> Bool {
+  extras = labor.at_height.sum(line => line.charge.amount.units)
+    + labor.openings.amount.units
+    + labor.corners.amount.units
+  labor.total.units == labor.laying.amount.units + extras + labor.top_up.units
+    and labor.total >= minimum
+    and (labor.top_up == 0 or (labor.top_up > 0 and labor.total == minimum))
 }

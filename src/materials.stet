@@ -35,6 +35,8 @@ const liters_in_cubic_meter = 1000
 
 // Takes the totals of the whole job, so that nothing is rounded up to a pack more than once.
 pub fn Materials.order(self, bricks: Int, mortar: Liters) -> Order {
+  claim if succeeds { is_right_order(self, bricks, mortar, result) }
+
   brick_order = @bricks.order(bricks)
   var total = brick_order.packs.cost, ingredients = List<IngredientOrder>()
   for name, ingredient in @mortar.ingredients {
@@ -77,4 +79,46 @@ fn whole_with(waste: Waste) -> Int { checked.plus(hundred_percent, waste.units) 
 fn packs_to_hold(amount: Int, pack_size: Positive, price: Price) -> Packs {
   count = amount.ceil_div(pack_size)
   Packs { count, price, cost: money.times(price, count) }
+}
+
+// Each material has the fewest packs that cover the whole job and its waste, and only those are
+// charged for.
+pub spec fn is_right_order(
+  materials: Materials,
+  bricks: Int,
+  mortar: Liters,
+  order: Order,
+) -> Bool {
+  supply = materials.bricks
+  names = materials.mortar.ingredients.keys()
+  is_fewest(
+    order.bricks.packs,
+    supply.pack_size * 1000,
+    bricks * (1000 + supply.waste_percent.units),
+    supply.pack_price,
+  )
+    and order.mortar.size == names.size
+    and (every at in 0..names.size {
+      is_right_ingredient(materials.mortar, names[at], mortar, order.mortar[at])
+    })
+    and order.total.units
+      == order.bricks.packs.cost.units + order.mortar.sum(line => line.packs.cost.units)
+}
+
+spec fn is_right_ingredient(
+  supply: MortarSupply,
+  name: Text,
+  mortar: Liters,
+  line: IngredientOrder,
+) -> Bool {
+  ingredient = supply.ingredients.get(name) else return false
+  needed = mortar.units * ingredient.kg_per_m3 * (1000 + supply.waste_percent.units)
+  line.name == name
+    and is_fewest(line.packs, ingredient.pack_kg.units * 1_000_000, needed, ingredient.pack_price)
+}
+
+// `pack` and `needed` are scaled up alike, so that neither has been rounded.
+spec fn is_fewest(packs: Packs, pack: Int, needed: Int, price: Price) -> Bool {
+  (packs.count - 1) * pack < needed <= packs.count * pack
+    and packs.cost.units == packs.count * price.units
 }

@@ -2,6 +2,7 @@
 import ./buildable
 import ./corners
 import ./cuts
+import ./exact
 import ./job { Job }
 import ./labor { Labor }
 import ./masonry { Liters, Millimeters }
@@ -21,6 +22,12 @@ pub data Quote {
 pub data WallSummary { name: Text, courses: Int, built_height: Millimeters, cuts: Int }
 
 pub fn quote(job: Job) -> Quote {
+  claim if succeeds { result.bricks == exact.bricks(job, 0, 0) }
+  claim if succeeds { exact.is_right_labor(job, result.labor) }
+
+  // Height never lowers the price of a course.
+  claim if succeeds { result.labor.at_height.all(line => line.charge.amount >= 0) }
+
   claim if succeeds {
     materials.is_right_order(job.materials, result.bricks, result.mortar, result.materials)
   }

@@ -1,5 +1,6 @@
 // Prices the bricklayer's work.
 import ./checked
+import ./exact
 import ./job { Job }
 import ./masonry { Distance }
 import ./measure { Scope }
@@ -22,21 +23,33 @@ pub data HeightCharge { above: Distance, charge: Charge }
 
 // The job has to be one that can be built.
 internal fn price(job: Job) -> Labor {
+  claim if succeeds { exact.is_right_labor(job, result) }
+  claim if succeeds { result.at_height.all(line => line.charge.amount >= 0) }
   claim if succeeds { adds_up(result, job.rates.minimum_day_charge) }
 
   laying = per_thousand(paid_bricks_above(job, 0), job.rates.per_thousand_bricks)
-  at_height = job.rates.at_height.map(rate => height_charge(job, rate))
   openings = per_item(job.opening_count(), job.rates.per_opening)
   corners = per_item(job.corners.size, job.rates.per_corner)
 
   var earned = money.plus(laying.amount, money.plus(openings.amount, corners.amount))
-  for line in at_height { earned = money.plus(earned, line.charge.amount) }
+  var at_height = List<HeightCharge>()
+  for rate in job.rates.at_height {
+    line = height_charge(job, rate)
+    earned = money.plus(earned, line.charge.amount)
+    at_height.push(line)
+  }
 
   total = max(earned, job.rates.minimum_day_charge)
   Labor { laying, at_height, openings, corners, top_up: total - earned, total }
 }
 
 fn height_charge(job: Job, rate: HeightRate) -> HeightCharge {
+  claim if succeeds {
+    result.charge.amount.units == exact.pay(job, rate.above.units, rate.extra_per_thousand.units)
+  }
+
+  claim if succeeds { result.charge.amount >= 0 }
+
   charge = per_thousand(paid_bricks_above(job, rate.above), rate.extra_per_thousand)
   HeightCharge { above: rate.above, charge }
 }

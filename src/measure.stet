@@ -5,6 +5,7 @@
 // standard bricks come to exactly four.
 import ./checked
 import ./corners
+import ./exact
 import ./job { Corner, Job, Opening, Wall }
 import ./masonry { Area, Masonry }
 
@@ -17,6 +18,12 @@ pub data Scope {
 // Counts the bricks in a job that can be built. Fractions of a brick are added up before they're
 // rounded.
 internal fn bricks(job: Job, scope: Scope) -> Int {
+  claim if succeeds {
+    result == exact.bricks(job, scope.level, scope.threshold.units)
+  }
+
+  claim if succeeds { result >= 0 }
+
   var area = 0
   for _, wall in job.walls {
     area = checked.plus(area, wall_area(job.masonry, wall, scope))
@@ -29,6 +36,8 @@ internal fn bricks(job: Job, scope: Scope) -> Int {
 fn Scope.height_within(self, bottom: Int, top: Int) -> Int { max(top - max(bottom, @level), 0) }
 
 fn wall_area(masonry: Masonry, wall: Wall, scope: Scope) -> Int {
+  claim result == exact.wall_area(masonry, wall, scope.level, scope.threshold.units)
+
   length = wall.length.units + masonry.joints.perpend.units
   solid = length * scope.height_within(0, masonry.built_height(wall.height))
   solid - wall.openings.sum(opening => opening_area(masonry, wall, opening, scope))
@@ -37,6 +46,8 @@ fn wall_area(masonry: Masonry, wall: Wall, scope: Scope) -> Int {
 // An opening in the middle of a wall splits each course in two, and both parts are measured one
 // joint longer. So a doorway of 910 mm takes the place of exactly four standard bricks.
 fn opening_area(masonry: Masonry, wall: Wall, opening: Opening, scope: Scope) -> Int {
+  claim result == exact.opening_area(masonry, wall, opening, scope.level, scope.threshold.units)
+
   if not opening.is_larger_than(scope.threshold) { return 0 }
 
   joint = masonry.joints.perpend.units
@@ -48,6 +59,8 @@ fn opening_area(masonry: Masonry, wall: Wall, opening: Opening, scope: Scope) ->
 // In each course, one wall runs through the corner. The other stops short of it by the first one's
 // thickness and a joint, and this is the area that it doesn't have.
 fn corner_area(job: Job, corner: Corner, scope: Scope) -> Int {
+  claim if succeeds { result == exact.corner_area(job, corner, scope.level) }
+
   width = job.masonry.thickness().units + job.masonry.joints.perpend.units
   width * scope.height_within(0, corners.shared_height(job, corner))
 }

@@ -5,6 +5,11 @@ import ./masonry { Masonry }
 import ./problem { OpeningFault, Problem }
 
 pub fn check(job: Job) {
+  claim if succeeds { has_each_corner_once(job.corners) }
+  claim if succeeds {
+    every _, wall in job.walls { has_sound_openings(job.masonry, wall) }
+  }
+
   if job.walls.is_empty() { fail Problem.no_walls }
   if not suits_bond(job.masonry) { fail Problem.brick_too_wide }
   check_corners(job.corners)
@@ -18,19 +23,21 @@ fn suits_bond(masonry: Masonry) -> Bool {
 }
 
 fn check_corners(list: [Corner]) {
-  // No corner is entered twice, even with its walls the other way around.
-  claim if succeeds {
-    every later in 0..list.size {
-      every earlier in 0..later {
-        not joins(list[earlier], list[later].end_of, list[later].start_of)
-      }
-    }
-  }
+  claim if succeeds { has_each_corner_once(list) }
 
   for at, corner in list {
     if corner.end_of == corner.start_of { fail Problem.corner_with_itself(corner.end_of) }
     if list[..at].find_where(other => clash(corner, other)) is some(earlier) {
       fail Problem.corners_clash(earlier + 1, at + 1)
+    }
+  }
+}
+
+// No corner is entered twice, even with its walls the other way around.
+pub spec fn has_each_corner_once(list: [Corner]) -> Bool {
+  every later in 0..list.size {
+    every earlier in 0..later {
+      not joins(list[earlier], list[later].end_of, list[later].start_of)
     }
   }
 }
@@ -46,6 +53,8 @@ fn clash(a: Corner, b: Corner) -> Bool {
 }
 
 fn check_wall(masonry: Masonry, name: Str, wall: Wall, ends: Ends) {
+  claim if succeeds { has_sound_openings(masonry, wall) }
+
   corner_count = [ends.start, ends.end].count(height => height > 0)
   if wall.length < masonry.thickness() * corner_count { fail Problem.too_short_for_corners(name) }
 
@@ -58,6 +67,21 @@ fn check_wall(masonry: Masonry, name: Str, wall: Wall, ends: Ends) {
       fail Problem.bad_opening(name, at + 1, :overlaps(earlier + 1))
     }
   }
+}
+
+// Each opening is wider than a joint, lies inside the wall and is apart from the others.
+pub spec fn has_sound_openings(masonry: Masonry, wall: Wall) -> Bool {
+  every at, opening in wall.openings {
+    opening.width > masonry.joints.perpend
+      and opening.from_start + opening.width <= wall.length
+      and opening.sill + opening.height <= wall.height
+      and every earlier in 0..at { are_apart(opening, wall.openings[earlier]) }
+  }
+}
+
+spec fn are_apart(a: Opening, b: Opening) -> Bool {
+  max(a.from_start, b.from_start) >= min(a.from_start + a.width, b.from_start + b.width)
+    or max(a.sill, b.sill) >= min(a.sill + a.height, b.sill + b.height)
 }
 
 fn placement_fault(masonry: Masonry, wall: Wall, ends: Ends, opening: Opening) -> OpeningFault? {

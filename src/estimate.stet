@@ -22,6 +22,11 @@ pub data Quote {
 pub data WallSummary { name: Text, courses: Int, built_height: Millimeters, cuts: Int }
 
 pub fn quote(job: Job) -> Quote {
+  claim if succeeds { buildable.has_each_corner_once(job.corners) }
+  claim if succeeds {
+    every _, wall in job.walls { buildable.has_sound_openings(job.masonry, wall) }
+  }
+
   claim if succeeds { result.bricks == exact.bricks(job, 0, 0) }
   claim if succeeds { exact.is_right_labor(job, result.labor) }
 

@@ -1,0 +1,109 @@
+// Rules that compare the quotes for two jobs. Each function quotes a job, adds one thing to it and
+// quotes it again. Nothing calls them, since they're only here for their claims.
+import ./estimate { quote }
+import ./exact
+import ./job { Corner, Job, Opening, Wall }
+import ./masonry { Masonry }
+
+// Any opening leaves less brickwork, and never takes more bricks. One that has room for a brick and
+// the joints around it takes fewer.
+pub fn every_opening_saves_bricks(job: Job, name: Text, opening: Opening) -> ProofOnly<Bool> {
+  require job.walls.has(name)
+  claim if succeeds { result }
+
+  opened = with_opening(job, name, opening)
+  (before, after) = (quote(job), quote(opened))
+  spec inside = (opening.width.units - job.masonry.joints.perpend.units) * opening.height.units
+  prove opening.width > job.masonry.joints.perpend by {
+    prove opened.walls[name].openings[job.walls[name].openings.size] == opening
+  }
+
+  proof opening_covers_its_inside(job.masonry, job.walls[name], opening)
+  prove exact.area(opened, 0, 0) <= exact.area(job, 0, 0) - inside
+  proof less_area_takes_fewer_bricks(job, opened)
+  proof_only(
+    exact.area(opened, 0, 0) < exact.area(job, 0, 0)
+      and after.bricks <= before.bricks
+      and (inside < exact.brick_area(job.masonry) or after.bricks < before.bricks)
+  )
+}
+
+// An opening that doesn't exceed the threshold takes nothing off the labor.
+pub fn small_opening_keeps_labor(job: Job, name: Text, opening: Opening) -> Bool {
+  require job.walls.has(name)
+  require opening.width.units * opening.height.units <= job.rates.opening_threshold_m2.units
+  claim if succeeds { result }
+
+  opened = with_opening(job, name, opening)
+  (before, after) = (quote(job).labor, quote(opened).labor)
+  spec threshold = job.rates.opening_threshold_m2.units
+  prove every level: Int {
+    exact.area(opened, level, threshold) == exact.area(job, level, threshold)
+  }
+
+  prove every height: Int, rate: Int {
+    exact.pay(opened, height, rate) == exact.pay(job, height, rate)
+  }
+
+  spec extras = before.at_height.map(line => line.charge.amount.units)
+  prove after.at_height.map(line => line.charge.amount.units) == extras
+  prove after.at_height.sum(line => line.charge.amount.units) == extras.sum()
+  prove before.at_height.sum(line => line.charge.amount.units) == extras.sum()
+  prove after.openings.amount >= before.openings.amount
+  after.laying.amount == before.laying.amount and after.total >= before.total
+}
+
+// Joining two walls takes the corner off the brickwork exactly once, and never adds bricks.
+pub fn corner_comes_off_once(job: Job, corner: Corner) -> ProofOnly<Bool> {
+  claim if succeeds { result }
+
+  joined = Job { ..job, corners: job.corners + [corner] }
+  (before, after) = (quote(job), quote(joined))
+  prove exact.corner_area(job, corner, 0) >= 0
+  prove exact.area(joined, 0, 0) == exact.area(job, 0, 0) - exact.corner_area(job, corner, 0)
+  proof less_area_takes_fewer_bricks(job, joined)
+  proof_only(
+    exact.area(joined, 0, 0) == exact.area(job, 0, 0) - exact.corner_area(job, corner, 0)
+      and after.bricks <= before.bricks
+      and after.labor.corners.amount.units
+        == before.labor.corners.amount.units + job.rates.per_corner.units
+  )
+}
+
+fn with_opening(job: Job, name: Text, opening: Opening) -> Job {
+  require job.walls.has(name)
+  claim identical(result, Job { ..job, walls: result.walls })
+  claim result.walls.has(name)
+    and result.walls[name].openings == job.walls[name].openings + [opening]
+  claim every level: Int, threshold: Int {
+    exact.area(result, level, threshold)
+      == exact.area(job, level, threshold)
+        - exact.opening_area(job.masonry, job.walls[name], opening, level, threshold)
+  }
+
+  claim result.walls.values().sum(wall => wall.openings.size)
+    == job.walls.values().sum(wall => wall.openings.size) + 1
+
+  var opened = job
+  opened.walls[name].openings.push(opening)
+  opened
+}
+
+proof fn less_area_takes_fewer_bricks(job: Job, less: Job) {
+  require less.masonry == job.masonry
+
+  spec saved = exact.area(job, 0, 0) - exact.area(less, 0, 0)
+  claim if saved >= 0 { exact.bricks(less, 0, 0) <= exact.bricks(job, 0, 0) }
+  claim if saved >= exact.brick_area(job.masonry) {
+    exact.bricks(less, 0, 0) < exact.bricks(job, 0, 0)
+  }
+}
+
+proof fn opening_covers_its_inside(masonry: Masonry, wall: Wall, opening: Opening) {
+  require opening.width > masonry.joints.perpend
+
+  spec inside = (opening.width.units - masonry.joints.perpend.units) * opening.height.units
+  claim exact.opening_area(masonry, wall, opening, 0, 0) >= inside > 0
+
+  prove exact.built(masonry, wall.height.units) >= wall.height.units
+}

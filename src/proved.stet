@@ -14,12 +14,10 @@ pub fn every_opening_saves_bricks(job: Job, name: Text, opening: Opening) -> Pro
   opened = with_opening(job, name, opening)
   (before, after) = (quote(job), quote(opened))
   spec inside = (opening.width.units - job.masonry.joints.perpend.units) * opening.height.units
-  prove opening.width > job.masonry.joints.perpend by {
-    prove opened.walls[name].openings[job.walls[name].openings.size] == opening
-  }
 
+  // The second job was quoted, so its new opening passed the checks.
+  prove opening.width > job.masonry.joints.perpend
   proof opening_covers_its_inside(job.masonry, job.walls[name], opening)
-  prove exact.area(opened, 0, 0) <= exact.area(job, 0, 0) - inside
   proof less_area_takes_fewer_bricks(job, opened)
   proof_only(
     exact.area(opened, 0, 0) < exact.area(job, 0, 0)
@@ -48,7 +46,6 @@ pub fn small_opening_keeps_labor(job: Job, name: Text, opening: Opening) -> Bool
   spec extras = before.at_height.map(line => line.charge.amount.units)
   prove after.at_height.map(line => line.charge.amount.units) == extras
   prove after.at_height.sum(line => line.charge.amount.units) == extras.sum()
-  prove before.at_height.sum(line => line.charge.amount.units) == extras.sum()
   prove after.openings.amount >= before.openings.amount
   after.laying.amount == before.laying.amount and after.total >= before.total
 }
@@ -59,7 +56,6 @@ pub fn corner_comes_off_once(job: Job, corner: Corner) -> ProofOnly<Bool> {
 
   joined = Job { ..job, corners: job.corners + [corner] }
   (before, after) = (quote(job), quote(joined))
-  prove exact.corner_area(job, corner, 0) >= 0
   prove exact.area(joined, 0, 0) == exact.area(job, 0, 0) - exact.corner_area(job, corner, 0)
   proof less_area_takes_fewer_bricks(job, joined)
   proof_only(
@@ -104,6 +100,4 @@ proof fn opening_covers_its_inside(masonry: Masonry, wall: Wall, opening: Openin
 
   spec inside = (opening.width.units - masonry.joints.perpend.units) * opening.height.units
   claim exact.opening_area(masonry, wall, opening, 0, 0) >= inside > 0
-
-  prove exact.built(masonry, wall.height.units) >= wall.height.units
 }

@@ -1,4 +1,98 @@
 # Bricklayer's wall estimate
 
-A library that prices brick walls, with a small command that drives it. examples/ has a job and what
-the command prints for it.
+A library that prices brick walls, with a small command that drives it. Give it your walls,
+openings, brick and joint sizes, bond and rates. It counts the courses, bricks, cuts and mortar,
+adds waste, rounds the materials up to packs, and returns a quote.
+
+## The command
+
+    stet build
+    tmp/main examples/garden-wall.json
+
+That prints:
+
+    Wall    Courses  Built height  Cuts
+    street       24      1,800 mm    62
+    side         14      1,050 mm    14
+
+    The walls take 1,664 bricks and 635.1 liters of mortar.
+
+      Bricks          1,748 with waste: 5 packs of 400 at 310.00       1,550.00
+      Cement          209.6 kg with waste: 9 packs of 25 kg at 6.50       58.50
+      Sand            1,048 kg with waste: 2 packs of 850 kg at 55.00    110.00
+    Materials                                                          1,718.50
+
+      Laying          1,668 bricks at 600.00 per 1,000                 1,000.80
+      Above 1,500 mm  208 bricks at 100.00 per 1,000                      20.80
+      Openings        2 at 25.00                                          50.00
+      Corners         1 at 30.00                                          30.00
+    Labor                                                              1,101.60
+
+    Total                                                              2,820.10
+
+With no file, it reads standard input. It exits with 1 if it refuses the job, and says why, with 2
+if the command line is wrong or the file can't be read, and with 3 if the output can't be written.
+
+## The job
+
+Start from a copy of [garden-wall.json](examples/garden-wall.json) or
+[extension.json](examples/extension.json). Lengths are in **millimeters**, to one decimal place, and
+prices are in your own currency, with no tax added.
+
+| Field | What it holds |
+|-|-|
+| `masonry.brick`, `masonry.joints` | The brick's size, the `bed` joint under it and the `perpend` joint beside it. |
+| `masonry.bond` | `stretcher`, for a wall as thick as a brick is wide. `english`, `flemish`, `english_garden_wall` or `flemish_garden_wall`, for one as thick as a brick is long. |
+| `materials.bricks` | The waste in percent, and a pack's size and price. |
+| `materials.mortar` | The waste in percent. For each ingredient, the kilograms in a cubic meter of mortar, and a pack's weight and price. |
+| `rates.per_thousand_bricks` | Your rate for laying. |
+| `rates.at_height` | Optional. Each extra is charged on every course whose top is higher than its `above`. Extras add up, so a course that's above two of them earns both. |
+| `rates.per_opening`, `rates.per_corner` | An extra for each one. |
+| `rates.opening_threshold_m2` | Every opening comes off the bricks, but only one with more square meters than this comes off the labor. |
+| `rates.minimum_day_charge` | The least that the job's labor comes to. |
+| `walls` | Each wall by name. Measure its `length` along the outside, to the outside of any corner. Its `height` is rounded up to a whole course. |
+| a wall's `openings` | Optional. Each has a `width` and a `height`, is `from_start` along the wall, and has its `sill` above the wall's foot, which is 0 if it's left out. |
+| `corners` | Optional. Each joins the `end_of` one wall to the `start_of` another. If a wall butts into the side of another, measure it to that face, and list no corner. |
+
+[NOTES.md](NOTES.md) has the finer rules, and the questions that the brief left open.
+
+## The library
+
+`estimate.quote` takes a `Job` and returns a `Quote`, or fails with a `Problem`. It does no input or
+output. Build the job from the records in src/job.stet, or read it from JSON, as this module in src/
+would:
+
+```stet
+import ./estimate
+import ./job { Job }
+
+pub fn summary(source: [u8]) -> Text {
+  quote = estimate.quote(Job.from_json(source)) catch problem { return "No quote: {problem}" }
+  "{quote.bricks} bricks, {quote.total} in all"
+}
+```
+
+`report.text(quote)` lays a quote out as the command does.
+
+## What's proved, and what's tested
+
+These are **proved** of every quote that the library returns:
+
+- The bricks and the amount of each labor charge match the measurement that src/exact.stet writes out.
+- A corner comes off the brickwork once and earns one extra, and no corner is listed twice.
+- Adding an opening always leaves less brickwork, and never takes more bricks. If it has room for a
+  brick and the joints around it, it takes fewer.
+- An opening that doesn't exceed the threshold never lowers the labor.
+- Each material has the fewest packs that cover the whole job's quantity and its waste. The
+  quantity of mortar itself is only tested.
+- Labor is never below the minimum day charge, nor topped up past it, and the amounts add up to the
+  total.
+- Openings lie inside their walls, and don't overlap.
+
+It's **checked on every call** that no measured area is negative. Given that, it's proved that an
+extra for height never lowers a price.
+
+The rest is **only tested**: the courses and cuts shown for each wall, the counts shown beside each
+amount, the mortar, the other reasons for refusing a job, that a sound job isn't refused, reading
+the file and printing the quote. Whole quotes are compared with a slow model that draws the walls on
+a grid and lays each brick.

@@ -64,3 +64,17 @@ test "a job that can't be built is refused, with the reason" with scenarios {
       == refusal(`a corner names "side", which isn't a wall`)
   })
 }
+
+test "a fault in the corners, the brick or the totals is explained" with scenarios {
+  with_tool(() => {
+    expect run_changed(`"start_of": "side"`, `"start_of": "street"`)
+      == refusal(`wall "street" can't make a corner with itself`)
+    expect run_changed(`"corners": [`, `"corners": [{ "end_of": "side", "start_of": "street" }, `)
+      == refusal("corners 1 and 2 join the same two walls, or the same end of one")
+    expect run_changed("3590", "3.5") == refusal(`wall "side" is too short to hold its corners`)
+    expect run_changed("102.5", "110")
+      == refusal("a bond with headers needs a brick at least twice as long as it is wide")
+    expect run_changed("310", "90000000000000000")
+      == refusal("the job's totals are too large to work out")
+  })
+}

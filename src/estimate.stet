@@ -28,6 +28,11 @@ pub fn quote(job: Job) -> Quote {
   }
 
   claim if succeeds { result.bricks == exact.bricks(job, 0, 0) }
+  claim if succeeds {
+    result.mortar.units == exact.mortar(job.masonry, result.bricks)
+  }
+
+  claim if succeeds { exact.fills_walls(job, result.bricks, result.mortar.units) }
   claim if succeeds { exact.is_right_labor(job, result.labor) }
 
   // Height never lowers the price of a course.
@@ -45,6 +50,7 @@ pub fn quote(job: Job) -> Quote {
   buildable.check(job)
   bricks = measure.bricks(job, Scope {})
   mortar = job.masonry.mortar_to_lay(bricks)
+  proof exact.measured_quantities_fill_walls(job)
   order = job.materials.order(bricks, mortar)
   work = labor.price(job)
   total = money.plus(order.total, work.total)

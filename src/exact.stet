@@ -1,5 +1,5 @@
-// What a quote's bricks and labor should come to, in exact arithmetic. This is only for claims. It
-// shares no helper with the code, so that a slip in one can't change both.
+// What a quote's bricks, mortar and labor should come to, in exact arithmetic. This is only for
+// claims. It shares no helper with the code, so that a slip in one can't change both.
 //
 // Lengths are in tenths of a millimeter, areas in squares of those, and money in cents.
 import ./job { Corner, Job, Opening, Wall }
@@ -7,6 +7,14 @@ import ./labor { Labor }
 import ./masonry { Masonry }
 
 pub spec fn gauge(masonry: Masonry) -> Int { masonry.brick.height.units + masonry.joints.bed.units }
+
+spec fn leaves(masonry: Masonry) -> Int {
+  if masonry.bond is :stretcher { 1 } else { 2 }
+}
+
+pub spec fn thickness(masonry: Masonry) -> Int {
+  if masonry.bond is :stretcher { masonry.brick.width.units } else { masonry.brick.length.units }
+}
 
 pub spec fn built(masonry: Masonry, height: Int) -> Int {
   height.ceil_div(gauge(masonry)) * gauge(masonry)
@@ -41,10 +49,8 @@ pub spec fn wall_area(masonry: Masonry, wall: Wall, level: Int, threshold: Int) 
 pub spec fn corner_area(job: Job, corner: Corner, level: Int) -> Int {
   first = job.walls.get(corner.end_of) else return 0
   second = job.walls.get(corner.start_of) else return 0
-  brick = job.masonry.brick
-  thickness = if job.masonry.bond is :stretcher { brick.width } else { brick.length }
   top = built(job.masonry, min(first.height.units, second.height.units))
-  (thickness.units + job.masonry.joints.perpend.units) * rise(0, top, level)
+  (thickness(job.masonry) + job.masonry.joints.perpend.units) * rise(0, top, level)
 }
 
 // The brickwork above `level`, less the openings that exceed `threshold` and each corner once.
@@ -59,8 +65,33 @@ pub spec fn brick_area(masonry: Masonry) -> Int {
 }
 
 pub spec fn bricks(job: Job, level: Int, threshold: Int) -> Int {
-  leaves = if job.masonry.bond is :stretcher { 1 } else { 2 }
-  (area(job, level, threshold) * leaves).ceil_div(brick_area(job.masonry))
+  (area(job, level, threshold) * leaves(job.masonry)).ceil_div(brick_area(job.masonry))
+}
+
+// A liter is a cube of 100 mm, and Liters count in tenths.
+spec fn deciliter() -> Int { 1000 * 1000 * 1000 / 10 }
+
+// The mortar that goes with the face of one stretcher, joint by joint. The code gets there another
+// way, by taking the bricks out of the wall's volume.
+spec fn joints_volume(masonry: Masonry) -> Int {
+  (length, height) = (masonry.brick.length.units, masonry.brick.height.units)
+  (bed, perpend) = (masonry.joints.bed.units, masonry.joints.perpend.units)
+  between_leaves = thickness(masonry) - leaves(masonry) * masonry.brick.width.units
+  (length + perpend) * bed * thickness(masonry)
+    + perpend * height * thickness(masonry)
+    + length * height * between_leaves
+}
+
+// The mortar for `count` bricks, in tenths of a liter. That face has a brick in each leaf.
+pub spec fn mortar(masonry: Masonry, count: Int) -> Int {
+  (count * joints_volume(masonry)).ceil_div(leaves(masonry) * deciliter())
+}
+
+// Nothing runs out before the walls are up: between them, the bricks and the mortar fill them.
+pub spec fn fills_walls(job: Job, count: Int, deciliters: Int) -> Bool {
+  brick = job.masonry.brick
+  clay = count * brick.length.units * brick.width.units * brick.height.units
+  clay + deciliters * deciliter() >= area(job, 0, 0) * thickness(job.masonry)
 }
 
 // What the courses whose tops are above `height` earn, at `rate` for a thousand bricks.
@@ -80,4 +111,21 @@ pub spec fn is_right_labor(job: Job, labor: Labor) -> Bool {
     })
     and labor.openings.amount.units == openings * rates.per_opening.units
     and labor.corners.amount.units == job.corners.size * rates.per_corner.units
+}
+
+pub proof fn measured_quantities_fill_walls(job: Job) {
+  spec count = bricks(job, 0, 0)
+  spec deciliters = mortar(job.masonry, count)
+  claim fills_walls(job, count, deciliters)
+
+  spec masonry = job.masonry
+  spec clay = masonry.brick.length.units * masonry.brick.width.units * masonry.brick.height.units
+  prove joints_volume(masonry) + leaves(masonry) * clay == brick_area(masonry) * thickness(masonry)
+  multiply_both_sides(
+    joints_volume(masonry) + leaves(masonry) * clay,
+    brick_area(masonry) * thickness(masonry),
+    count,
+  )
+  mul_monotonic(area(job, 0, 0) * leaves(masonry), count * brick_area(masonry), thickness(masonry))
+  prove deciliters * leaves(masonry) * deciliter() >= count * joints_volume(masonry)
 }

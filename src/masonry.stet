@@ -4,6 +4,7 @@
 // millimeter. So nothing is rounded unless the code says so.
 import ./bond { Bond }
 import ./checked
+import ./exact
 
 pub type Millimeters = Decimal(1)
 pub type Liters = Decimal(1)
@@ -59,6 +60,8 @@ pub fn Masonry.bricks_to_fill(self, area: Int) -> Int {
 
 // Mortar fills all of the wall that isn't brick, including the joint between two leaves.
 pub fn Masonry.mortar_to_lay(self, bricks: Int) -> Liters {
+  claim if succeeds { result.units == exact.mortar(self, bricks) }
+
   // These are the volumes behind the face of one stretcher, where each leaf has one brick.
   wall = checked.times(@pitch() * @gauge(), @thickness().units)
   clay = checked.times(@brick.length.units * @brick.height.units, @brick.width.units * @bond.leaves)

@@ -78,14 +78,18 @@ pub fn summary(source: [u8]) -> Text {
 
 These are **proved** of every quote that the library returns:
 
-- The bricks and the amount of each labor charge match the measurement that src/exact.stet writes out.
+- Each wall is listed with the fewest courses that reach its height, and the height that they come to.
+- The bricks match the measurement that src/exact.stet writes out.
+- Each labor charge has the count from that measurement, your own rate and the amount that the two
+  come to. An extra for height has the height that you entered for it.
 - The liters of mortar are the volume of those bricks' joints, rounded up to 0.1 liter. Between
   them, the bricks and the mortar fill the measured walls.
 - A corner comes off the brickwork once and earns one extra, and no corner is listed twice.
 - Adding an opening always leaves less brickwork, and never takes more bricks. If it has room for a
   brick and the joints around it, it takes fewer.
 - An opening that doesn't exceed the threshold never lowers the labor.
-- Each material has the fewest packs that cover the whole job's quantity and its waste.
+- Each material has the fewest packs that cover the whole job's quantity and its waste. Its line
+  has that quantity with waste, the pack's size and price as you entered them, and what the packs cost.
 - Labor is never below the minimum day charge, nor topped up past it, and the amounts add up to the
   total.
 - Openings lie inside their walls, and don't overlap.
@@ -93,7 +97,7 @@ These are **proved** of every quote that the library returns:
 It's **checked on every call** that no measured area is negative. Given that, it's proved that an
 extra for height never lowers a price.
 
-The rest is **only tested**: the courses and cuts shown for each wall, the counts shown beside each
-amount, the other reasons for refusing a job, that a sound job isn't refused, reading
+The rest is **only tested**: the cuts shown for each wall,
+the other reasons for refusing a job, that a sound job isn't refused, reading
 the file and printing the quote. Whole quotes are compared with a slow model that draws the walls on
 a grid and lays each brick.

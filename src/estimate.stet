@@ -27,6 +27,7 @@ pub fn quote(job: Job) -> Quote {
     every _, wall in job.walls { buildable.has_sound_openings(job.masonry, wall) }
   }
 
+  claim if succeeds { are_right_summaries(job, result.walls) }
   claim if succeeds { result.bricks == exact.bricks(job, 0, 0) }
   claim if succeeds {
     result.mortar.units == exact.mortar(job.masonry, result.bricks)
@@ -58,6 +59,8 @@ pub fn quote(job: Job) -> Quote {
 }
 
 fn summarize_walls(job: Job) -> List<WallSummary> {
+  claim if succeeds { are_right_summaries(job, result) }
+
   ends = corners.ends_by_wall(job)
   job.walls.map((name, wall) => WallSummary {
     name,
@@ -65,4 +68,15 @@ fn summarize_walls(job: Job) -> List<WallSummary> {
     built_height: Millimeters.units(job.masonry.built_height(wall.height)),
     cuts: cuts.count(job.masonry, wall, ends[name]),
   })
+}
+
+// Each wall is listed in the order in which it was entered, with the fewest courses that reach its
+// height, and the height that those come to. This says nothing about its cuts.
+spec fn are_right_summaries(job: Job, summaries: [WallSummary]) -> Bool {
+  gauge = exact.gauge(job.masonry)
+  summaries.size == job.walls.size and every at, wall in job.walls.entry_list() {
+    summaries[at].name == wall.key
+      and summaries[at].courses == wall.value.height.units.ceil_div(gauge)
+      and summaries[at].built_height.units == summaries[at].courses * gauge
+  }
 }

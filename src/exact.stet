@@ -3,8 +3,10 @@
 //
 // Lengths are in tenths of a millimeter, areas in squares of those, and money in cents.
 import ./job { Corner, Job, Opening, Wall }
-import ./labor { Labor }
+import ./labor { Charge, HeightCharge, Labor }
 import ./masonry { Masonry }
+import ./money { Price }
+import ./rates { HeightRate }
 
 pub spec fn gauge(masonry: Masonry) -> Int { masonry.brick.height.units + masonry.joints.bed.units }
 
@@ -94,23 +96,35 @@ pub spec fn fills_walls(job: Job, count: Int, deciliters: Int) -> Bool {
   clay + deciliters * deciliter() >= area(job, 0, 0) * thickness(job.masonry)
 }
 
-// What the courses whose tops are above `height` earn, at `rate` for a thousand bricks.
-pub spec fn pay(job: Job, height: Int, rate: Int) -> Int {
-  level = height - height % gauge(job.masonry)
-  (bricks(job, level, job.rates.opening_threshold_m2.units) * rate).ceil_div(1000)
+// The bricks that earn labor in the courses whose tops are above `height`.
+pub spec fn paid_bricks(job: Job, height: Int) -> Int {
+  bricks(job, height - height % gauge(job.masonry), job.rates.opening_threshold_m2.units)
+}
+
+// Each of these says that a line shows the count and the rate, and the amount that they come to.
+spec fn is_per_thousand(charge: Charge, count: Int, rate: Price) -> Bool {
+  charge.count == count
+    and charge.rate == rate
+    and charge.amount.units == (count * rate.units).ceil_div(1000)
+}
+
+spec fn is_per_item(charge: Charge, count: Int, rate: Price) -> Bool {
+  charge.count == count and charge.rate == rate and charge.amount.units == count * rate.units
+}
+
+pub spec fn is_right_extra(job: Job, rate: HeightRate, line: HeightCharge) -> Bool {
+  line.above == rate.above
+    and is_per_thousand(line.charge, paid_bricks(job, rate.above.units), rate.extra_per_thousand)
 }
 
 pub spec fn is_right_labor(job: Job, labor: Labor) -> Bool {
   rates = job.rates
   openings = job.walls.values().sum(wall => wall.openings.size)
-  labor.laying.amount.units == pay(job, 0, rates.per_thousand_bricks.units)
+  is_per_thousand(labor.laying, paid_bricks(job, 0), rates.per_thousand_bricks)
     and labor.at_height.size == rates.at_height.size
-    and (every at, rate in rates.at_height {
-      labor.at_height[at].charge.amount.units
-        == pay(job, rate.above.units, rate.extra_per_thousand.units)
-    })
-    and labor.openings.amount.units == openings * rates.per_opening.units
-    and labor.corners.amount.units == job.corners.size * rates.per_corner.units
+    and (every at, rate in rates.at_height { is_right_extra(job, rate, labor.at_height[at]) })
+    and is_per_item(labor.openings, openings, rates.per_opening)
+    and is_per_item(labor.corners, job.corners.size, rates.per_corner)
 }
 
 pub proof fn measured_quantities_fill_walls(job: Job) {

@@ -44,10 +44,7 @@ internal fn price(job: Job) -> Labor {
 }
 
 fn height_charge(job: Job, rate: HeightRate) -> HeightCharge {
-  claim if succeeds {
-    result.charge.amount.units == exact.pay(job, rate.above.units, rate.extra_per_thousand.units)
-  }
-
+  claim if succeeds { exact.is_right_extra(job, rate, result) }
   claim if succeeds { result.charge.amount >= 0 }
 
   charge = per_thousand(paid_bricks_above(job, rate.above), rate.extra_per_thousand)

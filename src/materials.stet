@@ -49,6 +49,8 @@ pub fn Materials.order(self, bricks: Int, mortar: Liters) -> Order {
 }
 
 fn BrickSupply.order(self, bricks: Int) -> BrickOrder {
+  claim if succeeds { is_right_brick_order(self, bricks, result) }
+
   with_waste = checked.scale_up(bricks, whole_with(@waste_percent), hundred_percent)
   BrickOrder {
     with_waste,
@@ -82,27 +84,29 @@ fn packs_to_hold(amount: Int, pack_size: Positive, price: Price) -> Packs {
 }
 
 // Each material has the fewest packs that cover the whole job and its waste, and only those are
-// charged for.
+// charged for. Its line shows the quantity with waste, and the pack's size and price as entered.
 pub spec fn is_right_order(
   materials: Materials,
   bricks: Int,
   mortar: Liters,
   order: Order,
 ) -> Bool {
-  supply = materials.bricks
   names = materials.mortar.ingredients.keys()
-  is_fewest(
-    order.bricks.packs,
-    supply.pack_size * 1000,
-    bricks * (1000 + supply.waste_percent.units),
-    supply.pack_price,
-  )
+  is_right_brick_order(materials.bricks, bricks, order.bricks)
     and order.mortar.size == names.size
     and (every at in 0..names.size {
       is_right_ingredient(materials.mortar, names[at], mortar, order.mortar[at])
     })
     and order.total.units
       == order.bricks.packs.cost.units + order.mortar.sum(line => line.packs.cost.units)
+}
+
+spec fn is_right_brick_order(supply: BrickSupply, bricks: Int, line: BrickOrder) -> Bool {
+  needed = bricks * (1000 + supply.waste_percent.units)
+  is_fewest(line.with_waste, 1000, needed)
+    and line.pack_size == supply.pack_size
+    and is_fewest(line.packs.count, supply.pack_size * 1000, needed)
+    and is_priced_at(line.packs, supply.pack_price)
 }
 
 spec fn is_right_ingredient(
@@ -114,11 +118,17 @@ spec fn is_right_ingredient(
   ingredient = supply.ingredients.get(name) else return false
   needed = mortar.units * ingredient.kg_per_m3 * (1000 + supply.waste_percent.units)
   line.name == name
-    and is_fewest(line.packs, ingredient.pack_kg.units * 1_000_000, needed, ingredient.pack_price)
+    and is_fewest(line.with_waste.units, 1_000_000, needed)
+    and line.pack_kg == ingredient.pack_kg
+    and is_fewest(line.packs.count, ingredient.pack_kg.units * 1_000_000, needed)
+    and is_priced_at(line.packs, ingredient.pack_price)
 }
 
-// `pack` and `needed` are scaled up alike, so that neither has been rounded.
-spec fn is_fewest(packs: Packs, pack: Int, needed: Int, price: Price) -> Bool {
-  (packs.count - 1) * pack < needed <= packs.count * pack
-    and packs.cost.units == packs.count * price.units
+// `size` and `needed` are scaled up alike, so that neither has been rounded.
+spec fn is_fewest(count: Int, size: Int, needed: Int) -> Bool {
+  (count - 1) * size < needed <= count * size
+}
+
+spec fn is_priced_at(packs: Packs, price: Price) -> Bool {
+  packs.price == price and packs.cost.units == packs.count * price.units
 }

@@ -39,8 +39,8 @@ pub fn small_opening_keeps_labor(job: Job, name: Text, opening: Opening) -> Bool
     exact.area(opened, level, threshold) == exact.area(job, level, threshold)
   }
 
-  prove every height: Int, rate: Int {
-    exact.pay(opened, height, rate) == exact.pay(job, height, rate)
+  prove every height: Int {
+    exact.paid_bricks(opened, height) == exact.paid_bricks(job, height)
   }
 
   spec extras = before.at_height.map(line => line.charge.amount.units)

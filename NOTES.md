@@ -10,6 +10,9 @@ SPEC.md is a short brief, so these were decided without the owner.
 - **Can an opening that is smaller than a brick reduce the bricks needed?** It reduces the
   brickwork, which is rounded up to whole bricks once for the job, so the count may not move.
 - **Are cuts charged?** No. The brief names extra rates only for openings, corners and height.
+- **Do walls that form a ring have to close at right angles?** No. A job doesn't say which way a
+  corner turns, so its plan isn't checked. A ring of three walls is priced as if its corners were
+  square, and so is a room whose opposite walls differ in length.
 
 ## Rules that must always hold
 1. I never buy bricks for, or charge for, the same corner twice.

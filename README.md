@@ -84,7 +84,7 @@ These are **proved** of every quote that the library returns:
   come to. An extra for height has the height that you entered for it.
 - The liters of mortar are the volume of those bricks' joints, rounded up to 0.1 liter. Between
   them, the bricks and the mortar fill the measured walls.
-- A corner comes off the brickwork once and earns one extra, and no corner is listed twice.
+- A corner comes off the brickwork once and earns one extra.
 - Adding an opening always leaves less brickwork, and never takes more bricks. If it has room for a
   brick and the joints around it, it takes fewer.
 - An opening that doesn't exceed the threshold never lowers the labor.
@@ -92,12 +92,21 @@ These are **proved** of every quote that the library returns:
   has that quantity with waste, the pack's size and price as you entered them, and what the packs cost.
 - Labor is never below the minimum day charge, nor topped up past it, and the amounts add up to the
   total.
-- Openings lie inside their walls, and don't overlap.
+
+It's also proved that a job is refused if it has any of these faults, which src/sound.stet defines:
+
+- no walls, or a brick that's too wide for its bond
+- a corner that names an unknown wall, joins a wall to itself or is listed twice
+- two corners at one end of a wall, or a wall that's too short for its corners
+- an opening that leaves its wall, overlaps another, is no wider than a joint or cuts into a corner
+
+The reason given is a fault that the job has, in the wall, opening or corners that it names. A job
+with none of them can only be refused as too large.
 
 It's **checked on every call** that no measured area is negative. Given that, it's proved that an
 extra for height never lowers a price.
 
 The rest is **only tested**: the cuts shown for each wall,
-the other reasons for refusing a job, that a sound job isn't refused, reading
+that a job of ordinary size isn't refused as too large, reading
 the file and printing the quote. Whole quotes are compared with a slow model that draws the walls on
 a grid and lays each brick.

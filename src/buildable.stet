@@ -3,18 +3,17 @@ import ./corners { Ends }
 import ./job { Corner, Job, Opening, Wall }
 import ./masonry { Masonry }
 import ./problem { OpeningFault, Problem }
+import ./sound
 
 pub fn check(job: Job) {
-  claim if succeeds { has_each_corner_once(job.corners) }
-  claim if succeeds {
-    every _, wall in job.walls { has_sound_openings(job.masonry, wall) }
-  }
+  claim succeeds == sound.can_be_built(job)
+  claim if fails problem { sound.has_fault(job, problem) }
 
   if job.walls.is_empty() { fail Problem.no_walls }
   if not suits_bond(job.masonry) { fail Problem.brick_too_wide }
   check_corners(job.corners)
   ends = corners.ends_by_wall(job)
-  for name, wall in job.walls { check_wall(job.masonry, name, wall, ends[name]) }
+  for name, wall in job.walls { check_wall(job, name, wall, ends[name]) }
 }
 
 // Two headers take the place of one stretcher, and two stretchers lie side by side along a header.
@@ -23,7 +22,8 @@ fn suits_bond(masonry: Masonry) -> Bool {
 }
 
 fn check_corners(list: [Corner]) {
-  claim if succeeds { has_each_corner_once(list) }
+  claim succeeds == sound.has_sound_corners(list)
+  claim if fails problem { sound.has_corner_fault(list, problem) }
 
   for at, corner in list {
     if corner.end_of == corner.start_of { fail Problem.corner_with_itself(corner.end_of) }
@@ -33,28 +33,18 @@ fn check_corners(list: [Corner]) {
   }
 }
 
-// No corner is entered twice, even with its walls the other way around.
-pub spec fn has_each_corner_once(list: [Corner]) -> Bool {
-  every later in 0..list.size {
-    every earlier in 0..later {
-      not joins(list[earlier], list[later].end_of, list[later].start_of)
-    }
-  }
-}
-
-spec fn joins(corner: Corner, a: Text, b: Text) -> Bool {
-  (corner.end_of, corner.start_of) == (a, b) or (corner.end_of, corner.start_of) == (b, a)
-}
-
 // An end of a wall can turn only one way, and two straight walls can meet only once.
 fn clash(a: Corner, b: Corner) -> Bool {
   is_reversed = a.end_of == b.start_of and a.start_of == b.end_of
   a.end_of == b.end_of or a.start_of == b.start_of or is_reversed
 }
 
-fn check_wall(masonry: Masonry, name: Str, wall: Wall, ends: Ends) {
-  claim if succeeds { has_sound_openings(masonry, wall) }
+fn check_wall(job: Job, name: Str, wall: Wall, ends: Ends) {
+  proved require corners.are_ends_of(job, job.corners, name, ends)
+  claim succeeds == sound.is_sound_wall(job, name, wall)
+  claim if fails problem { sound.has_wall_fault(job, name, wall, problem) }
 
+  masonry = job.masonry
   corner_count = [ends.start, ends.end].count(height => height > 0)
   if wall.length < masonry.thickness() * corner_count { fail Problem.too_short_for_corners(name) }
 
@@ -67,21 +57,6 @@ fn check_wall(masonry: Masonry, name: Str, wall: Wall, ends: Ends) {
       fail Problem.bad_opening(name, at + 1, :overlaps(earlier + 1))
     }
   }
-}
-
-// Each opening is wider than a joint, lies inside the wall and is apart from the others.
-pub spec fn has_sound_openings(masonry: Masonry, wall: Wall) -> Bool {
-  every at, opening in wall.openings {
-    opening.width > masonry.joints.perpend
-      and opening.from_start + opening.width <= wall.length
-      and opening.sill + opening.height <= wall.height
-      and every earlier in 0..at { are_apart(opening, wall.openings[earlier]) }
-  }
-}
-
-spec fn are_apart(a: Opening, b: Opening) -> Bool {
-  max(a.from_start, b.from_start) >= min(a.from_start + a.width, b.from_start + b.width)
-    or max(a.sill, b.sill) >= min(a.sill + a.height, b.sill + b.height)
 }
 
 fn placement_fault(masonry: Masonry, wall: Wall, ends: Ends, opening: Opening) -> OpeningFault? {

@@ -9,6 +9,7 @@ import ./masonry { Liters, Millimeters }
 import ./materials { Order }
 import ./measure { Scope }
 import ./money { Money }
+import ./sound
 
 pub data Quote {
   walls: List<WallSummary>,
@@ -22,10 +23,10 @@ pub data Quote {
 pub data WallSummary { name: Text, courses: Int, built_height: Millimeters, cuts: Int }
 
 pub fn quote(job: Job) -> Quote {
-  claim if succeeds { buildable.has_each_corner_once(job.corners) }
-  claim if succeeds {
-    every _, wall in job.walls { buildable.has_sound_openings(job.masonry, wall) }
-  }
+  // A job that can't be built is refused, for a fault that it has. Any other is priced, unless its
+  // totals are too large.
+  claim if not sound.can_be_built(job) { fails problem and sound.has_fault(job, problem) }
+  claim if sound.can_be_built(job) { succeeds or fails :too_large }
 
   claim if succeeds { are_right_summaries(job, result.walls) }
   claim if succeeds { result.bricks == exact.bricks(job, 0, 0) }
@@ -59,7 +60,8 @@ pub fn quote(job: Job) -> Quote {
 }
 
 fn summarize_walls(job: Job) -> List<WallSummary> {
-  claim if succeeds { are_right_summaries(job, result) }
+  proved require sound.can_be_built(job)
+  claim succeeds and are_right_summaries(job, result)
 
   ends = corners.ends_by_wall(job)
   job.walls.map((name, wall) => WallSummary {

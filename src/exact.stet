@@ -48,11 +48,16 @@ pub spec fn wall_area(masonry: Masonry, wall: Wall, level: Int, threshold: Int) 
     - wall.openings.sum(opening => opening_area(masonry, wall, opening, level, threshold))
 }
 
-pub spec fn corner_area(job: Job, corner: Corner, level: Int) -> Int {
+// Two walls share their corner up to the top of the lower one.
+pub spec fn corner_height(job: Job, corner: Corner) -> Int {
   first = job.walls.get(corner.end_of) else return 0
   second = job.walls.get(corner.start_of) else return 0
-  top = built(job.masonry, min(first.height.units, second.height.units))
-  (thickness(job.masonry) + job.masonry.joints.perpend.units) * rise(0, top, level)
+  built(job.masonry, min(first.height.units, second.height.units))
+}
+
+pub spec fn corner_area(job: Job, corner: Corner, level: Int) -> Int {
+  width = thickness(job.masonry) + job.masonry.joints.perpend.units
+  width * rise(0, corner_height(job, corner), level)
 }
 
 // The brickwork above `level`, less the openings that exceed `threshold` and each corner once.

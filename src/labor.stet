@@ -6,6 +6,7 @@ import ./masonry { Distance }
 import ./measure { Scope }
 import ./money { Money, Price }
 import ./rates { HeightRate }
+import ./sound
 
 pub data Labor {
   laying: Charge,  // for every brick, as if the small openings were solid wall
@@ -21,8 +22,9 @@ pub data Charge { count: Int, rate: Money, amount: Money }
 
 pub data HeightCharge { above: Distance, charge: Charge }
 
-// The job has to be one that can be built.
 internal fn price(job: Job) -> Labor {
+  proved require sound.can_be_built(job)
+  claim succeeds or fails :too_large
   claim if succeeds { exact.is_right_labor(job, result) }
   claim if succeeds { result.at_height.all(line => line.charge.amount >= 0) }
   claim if succeeds { adds_up(result, job.rates.minimum_day_charge) }
@@ -44,6 +46,8 @@ internal fn price(job: Job) -> Labor {
 }
 
 fn height_charge(job: Job, rate: HeightRate) -> HeightCharge {
+  proved require sound.can_be_built(job)
+  claim succeeds or fails :too_large
   claim if succeeds { exact.is_right_extra(job, rate, result) }
   claim if succeeds { result.charge.amount >= 0 }
 
@@ -52,6 +56,8 @@ fn height_charge(job: Job, rate: HeightRate) -> HeightCharge {
 }
 
 fn paid_bricks_above(job: Job, height: Distance) -> Int {
+  proved require sound.can_be_built(job)
+
   level = job.masonry.last_course_line(height)
   measure.bricks(job, Scope { level, threshold: job.rates.opening_threshold_m2 })
 }

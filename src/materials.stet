@@ -35,6 +35,7 @@ const liters_in_cubic_meter = 1000
 
 // Takes the totals of the whole job, so that nothing is rounded up to a pack more than once.
 pub fn Materials.order(self, bricks: Int, mortar: Liters) -> Order {
+  claim succeeds or fails :too_large
   claim if succeeds { is_right_order(self, bricks, mortar, result) }
 
   brick_order = @bricks.order(bricks)

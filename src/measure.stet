@@ -8,6 +8,7 @@ import ./corners
 import ./exact
 import ./job { Corner, Job, Opening, Wall }
 import ./masonry { Area, Masonry }
+import ./sound
 
 // What to measure. The defaults take in the whole of the walls, and leave out every opening.
 pub data Scope {
@@ -15,9 +16,10 @@ pub data Scope {
   threshold: Area = 0,  // An opening counts as solid wall unless it's larger than this.
 }
 
-// Counts the bricks in a job that can be built. Fractions of a brick are added up before they're
-// rounded.
+// Fractions of a brick are added up before they're rounded.
 internal fn bricks(job: Job, scope: Scope) -> Int {
+  proved require sound.can_be_built(job)
+  claim succeeds or fails :too_large
   claim if succeeds {
     result == exact.bricks(job, scope.level, scope.threshold.units)
   }

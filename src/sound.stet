@@ -1,0 +1,130 @@
+// What makes a job one that can be built, and what each reason for refusing one means. Like
+// exact.stet, this is only for claims, and shares no helper with the code.
+import ./exact
+import ./job { Corner, Job, Opening, Wall }
+import ./masonry { Masonry }
+import ./problem { OpeningFault, Problem }
+
+pub spec fn can_be_built(job: Job) -> Bool {
+  job.walls.size > 0
+    and suits_bond(job.masonry)
+    and has_sound_corners(job.corners)
+    and has_walls_for_corners(job)
+    and every name, wall in job.walls { is_sound_wall(job, name, wall) }
+}
+
+spec fn suits_bond(masonry: Masonry) -> Bool {
+  masonry.bond is :stretcher or masonry.brick.length.units >= 2 * masonry.brick.width.units
+}
+
+// A corner joins two different walls. No corner is entered twice, even with its walls the other way
+// around, and no end of a wall has two.
+pub spec fn has_sound_corners(list: [Corner]) -> Bool {
+  every at, corner in list {
+    corner.end_of != corner.start_of
+      and every earlier in 0..at { are_separate(corner, list[earlier]) }
+  }
+}
+
+spec fn are_separate(a: Corner, b: Corner) -> Bool {
+  a.end_of != b.end_of and a.start_of != b.start_of and not joins(a, b.end_of, b.start_of)
+}
+
+spec fn joins(corner: Corner, a: Text, b: Text) -> Bool {
+  (corner.end_of, corner.start_of) == (a, b) or (corner.end_of, corner.start_of) == (b, a)
+}
+
+pub spec fn has_walls_for_corners(job: Job) -> Bool {
+  every corner in job.corners {
+    job.walls.has(corner.end_of) and job.walls.has(corner.start_of)
+  }
+}
+
+pub spec fn is_sound_wall(job: Job, name: Str, wall: Wall) -> Bool {
+  holds_its_corners(job, name, wall)
+    and has_sound_openings(job.masonry, wall)
+    and every opening in wall.openings { not cuts_into_corner(job, name, wall, opening) }
+}
+
+// Each corner takes up one thickness of the wall's length.
+spec fn holds_its_corners(job: Job, name: Str, wall: Wall) -> Bool {
+  at_start = any corner in job.corners { corner.start_of == name }
+  at_end = any corner in job.corners { corner.end_of == name }
+  wall.length.units >= exact.thickness(job.masonry) * (Int(at_start) + Int(at_end))
+}
+
+// Each opening is wider than a joint, lies inside the wall and is apart from the others.
+pub spec fn has_sound_openings(masonry: Masonry, wall: Wall) -> Bool {
+  every at, opening in wall.openings {
+    opening.width > masonry.joints.perpend
+      and is_inside(opening, wall)
+      and every earlier in 0..at { are_apart(opening, wall.openings[earlier]) }
+  }
+}
+
+spec fn is_inside(opening: Opening, wall: Wall) -> Bool {
+  opening.from_start + opening.width <= wall.length and opening.sill + opening.height <= wall.height
+}
+
+spec fn are_apart(a: Opening, b: Opening) -> Bool {
+  max(a.from_start, b.from_start) >= min(a.from_start + a.width, b.from_start + b.width)
+    or max(a.sill, b.sill) >= min(a.sill + a.height, b.sill + b.height)
+}
+
+pub spec fn cuts_into_corner(job: Job, name: Str, wall: Wall, opening: Opening) -> Bool {
+  thickness = exact.thickness(job.masonry)
+  to_end = wall.length.units - opening.from_start.units - opening.width.units
+  any corner in job.corners {
+    opening.sill.units < exact.corner_height(job, corner)
+      and ((corner.start_of == name and opening.from_start.units < thickness)
+        or (corner.end_of == name and to_end < thickness))
+  }
+}
+
+// The job really has this fault, in the wall, the opening or the corners that it names.
+pub spec fn has_fault(job: Job, problem: Problem) -> Bool {
+  match problem {
+    :no_walls => job.walls.size == 0
+    :brick_too_wide => not suits_bond(job.masonry)
+    :corner_with_itself(_) | :corners_clash(_, _) => has_corner_fault(job.corners, problem)
+    :unknown_wall(name) => not job.walls.has(name)
+      and any corner in job.corners { corner.end_of == name or corner.start_of == name }
+    :too_short_for_corners(name) | :bad_opening(name, _, _) =>
+      job.walls.get(name) is some(wall) and has_wall_fault(job, name, wall, problem)
+    :malformed(_, _) | :too_large => false
+  }
+}
+
+pub spec fn has_corner_fault(list: [Corner], problem: Problem) -> Bool {
+  match problem {
+    :corner_with_itself(name) => any corner in list { joins(corner, name, name) }
+    :corners_clash(earlier, later) =>
+      1 <= earlier < later <= list.size and not are_separate(list[later - 1], list[earlier - 1])
+    else => false
+  }
+}
+
+pub spec fn has_wall_fault(job: Job, name: Str, wall: Wall, problem: Problem) -> Bool {
+  match problem {
+    :too_short_for_corners(named) => named == name and not holds_its_corners(job, name, wall)
+    :bad_opening(named, number, fault) =>
+      named == name and has_opening_fault(job, name, wall, number, fault)
+    else => false
+  }
+}
+
+spec fn has_opening_fault(
+  job: Job,
+  name: Str,
+  wall: Wall,
+  number: Int,
+  fault: OpeningFault,
+) -> Bool {
+  opening = wall.openings.get(number - 1) else return false
+  match fault {
+    :outside_wall => not is_inside(opening, wall)
+    :too_narrow => opening.width <= job.masonry.joints.perpend
+    :in_corner => cuts_into_corner(job, name, wall, opening)
+    :overlaps(other) => 1 <= other < number and not are_apart(opening, wall.openings[other - 1])
+  }
+}

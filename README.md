@@ -88,6 +88,7 @@ These are **proved** of every quote that the library returns:
 - Adding an opening always leaves less brickwork, and never takes more bricks. If it has room for a
   brick and the joints around it, it takes fewer.
 - An opening that doesn't exceed the threshold never lowers the labor.
+- No measured area is negative, so an extra for height never lowers a price.
 - Each material has the fewest packs that cover the whole job's quantity and its waste. Its line
   has that quantity with waste, the pack's size and price as you entered them, and what the packs cost.
 - Labor is never below the minimum day charge, nor topped up past it, and the amounts add up to the
@@ -102,9 +103,6 @@ It's also proved that a job is refused if it has any of these faults, which src/
 
 The reason given is a fault that the job has, in the wall, opening or corners that it names. A job
 with none of them can only be refused as too large.
-
-It's **checked on every call** that no measured area is negative. Given that, it's proved that an
-extra for height never lowers a price.
 
 The rest is **only tested**: the cuts shown for each wall,
 that a job of ordinary size isn't refused as too large, reading

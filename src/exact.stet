@@ -23,7 +23,7 @@ pub spec fn built(masonry: Masonry, height: Int) -> Int {
 }
 
 // How much of the height from `bottom` to `top` is above `level`.
-spec fn rise(bottom: Int, top: Int, level: Int) -> Int { max(top, level) - max(bottom, level) }
+pub spec fn rise(bottom: Int, top: Int, level: Int) -> Int { max(top, level) - max(bottom, level) }
 
 pub spec fn opening_area(
   masonry: Masonry,

@@ -53,7 +53,7 @@ pub fn Masonry.last_course_line(self, height: Distance) -> Size {
 // Counts the whole bricks behind an area of wall face. A header shows half the face of a stretcher,
 // and reaches through both leaves, so only the number of leaves matters and not the pattern.
 pub fn Masonry.bricks_to_fill(self, area: Int) -> Int {
-  require area >= 0
+  proved require area >= 0
 
   checked.scale_up(area, @bond.leaves, @pitch() * @gauge())
 }

@@ -5,6 +5,7 @@
 // standard bricks come to exactly four.
 import ./checked
 import ./corners
+import ./coverage
 import ./exact
 import ./job { Corner, Job, Opening, Wall }
 import ./masonry { Area, Masonry }
@@ -26,6 +27,7 @@ internal fn bricks(job: Job, scope: Scope) -> Int {
 
   claim if succeeds { result >= 0 }
 
+  proof coverage.area_shrinks_with_height(job, scope.level, scope.level, scope.threshold.units)
   var area = 0
   for _, wall in job.walls {
     area = checked.plus(area, wall_area(job.masonry, wall, scope))

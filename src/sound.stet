@@ -62,7 +62,7 @@ pub spec fn has_sound_openings(masonry: Masonry, wall: Wall) -> Bool {
   }
 }
 
-spec fn is_inside(opening: Opening, wall: Wall) -> Bool {
+pub spec fn is_inside(opening: Opening, wall: Wall) -> Bool {
   opening.from_start + opening.width <= wall.length and opening.sill + opening.height <= wall.height
 }
 

@@ -1,0 +1,243 @@
+// Proves that openings and corners never take more off a job than its walls have, between any two
+// levels. So no measured area is negative.
+//
+// A corner is taken off the wall that ends in it. A wall ends in at most one, and that corner and
+// the wall's openings are rectangles on its face that don't overlap.
+import ./exact
+import ./job { Corner, Job, Opening, Wall }
+import ./masonry { Masonry }
+import ./packing { Rectangle }
+import ./sound
+
+// There's never more brickwork above a higher level than above a lower one, nor less than none.
+pub proof fn area_shrinks_with_height(job: Job, low: Int, high: Int, threshold: Int) {
+  require sound.can_be_built(job), 0 <= low <= high
+  claim exact.area(job, low, threshold) >= exact.area(job, high, threshold) >= 0
+
+  spec walls = job.walls.entry_list()
+  area_by_wall(job, low, threshold)
+  area_by_wall(job, high, threshold)
+  prove every wall in walls {
+    own_area(job, wall.key, wall.value, low, threshold)
+      >= own_area(job, wall.key, wall.value, high, threshold)
+      >= 0
+  } by {
+    own_area_shrinks(job, wall.key, wall.value, low, high, threshold)
+  }
+
+  sum_le(
+    walls,
+    wall => own_area(job, wall.key, wall.value, high, threshold),
+    wall => own_area(job, wall.key, wall.value, low, threshold),
+  )
+}
+
+// A wall's brickwork, less the corner that it ends in.
+spec fn own_area(job: Job, name: Text, wall: Wall, level: Int, threshold: Int) -> Int {
+  exact.wall_area(job.masonry, wall, level, threshold) - end_area(job, name, level)
+}
+
+spec fn end_area(job: Job, name: Text, level: Int) -> Int {
+  job.corners.sum(corner => share(job, name, corner, level))
+}
+
+spec fn share(job: Job, name: Text, corner: Corner, level: Int) -> Int {
+  if corner.end_of == name { exact.corner_area(job, corner, level) } else { 0 }
+}
+
+proof fn area_by_wall(job: Job, level: Int, threshold: Int) {
+  require sound.has_walls_for_corners(job)
+
+  spec walls = job.walls.entry_list()
+  claim exact.area(job, level, threshold)
+    == walls.sum(wall => own_area(job, wall.key, wall.value, level, threshold))
+
+  prove every corner in job.corners {
+    exact.corner_area(job, corner, level) == walls.sum(wall => share(job, wall.key, corner, level))
+  } by {
+    one_wall_has_the_corner(job, corner, level)
+  }
+
+  sum_by_rows_or_columns(
+    walls,
+    job.corners,
+    (wall, corner) => share(job, wall.key, corner, level),
+    wall => end_area(job, wall.key, level),
+    corner => exact.corner_area(job, corner, level),
+  )
+  prove job.walls.values().sum(wall => exact.wall_area(job.masonry, wall, level, threshold))
+    == walls.sum(wall => exact.wall_area(job.masonry, wall.value, level, threshold))
+}
+
+proof fn one_wall_has_the_corner(job: Job, corner: Corner, level: Int) {
+  require job.walls.has(corner.end_of)
+
+  spec walls = job.walls.entry_list()
+  claim walls.sum(wall => share(job, wall.key, corner, level))
+    == exact.corner_area(job, corner, level)
+
+  if walls.find_where(wall => wall.key == corner.end_of) is some(at) {
+    sum_differs_at(walls, at, wall => share(job, wall.key, corner, level), _ => 0)
+  }
+}
+
+proof fn own_area_shrinks(job: Job, name: Text, wall: Wall, low: Int, high: Int, threshold: Int) {
+  require sound.has_sound_corners(job.corners), sound.is_sound_wall(job, name, wall)
+  require job.walls.get(name) == wall, 0 <= low <= high
+  claim own_area(job, name, wall, low, threshold) >= own_area(job, name, wall, high, threshold) >= 0
+
+  if job.corners.find_where(corner => corner.end_of == name) is some(at) {
+    sum_differs_at(job.corners, at, corner => share(job, name, corner, low), _ => 0)
+    sum_differs_at(job.corners, at, corner => share(job, name, corner, high), _ => 0)
+    spec height = exact.corner_height(job, job.corners[at])
+    prove 0 <= height <= exact.built(job.masonry, wall.height.units)
+    prove has_room_for_corner(job.masonry, wall, height)
+    face_shrinks(job.masonry, wall, height, low, high, threshold)
+  } else {
+    prove end_area(job, name, low) == 0 and end_area(job, name, high) == 0
+    face_shrinks(job.masonry, wall, 0, low, high, threshold)
+  }
+}
+
+// The end of the wall is solid, for one thickness and up to `height`.
+spec fn has_room_for_corner(masonry: Masonry, wall: Wall, height: Int) -> Bool {
+  begins = wall.length.units - exact.thickness(masonry)
+  0 <= height <= exact.built(masonry, wall.height.units)
+    and (height == 0 or begins >= 0)
+    and every opening in wall.openings {
+      opening.sill.units >= height or opening.from_start.units + opening.width.units <= begins
+    }
+}
+
+// The same as `own_area`, for a wall that ends in a corner of the given height.
+spec fn face_area(masonry: Masonry, wall: Wall, height: Int, level: Int, threshold: Int) -> Int {
+  width = exact.thickness(masonry) + masonry.joints.perpend.units
+  exact.wall_area(masonry, wall, level, threshold) - width * exact.rise(0, height, level)
+}
+
+proof fn face_shrinks(
+  masonry: Masonry,
+  wall: Wall,
+  height: Int,
+  low: Int,
+  high: Int,
+  threshold: Int,
+) {
+  require sound.has_sound_openings(masonry, wall), has_room_for_corner(masonry, wall, height)
+  require 0 <= low <= high
+  claim face_area(masonry, wall, height, low, threshold)
+    >= face_area(masonry, wall, height, high, threshold)
+    >= 0
+
+  spec top = max(high, exact.built(masonry, wall.height.units))
+  band_has_room(masonry, wall, height, low, high, threshold)
+  band_has_room(masonry, wall, height, high, top, threshold)
+  prove every opening in wall.openings {
+    exact.opening_area(masonry, wall, opening, top, threshold) == 0
+  }
+
+  prove face_area(masonry, wall, height, top, threshold) == 0
+}
+
+// The wall's face between two levels.
+spec fn band(masonry: Masonry, wall: Wall, low: Int, high: Int) -> Rectangle {
+  Rectangle {
+    left: 0,
+    right: wall.length.units + masonry.joints.perpend.units,
+    bottom: low,
+    top: min(high, exact.built(masonry, wall.height.units)),
+  }
+}
+
+// What an opening takes off the face. That's nothing unless it exceeds the threshold.
+spec fn gap(masonry: Masonry, wall: Wall, opening: Opening, threshold: Int) -> Rectangle {
+  joint = masonry.joints.perpend.units
+  (left, bottom) = (opening.from_start.units, opening.sill.units)
+  (right, head) = (left + opening.width.units, bottom + opening.height.units)
+  top = if head == wall.height.units { exact.built(masonry, head) } else { head }
+  Rectangle {
+    left: if left == 0 { 0 } else { left + joint },
+    right: if right == wall.length.units { right + joint } else { right },
+    bottom,
+    top: if opening.width.units * opening.height.units > threshold { top } else { bottom },
+  }
+}
+
+proof fn band_has_room(
+  masonry: Masonry,
+  wall: Wall,
+  height: Int,
+  low: Int,
+  high: Int,
+  threshold: Int,
+) {
+  require sound.has_sound_openings(masonry, wall), has_room_for_corner(masonry, wall, height)
+  require 0 <= low <= high
+  claim face_area(masonry, wall, height, low, threshold)
+    >= face_area(masonry, wall, height, high, threshold)
+
+  spec frame = band(masonry, wall, low, high)
+  spec gaps = wall.openings.map(opening => gap(masonry, wall, opening, threshold))
+  spec corner = Rectangle {
+    left: wall.length.units - exact.thickness(masonry),
+    right: frame.right,
+    bottom: 0,
+    top: height,
+  }
+
+  prove every later in 0..gaps.size {
+    every earlier in 0..later {
+      packing.is_empty(packing.overlap(gaps[later], gaps[earlier]))
+    }
+  }
+
+  prove every shape in gaps { packing.is_empty(packing.overlap(corner, shape)) }
+  packing.fit_in_frame(gaps + [corner], frame)
+
+  prove every opening in wall.openings {
+    packing.area(packing.overlap(gap(masonry, wall, opening, threshold), frame))
+      == exact.opening_area(masonry, wall, opening, low, threshold)
+        - exact.opening_area(masonry, wall, opening, high, threshold)
+  } by {
+    gap_is_measured(masonry, wall, opening, low, high, threshold)
+  }
+
+  prove packing.covered(gaps, frame)
+    == wall.openings.sum(opening => exact.opening_area(masonry, wall, opening, low, threshold))
+      - wall.openings.sum(opening => exact.opening_area(masonry, wall, opening, high, threshold))
+  area_between(corner, frame, low, high)
+  spec face = Rectangle { ..frame, bottom: 0, top: exact.built(masonry, wall.height.units) }
+  area_between(face, frame, low, high)
+  prove packing.overlap(face, frame) == frame
+}
+
+proof fn gap_is_measured(
+  masonry: Masonry,
+  wall: Wall,
+  opening: Opening,
+  low: Int,
+  high: Int,
+  threshold: Int,
+) {
+  require opening.width > masonry.joints.perpend, sound.is_inside(opening, wall), 0 <= low <= high
+
+  spec shape = gap(masonry, wall, opening, threshold)
+  spec frame = band(masonry, wall, low, high)
+  claim packing.area(packing.overlap(shape, frame))
+    == exact.opening_area(masonry, wall, opening, low, threshold)
+      - exact.opening_area(masonry, wall, opening, high, threshold)
+
+  area_between(shape, frame, low, high)
+}
+
+// What a shape has between two levels is what it has above the one and not above the other.
+proof fn area_between(shape: Rectangle, frame: Rectangle, low: Int, high: Int) {
+  require shape.bottom <= shape.top, low <= high
+  require frame.bottom == low, min(shape.top, high) <= frame.top <= high
+  require shape.bottom == shape.top or frame.left <= shape.left <= shape.right <= frame.right
+
+  spec width = shape.right - shape.left
+  claim packing.area(packing.overlap(shape, frame))
+    == width * exact.rise(shape.bottom, shape.top, low)
+      - width * exact.rise(shape.bottom, shape.top, high)
+}

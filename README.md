@@ -88,7 +88,9 @@ These are **proved** of every quote that the library returns:
 - Adding an opening always leaves less brickwork, and never takes more bricks. If it has room for a
   brick and the joints around it, it takes fewer.
 - An opening that doesn't exceed the threshold never lowers the labor.
-- No measured area is negative, so an extra for height never lowers a price.
+- No measured area is negative, and nor are the bricks, the mortar or the cost of a material.
+- Adding an extra for height never lowers the labor. An extra is never charged on more bricks than
+  the laying is, or than an extra that begins lower down.
 - Each material has the fewest packs that cover the whole job's quantity and its waste. Its line
   has that quantity with waste, the pack's size and price as you entered them, and what the packs cost.
 - Labor is never below the minimum day charge, nor topped up past it, and the amounts add up to the

@@ -32,6 +32,27 @@ pub proof fn area_shrinks_with_height(job: Job, low: Int, high: Int, threshold: 
   )
 }
 
+pub proof fn paid_bricks_shrink_with_height(job: Job) {
+  require sound.can_be_built(job)
+  claim every low: Size, high: Size {
+    if low <= high {
+      exact.paid_bricks(job, low) >= exact.paid_bricks(job, high) >= 0
+    }
+  } by {
+    if low <= high { fewer_are_paid_above(job, low, high) }
+  }
+}
+
+proof fn fewer_are_paid_above(job: Job, low: Int, high: Int) {
+  require sound.can_be_built(job), 0 <= low <= high
+  claim exact.paid_bricks(job, low) >= exact.paid_bricks(job, high) >= 0
+
+  spec gauge = exact.gauge(job.masonry)
+  spec threshold = job.rates.opening_threshold_m2.units
+  prove 0 <= low - low % gauge <= high - high % gauge
+  area_shrinks_with_height(job, low - low % gauge, high - high % gauge, threshold)
+}
+
 // A wall's brickwork, less the corner that it ends in.
 spec fn own_area(job: Job, name: Text, wall: Wall, level: Int, threshold: Int) -> Int {
   exact.wall_area(job.masonry, wall, level, threshold) - end_area(job, name, level)

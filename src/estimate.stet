@@ -37,13 +37,16 @@ pub fn quote(job: Job) -> Quote {
   claim if succeeds { exact.fills_walls(job, result.bricks, result.mortar.units) }
   claim if succeeds { exact.is_right_labor(job, result.labor) }
 
-  // Height never lowers the price of a course.
+  // Height never lowers the price of a course, and never earns on bricks that aren't there.
   claim if succeeds { result.labor.at_height.all(line => line.charge.amount >= 0) }
+  claim if succeeds { labor.has_nested_extras(result.labor) }
 
   claim if succeeds {
     materials.is_right_order(job.materials, result.bricks, result.mortar, result.materials)
   }
 
+  claim if succeeds { result.bricks >= 0 and result.mortar >= 0 }
+  claim if succeeds { materials.is_never_negative(result.materials) }
   claim if succeeds { labor.adds_up(result.labor, job.rates.minimum_day_charge) }
   claim if succeeds {
     result.total.units == result.materials.total.units + result.labor.total.units

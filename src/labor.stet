@@ -1,5 +1,6 @@
 // Prices the bricklayer's work.
 import ./checked
+import ./coverage
 import ./exact
 import ./job { Job }
 import ./masonry { Distance }
@@ -27,6 +28,7 @@ internal fn price(job: Job) -> Labor {
   claim succeeds or fails :too_large
   claim if succeeds { exact.is_right_labor(job, result) }
   claim if succeeds { result.at_height.all(line => line.charge.amount >= 0) }
+  claim if succeeds { has_nested_extras(result) }
   claim if succeeds { adds_up(result, job.rates.minimum_day_charge) }
 
   laying = per_thousand(paid_bricks_above(job, 0), job.rates.per_thousand_bricks)
@@ -41,6 +43,7 @@ internal fn price(job: Job) -> Labor {
     at_height.push(line)
   }
 
+  proof coverage.paid_bricks_shrink_with_height(job)
   total = max(earned, job.rates.minimum_day_charge)
   Labor { laying, at_height, openings, corners, top_up: total - earned, total }
 }
@@ -78,4 +81,13 @@ pub spec fn adds_up(labor: Labor, minimum: Price) -> Bool {
   labor.total.units == labor.laying.amount.units + extras + labor.top_up.units
     and labor.total >= minimum
     and (labor.top_up == 0 or (labor.top_up > 0 and labor.total == minimum))
+}
+
+// No extra is charged on more bricks than are laid, or than one that begins lower down.
+pub spec fn has_nested_extras(labor: Labor) -> Bool {
+  every line in labor.at_height {
+    0 <= line.charge.count <= labor.laying.count and every lower in labor.at_height {
+      if lower.above <= line.above { line.charge.count <= lower.charge.count }
+    }
+  }
 }

@@ -5,6 +5,7 @@
 import ./bond { Bond }
 import ./checked
 import ./exact
+import ./sound
 
 pub type Millimeters = Decimal(1)
 pub type Liters = Decimal(1)
@@ -61,6 +62,7 @@ pub fn Masonry.bricks_to_fill(self, area: Int) -> Int {
 // Mortar fills all of the wall that isn't brick, including the joint between two leaves.
 pub fn Masonry.mortar_to_lay(self, bricks: Int) -> Liters {
   claim if succeeds { result.units == exact.mortar(self, bricks) }
+  claim if succeeds and bricks >= 0 and sound.suits_bond(self) { result >= 0 }
 
   // These are the volumes behind the face of one stretcher, where each leaf has one brick.
   wall = checked.times(@pitch() * @gauge(), @thickness().units)

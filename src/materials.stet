@@ -37,6 +37,7 @@ const liters_in_cubic_meter = 1000
 pub fn Materials.order(self, bricks: Int, mortar: Liters) -> Order {
   claim succeeds or fails :too_large
   claim if succeeds { is_right_order(self, bricks, mortar, result) }
+  claim if succeeds and bricks >= 0 and mortar >= 0 { is_never_negative(result) }
 
   brick_order = @bricks.order(bricks)
   var total = brick_order.packs.cost, ingredients = List<IngredientOrder>()
@@ -132,4 +133,8 @@ spec fn is_fewest(count: Int, size: Int, needed: Int) -> Bool {
 
 spec fn is_priced_at(packs: Packs, price: Price) -> Bool {
   packs.price == price and packs.cost.units == packs.count * price.units
+}
+
+pub spec fn is_never_negative(order: Order) -> Bool {
+  order.bricks.packs.cost >= 0 and order.mortar.all(line => line.packs.cost >= 0)
 }

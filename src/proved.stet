@@ -4,6 +4,7 @@ import ./estimate { quote }
 import ./exact
 import ./job { Corner, Job, Opening, Wall }
 import ./masonry { Masonry }
+import ./rates { HeightRate }
 
 // Any opening leaves less brickwork, and never takes more bricks. One that has room for a brick and
 // the joints around it takes fewer.
@@ -64,6 +65,24 @@ pub fn corner_comes_off_once(job: Job, corner: Corner) -> ProofOnly<Bool> {
       and after.labor.corners.amount.units
         == before.labor.corners.amount.units + job.rates.per_corner.units
   )
+}
+
+// One more extra for height, wherever it begins, never lowers the labor.
+pub fn height_never_lowers_labor(job: Job, extra: HeightRate) -> Bool {
+  claim if succeeds { result }
+
+  var raised = job
+  raised.rates.at_height.push(extra)
+  (before, after) = (quote(job).labor, quote(raised).labor)
+  prove every height: Int {
+    exact.paid_bricks(raised, height) == exact.paid_bricks(job, height)
+  }
+
+  spec extras = before.at_height.map(line => line.charge.amount.units)
+  spec added = after.at_height[extras.size].charge.amount.units
+  prove after.at_height.map(line => line.charge.amount.units) == extras + [added]
+  prove after.at_height.sum(line => line.charge.amount.units) == extras.sum() + added
+  after.total >= before.total
 }
 
 fn with_opening(job: Job, name: Text, opening: Opening) -> Job {

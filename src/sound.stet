@@ -13,7 +13,7 @@ pub spec fn can_be_built(job: Job) -> Bool {
     and every name, wall in job.walls { is_sound_wall(job, name, wall) }
 }
 
-spec fn suits_bond(masonry: Masonry) -> Bool {
+pub spec fn suits_bond(masonry: Masonry) -> Bool {
   masonry.bond is :stretcher or masonry.brick.length.units >= 2 * masonry.brick.width.units
 }
 

@@ -13,6 +13,10 @@ SPEC.md is a short brief, so these were decided without the owner.
 - **Do walls that form a ring have to close at right angles?** No. A job doesn't say which way a
   corner turns, so its plan isn't checked. A ring of three walls is priced as if its corners were
   square, and so is a room whose opposite walls differ in length.
+- **Should a bond with headers be refused for a narrow block, such as 440 by 100 mm?** It isn't. Each
+  header is set out at half a stretcher, and mortar makes up the rest, as it does between the two
+  leaves. So such a quote has very wide joints and a lot of mortar, and a place at the end of a run
+  that's wider than the header, but less than half a stretcher, counts as a cut.
 
 ## Rules that must always hold
 1. I never buy bricks for, or charge for, the same corner twice.

@@ -1,6 +1,6 @@
 import ./bond { Bond }
 import ./job { Opening }
-import ./masonry { Length }
+import ./masonry { Brick, Length }
 import ./samples { opening, standard }
 
 // Counts the cuts in a wall of four courses that has no corners.
@@ -33,6 +33,31 @@ test "at a corner, the other wall's brick fills the place of a half" {
   expect count(standard(), wall, Ends { start: 3000, end: 3000 }) == 0
   expect count(standard(), wall, Ends { start: 3000 }) == 2
   expect count(standard(), wall, Ends { end: 1500 }) == 3
+}
+
+// Counts the cuts in a wall of two courses of blocks, which take up 450 by 225 mm with their
+// joints.
+fn block_cuts(length: Length, ends: Ends = Ends {}, bond: Bond = :stretcher) -> Int {
+  masonry = Masonry { ..standard(bond), brick: Brick { length: 440, width: 100, height: 215 } }
+  count(masonry, Wall { length, height: 450 }, ends)
+}
+
+test "at a corner, a narrow block fills its own width, and not the place of a half" {
+  expect block_cuts(1790) == 2
+  expect block_cuts(1790, Ends { start: 4500, end: 4500 }) == 2
+
+  // The first course has 100 mm left after four blocks, and the second is cut at both ends.
+  expect block_cuts(1900) == 3
+  expect block_cuts(each(1890, 1900, 1910), Ends { end: 4500 }) == 2
+  expect block_cuts(each(1889.9, 1910.1), Ends { end: 4500 }) == 3
+}
+
+test "a narrow header is still set out at half a stretcher" {
+  // The course of headers has 102.5 mm left at each end, which a whole header fills.
+  expect block_cuts(1790, bond: :english) == 0
+
+  // With 50 mm more, that's too much for one header. The stretchers end in a closer too.
+  expect block_cuts(1840, bond: :english) == 2
 }
 
 test "an opening is cut around at its sides" {

@@ -1,5 +1,5 @@
-// Compares whole quotes with a slow model, which draws the walls on a grid of centimeters, counts
-// the cells, and lays each course out brick by brick. It calls none of the library's arithmetic.
+// Compares whole quotes with a slow model, which draws the walls on a grid, counts the cells, and
+// lays each course out brick by brick. It calls none of the library's arithmetic.
 import ./bond { Bond }
 import ./estimate
 import ./job { Job, Opening, Wall }
@@ -7,18 +7,30 @@ import ./masonry { Area, Brick, Distance, Joints, Masonry, Millimeters }
 import ./problem { Problem }
 import ./samples { corner, joined }
 
-type Span = Int where 32 <= it <= 70
+// The sizes that are generated. Every length in the model is in cells.
+type Span = Int where 0 <= it <= 70
 type Place = Int where 0 <= it <= 50
 type Rise = Int where 0 <= it <= 12
 type Extent = Int where 1 <= it <= 24
-type Joint = Int where 0 <= it <= 2
+type Thickness = Int where 1 <= it <= 6
+type Joint = Int where 0 <= it <= 3
 
 data Gap { x: Place, y: Rise, width: Extent, height: Rise }
 data Side { height: Extent, gaps: List<Gap> }
 
-// Up to four walls that go around a rectangle. With its perpend, a brick is 16 by 8 by 3 cm.
+// The side of a cell. On the finer grid, a quarter of a brick can fall between two tenths.
+table Grid   | tenths: Int {
+  centimeter | 100
+  tenth      | 1
+}
+
+// Up to four walls that go around a rectangle, whose width and depth are given on the inside.
 data Plan {
+  grid: Grid,
   bond: Bond,
+  brick_length: Extent,
+  brick_width: Extent,
+  brick_height: Thickness,
   perpend: Joint,
   bed: Joint,
   width: Span,
@@ -29,18 +41,22 @@ data Plan {
   threshold: Place,
 }
 
-data Drawing { plan: Plan, sides: List<Side> }
-
-fn Drawing.length(self, side: Int) -> Int {
-  if side % 2 == 0 { @plan.width } else { @plan.depth }
-}
+// What's drawn has no limits on its sizes, so that a real brick fits on a fine grid.
+data Unit { length: Int, width: Int, height: Int, perpend: Int, bed: Int }
+data Hole { x: Int, y: Int, width: Int, height: Int }
+data Elevation { length: Int, height: Int, holes: List<Hole> = [] }
+data Drawing { cell_tenths: Int, bond: Bond, brick: Unit, sides: List<Elevation> = [] }
 
 fn Drawing.leaves(self) -> Int {
-  if @plan.bond is :stretcher { 1 } else { 2 }
+  if @bond is :stretcher { 1 } else { 2 }
 }
 
-fn Drawing.thickness(self) -> Int { 8 * @leaves() - @plan.perpend }
-fn Drawing.gauge(self) -> Int { 3 + @plan.bed }
+fn Drawing.thickness(self) -> Int {
+  if @bond is :stretcher { @brick.width } else { @brick.length }
+}
+
+fn Drawing.pitch(self) -> Int { @brick.length + @brick.perpend }
+fn Drawing.gauge(self) -> Int { @brick.height + @brick.bed }
 
 fn Drawing.built_height(self, side: Int) -> Int {
   var height = 0
@@ -55,45 +71,47 @@ fn Drawing.meets(self, side: Int, direction: Int, y: Int) -> Bool {
 }
 
 // Anything over the wall's entered height is like the row at its top.
-fn Drawing.is_open(self, side: Int, gap: Gap, x: Int, y: Int) -> Bool {
+fn Drawing.is_open(self, side: Int, hole: Hole, x: Int, y: Int) -> Bool {
   row = min(y, @sides[side].height - 1)
-  gap.x <= x < gap.x + gap.width and gap.y <= row <= gap.y + gap.height
+  hole.x <= x < hole.x + hole.width and hole.y <= row < hole.y + hole.height
 }
 
-fn Drawing.fits(self, side: Int, gap: Gap) -> Bool {
-  for x in gap.x..gap.x + gap.width {
-    for y in gap.y..=gap.y + gap.height {
-      if x >= @length(side) or y >= @sides[side].height { return false }
+fn Drawing.fits(self, side: Int, hole: Hole) -> Bool {
+  wall = @sides[side]
+  for x in hole.x..hole.x + hole.width {
+    for y in hole.y..hole.y + hole.height {
+      if x >= wall.length or y >= wall.height { return false }
       if x < @thickness() and @meets(side, -1, y) { return false }
-      if x >= @length(side) - @thickness() and @meets(side, 1, y) { return false }
-      if @sides[side].gaps.any(other => @is_open(side, other, x, y)) { return false }
+      if x >= wall.length - @thickness() and @meets(side, 1, y) { return false }
+      if wall.holes.any(other => @is_open(side, other, x, y)) { return false }
     }
   }
 
-  gap.width > @plan.perpend
+  hole.width > @brick.perpend
 }
 
 // Draws each layer from above, where the cells of a corner are the same cells for both its walls.
 fn Drawing.bricks(self, above: Int, threshold: Int) -> Int {
-  joint = @plan.perpend
-  (right, back) = (@plan.width + joint - 1, @plan.depth + joint - 1)
+  joint = @brick.perpend
+  right = @sides[0].length + joint - 1
+  back = (@sides.get(1)?.length else @thickness()) + joint - 1
   var cells = 0
-  for y in 0..30 {
+  for y in 0..(@sides.map(wall => wall.height).max() else 0) + @gauge() {
     if y - y % @gauge() + @gauge() <= above { continue }
-    var layer = List.filled(80 * 80, false)
+    var layer = List.filled((right + 1) * (back + 1), false)
     for side, wall in @sides {
       if y >= @built_height(side) { continue }
-      gaps = wall.gaps.filter(gap => gap.width * (gap.height + 1) > threshold)
-      for x in 0..@length(side) + joint {
+      holes = wall.holes.filter(hole => hole.width * hole.height > threshold)
+      for x in 0..wall.length + joint {
         // A cell is measured if it's wall, or the joint that would follow wall.
-        (here, before) = (min(x, @length(side) - 1), max(x - joint, 0))
-        if gaps.any(gap => @is_open(side, gap, here, y) and @is_open(side, gap, before, y)) {
+        (here, before) = (min(x, wall.length - 1), max(x - joint, 0))
+        if holes.any(hole => @is_open(side, hole, here, y) and @is_open(side, hole, before, y)) {
           continue
         }
 
         for z in 0..@thickness() + joint {
           (across, up) = [(x, z), (right - z, x), (right - x, back - z), (z, back - x)][side]
-          layer[across * 80 + up] = true
+          layer[across * (back + 1) + up] = true
         }
       }
     }
@@ -101,45 +119,57 @@ fn Drawing.bricks(self, above: Int, threshold: Int) -> Int {
     cells += layer.count(is_filled => is_filled)
   }
 
-  cells.ceil_div(16 * 8 * @gauge())
+  // The cells behind the face of one stretcher have a brick for each leaf.
+  (cells * @leaves()).ceil_div(@pitch() * @gauge() * (@thickness() + joint))
 }
 
 // Each course of a bond is where its first brick begins, and the lengths that repeat from there.
+// They're in quarters of a stretcher with its joint.
 fn pattern(bond: Bond) -> List<(Int, List<Int>)> {
   match bond {
-    :stretcher => [(0, [16]), (-8, [16])]
-    :english => [(0, [16]), (-4, [8])]
-    :flemish => [(0, [16, 8]), (-12, [16, 8])]
-    :english_garden_wall => [(0, [16]), (-8, [16]), (0, [16]), (-4, [8])]
-    :flemish_garden_wall => [(0, [16, 16, 16, 8]), (-12, [16, 16, 8, 16])]
+    :stretcher => [(0, [4]), (-2, [4])]
+    :english => [(0, [4]), (-1, [2])]
+    :flemish => [(0, [4, 2]), (-3, [4, 2])]
+    :english_garden_wall => [(0, [4]), (-2, [4]), (0, [4]), (-1, [2])]
+    :flemish_garden_wall => [(0, [4, 4, 4, 2]), (-3, [4, 4, 2, 4])]
   }
 }
 
-// Lists where each brick of a course begins and ends, with its joint.
-fn Drawing.faces(self, course: Int) -> List<(Int, Int)> {
-  courses = pattern(@plan.bond)
+// A brick's place in its course, with its joint. This is in quarters of a cell, so that it's exact.
+data Slot { from: Int, to: Int, bricks: Int }
+
+fn Drawing.slots(self, side: Int, course: Int) -> List<Slot> {
+  courses = pattern(@bond)
   (start, lengths) = courses[course % courses.size]
-  var faces = List<(Int, Int)>(), at = start
-  while at < 80 {
-    faces.push((at, at + lengths[faces.size % lengths.size]))
-    at = faces[faces.size - 1].1
+  var slots = List<Slot>(), from = start * @pitch()
+  while from < 4 * @sides[side].length {
+    quarters = lengths[slots.size % lengths.size]
+    to = from + quarters * @pitch()
+    slots.push(Slot { from, to, bricks: if quarters == 4 { @leaves() } else { 1 } })
+    from = to
   }
 
-  faces
+  slots
 }
 
 fn Drawing.cuts(self, side: Int) -> Int {
+  joint = @brick.perpend
   var cuts = 0
   for course in 0..@built_height(side) / @gauge() {
-    bottom = course * @gauge() + @plan.bed
-    var is_solid = List.filled(@length(side), true)
-    for gap in @sides[side].gaps {
-      rows = [0, 1, 2].count(row => @is_open(side, gap, gap.x, bottom + row))
-      if rows == 3 {
-        for x in gap.x..gap.x + gap.width { is_solid[x] = false }
+    var is_solid = List.filled(@sides[side].length, true)
+    for hole in @sides[side].holes {
+      var rows = 0
+      for y in course * @gauge() + @brick.bed..(course + 1) * @gauge() {
+        if @is_open(side, hole, hole.x, y) { rows += 1 }
+      }
+
+      if rows == @brick.height {
+        for x in hole.x..hole.x + hole.width { is_solid[x] = false }
       } else if rows > 0 {
-        for (from, to) in @faces(course) {
-          if gap.x < to - @plan.perpend and from < gap.x + gap.width { cuts += @behind(to - from) }
+        for slot in @slots(side, course) {
+          if 4 * hole.x < slot.to - 4 * joint and slot.from < 4 * (hole.x + hole.width) {
+            cuts += slot.bricks
+          }
         }
       }
     }
@@ -147,7 +177,10 @@ fn Drawing.cuts(self, side: Int) -> Int {
     var from = 0
     for x in 0..=is_solid.size {
       if x < is_solid.size and is_solid[x] { continue }
-      if x - from > @plan.perpend { cuts += @cuts_in_run(side, course, from, x + @plan.perpend) }
+      if x - from > joint {
+        cuts += @cuts_in_run(side, course, 4 * from, 4 * (x + joint))
+      }
+
       from = x + 1
     }
   }
@@ -155,69 +188,88 @@ fn Drawing.cuts(self, side: Int) -> Int {
   cuts
 }
 
-fn Drawing.behind(self, face: Int) -> Int {
-  if face == 16 { @leaves() } else { 1 }
-}
-
+// Like a slot, the run is in quarters of a cell, and has a joint after it.
 fn Drawing.cuts_in_run(self, side: Int, course: Int, start: Int, end: Int) -> Int {
-  joint = @plan.perpend
+  joint = 4 * @brick.perpend
+  header = 4 * @brick.width + joint
+  wall_end = 4 * @sides[side].length + joint
   y = course * @gauge()
-  laid = @faces(course).filter(((from, to)) => to > start + joint and from < end - joint)
+  laid = @slots(side, course).filter(slot => slot.to > start + joint and slot.from < end - joint)
   var cuts = 0
-  for at, (from, to) in laid {
-    left = if at == 0 { start } else { from }
-    right = if at == laid.size - 1 { end } else { to }
-    is_at_corner =
-      (left == 0 and @meets(side, -1, y)) or (right == @length(side) + joint and @meets(side, 1, y))
-    is_header = (right - left - 8).abs() <= joint and (@leaves() == 2 or is_at_corner)
-    if right - left >= to - from - joint or is_header { continue }
-    cuts += if right - left < 8 { 1 } else { @behind(to - from) }
+  for at, slot in laid {
+    left = if at == 0 { start } else { slot.from }
+    right = if at == laid.size - 1 { end } else { slot.to }
+    is_at_corner = (left == 0 and @meets(side, -1, y)) or (right == wall_end and @meets(side, 1, y))
+    is_header = (right - left - header).abs() <= joint and (@leaves() == 2 or is_at_corner)
+    if right - left >= slot.to - slot.from - joint or is_header { continue }
+    cuts += if right - left < header { 1 } else { slot.bricks }
   }
 
   cuts
 }
 
-fn cm(length: Int) -> Millimeters { Millimeters(length * 10) }
+fn Drawing.mm(self, cells: Int) -> Millimeters { Millimeters.units(cells * @cell_tenths) }
 
 fn Drawing.job(self) -> Job {
   var walls = List<Wall>()
-  for side, wall in @sides {
-    openings = wall.gaps.map(gap => Opening {
-      from_start: cm(gap.x),
-      sill: cm(gap.y),
-      width: cm(gap.width),
-      height: cm(gap.height + 1),
+  for wall in @sides {
+    openings = wall.holes.map(hole => Opening {
+      from_start: @mm(hole.x),
+      sill: @mm(hole.y),
+      width: @mm(hole.width),
+      height: @mm(hole.height),
     })
 
-    walls.push(Wall { length: cm(@length(side)), height: cm(wall.height), openings })
+    walls.push(Wall { length: @mm(wall.length), height: @mm(wall.height), openings })
   }
 
   var job = joined(walls)
   if walls.size == 4 { job.corners.push(corner("d", "a")) }
   job.masonry = Masonry {
-    brick: Brick { length: cm(16 - @plan.perpend), width: cm(8 - @plan.perpend), height: 30 },
-    joints: Joints { bed: cm(@plan.bed), perpend: cm(@plan.perpend) },
-    bond: @plan.bond,
+    brick: Brick {
+      length: @mm(@brick.length),
+      width: @mm(@brick.width),
+      height: @mm(@brick.height),
+    },
+    joints: Joints { bed: @mm(@brick.bed), perpend: @mm(@brick.perpend) },
+    bond: @bond,
   }
 
-  job.materials.bricks.pack_size = 10
-  job.rates.at_height[0].above = cm(@plan.extra_above)
-  job.rates.opening_threshold_m2 = Area.units(@plan.threshold * 10_000)
-  job.rates.minimum_day_charge = 100
   job
 }
 
-// Keeps the gaps that fit, and expects the library to refuse each of the others.
+// Keeps the bond and the gaps if they can be built, and expects the library to refuse the others.
 fn draw(plan: Plan) -> Drawing {
+  brick = Unit {
+    length: plan.brick_length,
+    width: plan.brick_width,
+    height: plan.brick_height,
+    perpend: plan.perpend,
+    bed: plan.bed,
+  }
+
+  var drawing = Drawing { cell_tenths: plan.grid.tenths, bond: plan.bond, brick }
+  if drawing.leaves() == 2 and brick.width + brick.width > brick.length {
+    one_wall = Drawing { ..drawing, sides: [Elevation { length: 50, height: 10 }] }
+    expect estimate.quote(one_wall.job()) fails Problem.brick_too_wide
+    drawing.bond = :stretcher
+  }
+
   sides = [plan.first] + plan.others.filter_map(side => side)
-  var drawing = Drawing { plan, sides: sides.map(side => Side { height: side.height, gaps: [] }) }
+  for side, wall in sides {
+    inside = if side % 2 == 0 { plan.width } else { plan.depth }
+    length = 2 * drawing.thickness() + plan.perpend + inside
+    drawing.sides.push(Elevation { length, height: wall.height })
+  }
+
   for side, wall in sides {
     for gap in wall.gaps {
-      fits = drawing.fits(side, gap)
-      drawing.sides[side].gaps.push(gap)
+      hole = Hole { x: gap.x, y: gap.y, width: gap.width, height: gap.height + 1 }
+      fits = drawing.fits(side, hole)
+      drawing.sides[side].holes.push(hole)
       if not fits {
         expect estimate.quote(drawing.job()) fails Problem.bad_opening(_, _, _)
-        _ = drawing.sides[side].gaps.pop()
+        _ = drawing.sides[side].holes.pop()
       }
     }
   }
@@ -232,11 +284,18 @@ fn packs_for(amount: Int, waste_percent: Int, pack: Int) -> Int {
   packs
 }
 
-test "a quote agrees with the model" (plan: Plan) {
+fn compare_with_model(plan: Plan) {
   drawing = draw(plan)
-  quote = estimate.quote(drawing.job())
+  cell = drawing.cell_tenths
+  var job = drawing.job()
+  job.materials.bricks.pack_size = 10
+  job.rates.at_height[0].above = drawing.mm(plan.extra_above)
+  job.rates.opening_threshold_m2 = Area.units(plan.threshold * cell * cell)
+  job.rates.minimum_day_charge = 100
+
+  quote = estimate.quote(job)
   for side, wall in quote.walls {
-    expect wall.built_height == cm(drawing.built_height(side))
+    expect wall.built_height == drawing.mm(drawing.built_height(side))
     expect wall.courses * drawing.gauge() == drawing.built_height(side)
     expect wall.cuts == drawing.cuts(side)
   }
@@ -244,9 +303,10 @@ test "a quote agrees with the model" (plan: Plan) {
   bricks = drawing.bricks(0, 0)
   expect quote.bricks == bricks
 
-  clay = (16 - plan.perpend) * (8 - plan.perpend) * 3
-  space = 16 * drawing.gauge() * drawing.thickness() / drawing.leaves()
-  deciliters = (bricks * (space - clay)).ceil_div(100)
+  // These are the cells behind the face of one stretcher. A deciliter has 100 cubic centimeters.
+  clay = plan.brick_length * plan.brick_width * plan.brick_height * drawing.leaves()
+  space = drawing.pitch() * drawing.gauge() * drawing.thickness()
+  deciliters = (bricks * (space - clay)).ceil_div(100 * (100 / cell).pow(3) * drawing.leaves())
   expect quote.mortar.units == deciliters
 
   // These are in cents, at the prices in samples.tests. A deciliter takes 30 g of cement.
@@ -256,8 +316,65 @@ test "a quote agrees with the model" (plan: Plan) {
   corners = [0, 1, 2, 4][drawing.sides.size - 1]
   labor = drawing.bricks(0, plan.threshold) * 60
     + drawing.bricks(plan.extra_above, plan.threshold) * 10
-    + drawing.sides.sum(side => side.gaps.size) * 2500
+    + drawing.sides.sum(side => side.holes.size) * 2500
     + corners * 3000
   expect quote.materials.total.units == materials
   expect quote.total.units == materials + max(labor, 10_000)
+}
+
+test "a quote agrees with the model, for any size of brick" (plan: Plan) {
+  compare_with_model(plan)
+}
+
+// Most real bricks have this shape, and few generated ones do.
+test "a quote agrees with the model, where a header is exactly half a stretcher" (plan: Plan) {
+  compare_with_model(Plan {
+    ..plan,
+    brick_length: 16 - plan.perpend,
+    brick_width: 8 - plan.perpend,
+  })
+}
+
+// Most generated bricks are too wide for headers.
+test "a quote agrees with the model, where the brick is narrow enough for headers" (plan: Plan) {
+  brick_width = max(plan.brick_width % (plan.brick_length / 2 + 1), 1)
+  compare_with_model(Plan { ..plan, brick_width })
+}
+
+// These are on a grid of 2.5 mm, with joints of 10 mm.
+fn real_unit(length: Millimeters, width: Millimeters, height: Millimeters) -> Unit {
+  Unit {
+    length: length.units / 25,
+    width: width.units / 25,
+    height: height.units / 25,
+    perpend: 4,
+    bed: 4,
+  }
+}
+
+test "real bricks and blocks are cut as in the model, wherever a wall or an opening ends" {
+  brick = each(
+    real_unit(215, 102.5, 65),
+    real_unit(215, 107.5, 65),
+    real_unit(290, 90, 90),
+    real_unit(440, 100, 215),
+    real_unit(440, 140, 215),
+    real_unit(440, 215, 215),
+  )
+
+  var drawing = Drawing { cell_tenths: 25, bond: each(Bond.all), brick }
+  (pitch, gauge) = (drawing.pitch(), drawing.gauge())
+
+  // The longest pattern repeats after three and a half stretchers.
+  for shift in 0..pitch * 7 / 2 {
+    window = Hole { x: pitch + shift, y: gauge / 2, width: pitch, height: 3 * gauge }
+    drawing.sides = [
+      Elevation { length: pitch + shift, height: 4 * gauge },
+      Elevation { length: 7 * pitch, height: 4 * gauge, holes: [window] },
+      Elevation { length: pitch + shift, height: 2 * gauge },
+    ]
+
+    cuts = estimate.quote(drawing.job()).walls.map(wall => wall.cuts)
+    expect cuts == [drawing.cuts(0), drawing.cuts(1), drawing.cuts(2)]
+  }
 }

@@ -4,7 +4,9 @@ import ./bond { Bond }
 import ./estimate
 import ./job { Job, Opening, Wall }
 import ./masonry { Area, Brick, Distance, Joints, Masonry, Millimeters }
+import ./money { Money }
 import ./problem { Problem }
+import ./rates { HeightRate }
 import ./samples { corner, joined }
 
 // The sizes that are generated. Every length in the model is in cells.
@@ -17,6 +19,10 @@ type Joint = Int where 0 <= it <= 3
 
 data Gap { x: Place, y: Rise, width: Extent, height: Rise }
 data Side { height: Extent, gaps: List<Gap> }
+
+// Extras for height come in any order, and may begin at the same height, or above every wall.
+data Extra { above: Place, cents_per_thousand: u16 }
+type Extras = List<Extra> where it.size <= 4
 
 // The side of a cell. On the finer grid, a quarter of a brick can fall between two tenths.
 table Grid   | tenths: Int {
@@ -37,7 +43,7 @@ data Plan {
   depth: Span,
   first: Side,
   others: [Side?; 3],
-  extra_above: Extent,
+  extras: Extras,
   threshold: Place,
 }
 
@@ -289,7 +295,11 @@ fn compare_with_model(plan: Plan) {
   cell = drawing.cell_tenths
   var job = drawing.job()
   job.materials.bricks.pack_size = 10
-  job.rates.at_height[0].above = drawing.mm(plan.extra_above)
+  job.rates.at_height = plan.extras.map(extra => HeightRate {
+    above: drawing.mm(extra.above),
+    extra_per_thousand: Money.units(extra.cents_per_thousand),
+  })
+
   job.rates.opening_threshold_m2 = Area.units(plan.threshold * cell * cell)
   job.rates.minimum_day_charge = 100
 
@@ -313,12 +323,25 @@ fn compare_with_model(plan: Plan) {
   materials = packs_for(bricks, 5, 10) * 30_000
     + packs_for(deciliters * 30, 10, 25_000) * 600
     + packs_for(deciliters * 150, 10, 850_000) * 5500
-  corners = [0, 1, 2, 4][drawing.sides.size - 1]
-  labor = drawing.bricks(0, plan.threshold) * 60
-    + drawing.bricks(plan.extra_above, plan.threshold) * 10
-    + drawing.sides.sum(side => side.holes.size) * 2500
-    + corners * 3000
   expect quote.materials.total.units == materials
+
+  laid = drawing.bricks(0, plan.threshold)
+  openings = drawing.sides.sum(side => side.holes.size)
+  corners = [0, 1, 2, 4][drawing.sides.size - 1]
+  expect quote.labor.laying.count == laid
+  expect (quote.labor.openings.count, quote.labor.corners.count) == (openings, corners)
+
+  var labor = laid * 60 + openings * 2500 + corners * 3000
+  expect quote.labor.at_height.size == plan.extras.size
+  for at, extra in plan.extras {
+    line = quote.labor.at_height[at]
+    higher = drawing.bricks(extra.above, plan.threshold)
+    cents = (higher * extra.cents_per_thousand).ceil_div(1000)
+    expect line.above == drawing.mm(extra.above)
+    expect (line.charge.count, line.charge.amount.units) == (higher, cents)
+    labor += cents
+  }
+
   expect quote.total.units == materials + max(labor, 10_000)
 }
 

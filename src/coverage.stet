@@ -261,4 +261,11 @@ proof fn area_between(shape: Rectangle, frame: Rectangle, low: Int, high: Int) {
   claim packing.area(packing.overlap(shape, frame))
     == width * exact.rise(shape.bottom, shape.top, low)
       - width * exact.rise(shape.bottom, shape.top, high)
+
+  spec inside = packing.overlap(shape, frame)
+  spec rise = exact.rise(shape.bottom, shape.top, low) - exact.rise(shape.bottom, shape.top, high)
+
+  // With its height settled, what's left is one product.
+  prove max(inside.top - inside.bottom, 0) == rise
+  prove packing.area(inside) == width * rise by { cases shape.bottom == shape.top }
 }

@@ -27,13 +27,24 @@ internal fn bricks(job: Job, scope: Scope) -> Int {
 
   claim if succeeds { result >= 0 }
 
-  proof coverage.area_shrinks_with_height(job, scope.level, scope.level, scope.threshold.units)
+  spec (level, threshold) = (scope.level, scope.threshold.units)
   var area = 0
   for _, wall in job.walls {
     area = checked.plus(area, wall_area(job.masonry, wall, scope))
   }
 
-  for corner in job.corners { area -= corner_area(job, corner, scope) }
+  spec walls = job.walls.values().sum(wall => exact.wall_area(job.masonry, wall, level, threshold))
+  prove area == walls
+  for at, corner in job.corners {
+    // Each corner so far has come off once.
+    invariant area == walls - job.corners[..at].sum(each => exact.corner_area(job, each, level))
+
+    area -= corner_area(job, corner, scope)
+  }
+
+  // What's left is the exact area, which is never negative.
+  prove area == exact.area(job, level, threshold)
+  proof coverage.area_shrinks_with_height(job, level, level, threshold)
   job.masonry.bricks_to_fill(area)
 }
 

@@ -6,6 +6,7 @@ import ./masonry { Masonry }
 import ./problem { OpeningFault, Problem }
 
 pub spec fn can_be_built(job: Job) -> Bool {
+  opaque
   job.walls.size > 0
     and suits_bond(job.masonry)
     and has_sound_corners(job.corners)

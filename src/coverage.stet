@@ -15,6 +15,8 @@ pub proof fn area_shrinks_with_height(job: Job, low: Int, high: Int, threshold: 
   claim exact.area(job, low, threshold) >= exact.area(job, high, threshold) >= 0
 
   spec walls = job.walls.entry_list()
+
+  // At both levels, the job's area is the sum of each wall's own.
   area_by_wall(job, low, threshold)
   area_by_wall(job, high, threshold)
   prove every wall in walls {
@@ -49,7 +51,6 @@ proof fn fewer_are_paid_above(job: Job, low: Int, high: Int) {
 
   spec gauge = exact.gauge(job.masonry)
   spec threshold = job.rates.opening_threshold_m2.units
-  prove 0 <= low - low % gauge <= high - high % gauge
   area_shrinks_with_height(job, low - low % gauge, high - high % gauge, threshold)
 }
 
@@ -73,12 +74,6 @@ proof fn area_by_wall(job: Job, level: Int, threshold: Int) {
   claim exact.area(job, level, threshold)
     == walls.sum(wall => own_area(job, wall.key, wall.value, level, threshold))
 
-  prove every corner in job.corners {
-    exact.corner_area(job, corner, level) == walls.sum(wall => share(job, wall.key, corner, level))
-  } by {
-    one_wall_has_the_corner(job, corner, level)
-  }
-
   sum_by_rows_or_columns(
     walls,
     job.corners,
@@ -86,20 +81,6 @@ proof fn area_by_wall(job: Job, level: Int, threshold: Int) {
     wall => end_area(job, wall.key, level),
     corner => exact.corner_area(job, corner, level),
   )
-  prove job.walls.values().sum(wall => exact.wall_area(job.masonry, wall, level, threshold))
-    == walls.sum(wall => exact.wall_area(job.masonry, wall.value, level, threshold))
-}
-
-proof fn one_wall_has_the_corner(job: Job, corner: Corner, level: Int) {
-  require job.walls.has(corner.end_of)
-
-  spec walls = job.walls.entry_list()
-  claim walls.sum(wall => share(job, wall.key, corner, level))
-    == exact.corner_area(job, corner, level)
-
-  if walls.find_where(wall => wall.key == corner.end_of) is some(at) {
-    sum_differs_at(walls, at, wall => share(job, wall.key, corner, level), _ => 0)
-  }
 }
 
 proof fn own_area_shrinks(job: Job, name: Text, wall: Wall, low: Int, high: Int, threshold: Int) {
@@ -112,10 +93,8 @@ proof fn own_area_shrinks(job: Job, name: Text, wall: Wall, low: Int, high: Int,
     sum_differs_at(job.corners, at, corner => share(job, name, corner, high), _ => 0)
     spec height = exact.corner_height(job, job.corners[at])
     prove 0 <= height <= exact.built(job.masonry, wall.height.units)
-    prove has_room_for_corner(job.masonry, wall, height)
     face_shrinks(job.masonry, wall, height, low, high, threshold)
   } else {
-    prove end_area(job, name, low) == 0 and end_area(job, name, high) == 0
     face_shrinks(job.masonry, wall, 0, low, high, threshold)
   }
 }
@@ -156,8 +135,6 @@ proof fn face_shrinks(
   prove every opening in wall.openings {
     exact.opening_area(masonry, wall, opening, top, threshold) == 0
   }
-
-  prove face_area(masonry, wall, height, top, threshold) == 0
 }
 
 // The wall's face between two levels.
@@ -206,12 +183,14 @@ proof fn band_has_room(
     top: height,
   }
 
+  // The gaps don't overlap each other or the corner, so they all fit in the band.
   prove every later in 0..gaps.size {
     every earlier in 0..later {
       packing.is_empty(packing.overlap(gaps[later], gaps[earlier]))
     }
   }
 
+  // This is where it matters that no opening cuts into a corner.
   prove every shape in gaps { packing.is_empty(packing.overlap(corner, shape)) }
   packing.fit_in_frame(gaps + [corner], frame)
 
@@ -229,7 +208,6 @@ proof fn band_has_room(
   area_between(corner, frame, low, high)
   spec face = Rectangle { ..frame, bottom: 0, top: exact.built(masonry, wall.height.units) }
   area_between(face, frame, low, high)
-  prove packing.overlap(face, frame) == frame
 }
 
 proof fn gap_is_measured(
@@ -267,5 +245,4 @@ proof fn area_between(shape: Rectangle, frame: Rectangle, low: Int, high: Int) {
 
   // With its height settled, what's left is one product.
   prove max(inside.top - inside.bottom, 0) == rise
-  prove packing.area(inside) == width * rise by { cases shape.bottom == shape.top }
 }

@@ -139,6 +139,8 @@ pub proof fn measured_quantities_fill_walls(job: Job) {
 
   spec masonry = job.masonry
   spec clay = masonry.brick.length.units * masonry.brick.width.units * masonry.brick.height.units
+
+  // Behind a stretcher's face, the joints and the bricks make up the whole wall.
   prove joints_volume(masonry) + leaves(masonry) * clay == brick_area(masonry) * thickness(masonry)
   multiply_both_sides(
     joints_volume(masonry) + leaves(masonry) * clay,
@@ -146,5 +148,4 @@ pub proof fn measured_quantities_fill_walls(job: Job) {
     count,
   )
   mul_monotonic(area(job, 0, 0) * leaves(masonry), count * brick_area(masonry), thickness(masonry))
-  prove deciliters * leaves(masonry) * deciliter() >= count * joints_volume(masonry)
 }

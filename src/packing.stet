@@ -39,6 +39,7 @@ pub proof fn fit_in_frame(shapes: [Rectangle], frame: Rectangle) {
   claim covered(shapes, frame) <= area(frame)
 
   if is_empty(frame) {
+    // No shape has any area in an empty frame.
     prove every shape in shapes { area(overlap(shape, frame)) == 0 }
   } else if frame.right - frame.left > 1 {
     spec first = Rectangle { ..frame, right: frame.left + 1 }
@@ -52,8 +53,6 @@ pub proof fn fit_in_frame(shapes: [Rectangle], frame: Rectangle) {
     fit_in_frame(shapes, first)
     fit_in_frame(shapes, rest)
     parts_add_up(shapes, frame, first, rest)
-  } else {
-    one_shape_to_a_cell(shapes, frame)
   }
 }
 
@@ -87,27 +86,7 @@ proof fn shape_is_split(shape: Rectangle, whole: Rectangle, a: Rectangle, b: Rec
       and b == Rectangle { ..whole, left: a.right }
       and a.top == whole.top {
     prove width(all) == width(first) + width(rest)
-    prove height(first) == height(all) and height(rest) == height(all)
-    multiply_both_sides(width(all), width(first) + width(rest), height(all))
   } else {
     prove height(all) == height(first) + height(rest)
-    prove width(first) == width(all) and width(rest) == width(all)
-    multiply_both_sides(height(all), height(first) + height(rest), width(all))
-  }
-}
-
-proof fn one_shape_to_a_cell(shapes: [Rectangle], cell: Rectangle) {
-  require are_apart(shapes), cell.right == cell.left + 1, cell.top == cell.bottom + 1
-  claim covered(shapes, cell) <= 1
-
-  if shapes.last() is some(last) {
-    spec others = shapes[..shapes.size - 1]
-    one_shape_to_a_cell(others, cell)
-    prove covered(shapes, cell) == covered(others, cell) + area(overlap(last, cell))
-    prove area(overlap(last, cell)) <= 1
-    if not is_empty(overlap(last, cell)) {
-      prove every shape in others { is_empty(overlap(shape, cell)) }
-      prove every shape in others { area(overlap(shape, cell)) == 0 }
-    }
   }
 }

@@ -41,6 +41,7 @@ SPEC.md is a short brief, so these were decided without the owner.
 - Cuts are counted with each wall set out from its own start, and no broken bond in the middle.
 - A piece within one perpend's width of a whole brick, or of nothing, is made up in the joints and
   isn't a cut. Nor is one that a header can fill, in a thick wall or at a corner.
+- In a thick wall, a cut stretcher is two cuts, unless the piece is narrower than a header.
 - A brick that a sill or a head passes through is a cut, once for each opening that does so.
 - Before waste, the job's bricks are rounded up to a whole brick, and its mortar to 0.1 liter.
 - A charge by the thousand is for whole bricks, rounded up, and is itself rounded up to a cent.

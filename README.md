@@ -78,25 +78,26 @@ pub fn summary(source: [u8]) -> Text {
 
 These are **proved** of every quote that the library returns:
 
-- Each wall is listed with the fewest courses that reach its height, and the height that they come to.
-- The bricks match the measurement that src/exact.stet writes out.
-- Each labor charge has the count from that measurement, your own rate and the amount that the two
-  come to. An extra for height has the height that you entered for it.
-- The liters of mortar are the volume of those bricks' joints, rounded up to 0.1 liter. Between
-  them, the bricks and the mortar fill the measured walls.
+- Each wall is listed with the fewest courses that reach its height, and their built height.
+- The bricks match the measurement that src/exact.stet writes out. No measured area is negative.
 - A corner comes off the brickwork once and earns one extra.
 - Adding an opening always leaves less brickwork, and never takes more bricks. If it has room for a
   brick and the joints around it, it takes fewer.
+- The liters of mortar are the volume of the bricks' joints, rounded up to 0.1 liter. Between them,
+  the bricks and the mortar fill the measured walls.
+- Each material has the fewest packs that cover the whole job's quantity and its waste. Its line has
+  that quantity with waste, the pack's size and price as you entered them, and what the packs cost,
+  which is never negative.
+- Each labor charge has the count from the measurement, your own rate, and the amount that the two
+  come to. An extra for height has the height that you entered for it.
 - An opening that doesn't exceed the threshold never lowers the labor.
-- No measured area is negative, and nor are the bricks, the mortar or the cost of a material.
 - Adding an extra for height never lowers the labor. An extra is never charged on more bricks than
   the laying is, or than an extra that begins lower down.
-- Each material has the fewest packs that cover the whole job's quantity and its waste. Its line
-  has that quantity with waste, the pack's size and price as you entered them, and what the packs cost.
 - Labor is never below the minimum day charge, nor topped up past it, and the amounts add up to the
   total.
 
-It's also proved that a job is refused if it has any of these faults, which src/sound.stet defines:
+It's also **proved** that a job is refused if it has any of these faults, which src/sound.stet
+defines:
 
 - no walls, or a brick that's too wide for its bond
 - a corner that names an unknown wall, joins a wall to itself or is listed twice
@@ -104,9 +105,15 @@ It's also proved that a job is refused if it has any of these faults, which src/
 - an opening that leaves its wall, overlaps another, is no wider than a joint or cuts into a corner
 
 The reason given is a fault that the job has, in the wall, opening or corners that it names. A job
-with none of them can only be refused as too large.
+with none of them can only be refused as too large. Nothing checks that a ring of walls closes.
 
-The rest is **only tested**: the cuts shown for each wall,
-that a job of ordinary size isn't refused as too large, reading
-the file and printing the quote. Whole quotes are compared with a slow model that draws the walls on
-a grid and lays each brick.
+The proofs begin at a `Job` and end at a `Quote` or a `Problem`. The rest is **only tested**:
+
+- **The cuts, and that the measurement is that of a real wall.** Whole quotes are compared with a
+  slow model that draws the walls on a grid and lays each brick, for generated sizes of brick and up
+  to four extras for height. Cuts are also compared for six real bricks and blocks, including one of
+  440 by 100 mm, as the end of a wall and an opening move along each bond.
+- **That a job of ordinary size isn't refused as too large.**
+- **That no job makes the library panic.** Some of its sums are checked for overflow at run time, and
+  the proofs say nothing about a call that such a check stops.
+- **Reading the file, printing the quote and the wording of a refusal.**

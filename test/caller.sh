@@ -1,0 +1,30 @@
+#!/bin/sh
+# Adds the library to another program, as its users would, and prices two jobs from there.
+set -eu
+library=$(cd "$(dirname "$0")/.." && pwd)
+
+stet new caller tool empty
+cd caller
+stet add "$library" trade/wall_estimate
+cp "$library/examples/garden-wall.json" src/
+
+cat > src/main.stet <<'END'
+import trade/wall_estimate { Job, Opening, Problem, Wall }
+
+const garden_wall: Str = embed "garden-wall.json"
+
+fn main() {
+  var job = Job.from_json(garden_wall)
+  Console.print(wall_estimate.text(wall_estimate.quote(job)).trim_end())
+
+  door = Opening { from_start: 890, width: 910, height: 2100 }
+  job.walls["shed"] = Wall { length: 2690, height: 1800, openings: [door] }
+  _ = wall_estimate.quote(job) catch Problem.bad_opening(wall, _, :outside_wall) {
+    Console.print("{wall} is too low")
+  }
+}
+END
+
+stet build src/main.stet --dev -o priced
+./priced > printed
+{ cat "$library/examples/garden-wall.txt"; echo 'shed is too low'; } | diff - printed

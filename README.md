@@ -58,21 +58,23 @@ prices are in your own currency, with no tax added.
 
 ## The library
 
-`estimate.quote` takes a `Job` and returns a `Quote`, or fails with a `Problem`. It does no input or
-output. Build the job from the records in src/job.stet, or read it from JSON, as this module in src/
-would:
+Add it to a Stet program with `stet add DIR trade/wall_estimate`, where DIR is this folder and `trade`
+is any scope that you choose.
+
+`wall_estimate.quote` takes a `Job` and returns a `Quote`, or fails with a `Problem`. It does no input
+or output. Build the job from the types that [wall_estimate.stet](wall_estimate.stet) lists, or read
+it from JSON:
 
 ```stet
-import ./estimate
-import ./job { Job }
+import trade/wall_estimate { Job }
 
 pub fn summary(source: [u8]) -> Text {
-  quote = estimate.quote(Job.from_json(source)) catch problem { return "No quote: {problem}" }
+  quote = wall_estimate.quote(Job.from_json(source)) catch problem { return "No quote: {problem}" }
   "{quote.bricks} bricks, {quote.total} in all"
 }
 ```
 
-`report.text(quote)` lays a quote out as the command does.
+`wall_estimate.text(quote)` lays a quote out as the command does.
 
 ## What's proved, and what's tested
 

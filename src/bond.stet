@@ -13,14 +13,14 @@ pub table Bond        | leaves: Int {
   flemish_garden_wall | 2
 }
 
-pub fn Bond.has_headers(self) -> Bool { @leaves == 2 }
+internal fn Bond.has_headers(self) -> Bool { @leaves == 2 }
 
 // A course repeats some stretchers and then some headers. One repeat begins at `offset`.
 pub type Course { stretchers: u8 = 0, headers: u8 = 0, offset: u8 = 0 }
   where stretchers > 0 or headers > 0
 
 // Courses are numbered from 0 at the foot of the wall.
-pub fn Bond.course(self, number: Int) -> Course {
+internal fn Bond.course(self, number: Int) -> Course {
   is_odd = number % 2 == 1
   stretchers = Course { stretchers: 1, offset: if is_odd { 2 } else { 0 } }
   headers = Course { headers: 1, offset: 1 }
@@ -48,4 +48,4 @@ pub fn Course.face_at(self, quarter: Int) -> Face {
 }
 
 // Counts the bricks behind whole faces. Where there are two leaves, a stretcher hides another.
-pub fn Bond.bricks_behind(self, faces: Face) -> Int { (faces.to - faces.from) * @leaves / 4 }
+internal fn Bond.bricks_behind(self, faces: Face) -> Int { (faces.to - faces.from) * @leaves / 4 }

@@ -1,4 +1,4 @@
-// The library's entry point, which turns a job into a quote.
+// Turns a job into a quote.
 import ./buildable
 import ./corners
 import ./cuts

@@ -28,28 +28,28 @@ pub data Opening {
 }
 
 // These are the opening's edges, in tenths of a millimeter from the start and the foot of its wall.
-pub fn Opening.left(self) -> Int { @from_start.units }
-pub fn Opening.right(self) -> Int { @from_start.units + @width.units }
-pub fn Opening.bottom(self) -> Int { @sill.units }
-pub fn Opening.top(self) -> Int { @sill.units + @height.units }
+internal fn Opening.left(self) -> Int { @from_start.units }
+internal fn Opening.right(self) -> Int { @from_start.units + @width.units }
+internal fn Opening.bottom(self) -> Int { @sill.units }
+internal fn Opening.top(self) -> Int { @sill.units + @height.units }
 
-pub fn Opening.is_larger_than(self, area: Area) -> Bool {
+internal fn Opening.is_larger_than(self, area: Area) -> Bool {
   @width.units * @height.units > area.units
 }
 
 // A gap that reaches the top of the wall, such as a gateway, stays open when the wall is rounded up
 // to a whole course.
-pub fn Opening.built_top(self, wall: Wall, masonry: Masonry) -> Int {
+internal fn Opening.built_top(self, wall: Wall, masonry: Masonry) -> Int {
   if @top() == wall.height.units { masonry.built_height(wall.height) } else { @top() }
 }
 
-pub fn Job.opening_count(self) -> Int { @walls.values().sum(wall => wall.openings.size) }
+internal fn Job.opening_count(self) -> Int { @walls.values().sum(wall => wall.openings.size) }
 
 pub Job is Json
 
 // Reads a job from JSON. An unknown field is refused, so that a misspelled one can't change a price
 // without being noticed.
-pub fn Job.from_json(source: [u8]) -> Job {
+pub fn Job.from_json(source: [u8]) -> Job fails Problem {
   json.decode_strict<Job>(source) catch e {
     fail Problem.malformed(if e.path.is_empty() { "the job" } else { e.path }, "{e.reason}")
   }

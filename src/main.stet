@@ -4,9 +4,7 @@
 import cli
 import io
 import system
-import ./estimate
-import ./job { Job }
-import ./report
+import wall_estimate { Job }
 
 // Prices the brick walls that a JSON file describes.
 data Options { file: cli.File? }
@@ -21,8 +19,8 @@ fn run(options: Options) {
     fail Failure.read_failed("{e}")
   }
 
-  quote = estimate.quote(Job.from_json(source)) catch e { fail Failure.refused("{e}") }
-  output = report.text(quote)
+  quote = wall_estimate.quote(Job.from_json(source)) catch e { fail Failure.refused("{e}") }
+  output = wall_estimate.text(quote)
   io.with_stdout(printer => printer(output)) catch e {
     fail Failure.write_failed("the output is incomplete: {e}")
   }

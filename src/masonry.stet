@@ -26,16 +26,16 @@ pub data Joints { bed: Distance, perpend: Distance }
 pub data Masonry { brick: Brick, joints: Joints, bond: Bond }
 
 // The height of one course, which is a brick and the bed under it.
-pub fn Masonry.gauge(self) -> Int { @brick.height.units + @joints.bed.units }
+internal fn Masonry.gauge(self) -> Int { @brick.height.units + @joints.bed.units }
 
 // The length of wall that one stretcher takes up, with its joint.
-pub fn Masonry.pitch(self) -> Int { @brick.length.units + @joints.perpend.units }
+internal fn Masonry.pitch(self) -> Int { @brick.length.units + @joints.perpend.units }
 
-pub fn Masonry.thickness(self) -> Length {
+internal fn Masonry.thickness(self) -> Length {
   if @bond.has_headers() { @brick.length } else { @brick.width }
 }
 
-pub fn Masonry.courses_to_reach(self, height: Length) -> Int {
+internal fn Masonry.courses_to_reach(self, height: Length) -> Int {
   // The wall is as high as was asked for, and wouldn't be with one course less.
   spec course_height = @brick.height.units + @joints.bed.units
   claim (result - 1) * course_height < height.units <= result * course_height
@@ -44,23 +44,25 @@ pub fn Masonry.courses_to_reach(self, height: Length) -> Int {
 }
 
 // The height that a wall comes out at, since it's built in whole courses.
-pub fn Masonry.built_height(self, height: Length) -> Int { @courses_to_reach(height) * @gauge() }
+internal fn Masonry.built_height(self, height: Length) -> Int {
+  @courses_to_reach(height) * @gauge()
+}
 
 // The top of the highest course that doesn't rise above `height`.
-pub fn Masonry.last_course_line(self, height: Distance) -> Size {
+internal fn Masonry.last_course_line(self, height: Distance) -> Size {
   height.units / @gauge() * @gauge()
 }
 
 // Counts the whole bricks behind an area of wall face. A header shows half the face of a stretcher,
 // and reaches through both leaves, so only the number of leaves matters and not the pattern.
-pub fn Masonry.bricks_to_fill(self, area: Int) -> Int {
+internal fn Masonry.bricks_to_fill(self, area: Int) -> Int {
   proved require area >= 0
 
   checked.scale_up(area, @bond.leaves, @pitch() * @gauge())
 }
 
 // Mortar fills all of the wall that isn't brick, including the joint between two leaves.
-pub fn Masonry.mortar_to_lay(self, bricks: Int) -> Liters {
+internal fn Masonry.mortar_to_lay(self, bricks: Int) -> Liters {
   claim if succeeds { result.units == exact.mortar(self, bricks) }
   claim if succeeds and bricks >= 0 and sound.suits_bond(self) { result >= 0 }
 

@@ -34,7 +34,7 @@ const hundred_percent = 1000  // in a Percent's units
 const liters_in_cubic_meter = 1000
 
 // Takes the totals of the whole job, so that nothing is rounded up to a pack more than once.
-pub fn Materials.order(self, bricks: Int, mortar: Liters) -> Order {
+internal fn Materials.order(self, bricks: Int, mortar: Liters) -> Order {
   claim succeeds or fails :too_large
   claim if succeeds { is_right_order(self, bricks, mortar, result) }
   claim if succeeds and bricks >= 0 and mortar >= 0 { is_never_negative(result) }

@@ -78,6 +78,21 @@ test "an opening at the end of a wall just shortens it" {
   expect quote(job_of([wall])).bricks == 4 * 40
 }
 
+test "there's no brickwork between a door and a window that touches it" {
+  // These take the place of 4 bricks in 28 courses, and of 4 more in the top 15 of those.
+  (door, window) = (opening(890, 0, 910, 2100), opening(1800, 975, 900, 1125))
+  wall = Wall { length: 4490, height: 2400, openings: each([door, window], [window, door]) }
+  priced = quote(job_of([wall]))
+  expect priced.bricks == 20 * 32 - 4 * 28 - 4 * 15
+  expect priced.labor.laying.count == priced.bricks
+  expect priced.labor.at_height[0].charge.count == 20 * 12 - 8 * 8
+}
+
+test "a wall that's all openings takes no materials" {
+  halves = [opening(0, 0, 445, 750), opening(445, 0, 445, 750)]
+  expect quote(job_of([Wall { length: 890, height: 750, openings: halves }])).materials.total == 0
+}
+
 test "a corner is counted once" {
   wall = Wall { length: 890, height: 750 }
   expect quote(job_of([wall, wall])).bricks == 80

@@ -110,10 +110,12 @@ fn Drawing.bricks(self, above: Int, threshold: Int) -> Int {
       holes = wall.holes.filter(hole => hole.width * hole.height > threshold)
       for x in 0..wall.length + joint {
         // A cell is measured if it's wall, or the joint that would follow wall.
-        (here, before) = (min(x, wall.length - 1), max(x - joint, 0))
-        if holes.any(hole => @is_open(side, hole, here, y) and @is_open(side, hole, before, y)) {
-          continue
+        var is_measured = false
+        for at in max(x - joint, 0)..=min(x, wall.length - 1) {
+          if not holes.any(hole => @is_open(side, hole, at, y)) { is_measured = true }
         }
+
+        if not is_measured { continue }
 
         for z in 0..@thickness() + joint {
           (across, up) = [(x, z), (right - z, x), (right - x, back - z), (z, back - x)][side]
@@ -362,6 +364,70 @@ test "a quote agrees with the model, where a header is exactly half a stretcher"
 test "a quote agrees with the model, where the brick is narrow enough for headers" (plan: Plan) {
   brick_width = max(plan.brick_width % (plan.brick_length / 2 + 1), 1)
   compare_with_model(Plan { ..plan, brick_width })
+}
+
+type Margin = Int where 0 <= it <= 4
+type Column = Int where 1 <= it <= 8
+type Tier = Int where 1 <= it <= 4
+
+// A rectangle that's divided into nine panes. Few generated gaps touch, and all of these do.
+data Panes { x: Margin, y: Margin, headroom: Margin, columns: [Column; 3], tiers: [Tier; 3] }
+
+fn Panes.holes(self, perpend: Int) -> List<Hole> {
+  var holes = List<Hole>(), y: Int = @y
+  for height in @tiers {
+    var x: Int = @x
+    for column in @columns {
+      holes.push(Hole { x, y, width: perpend + column, height })
+      x += perpend + column
+    }
+
+    y += height
+  }
+
+  holes
+}
+
+fn Panes.wall_height(self) -> Int { @y + @tiers.sum() + @headroom }
+
+test "a quote agrees with the model, where openings touch to make other shapes" (
+  plan: Plan,
+  panes: Panes,
+  is_solid: [Bool; 9],
+) {
+  var gaps = List<Gap>()
+  for at, hole in panes.holes(plan.perpend) {
+    if not is_solid[at] {
+      gaps.push(Gap { x: hole.x, y: hole.y, width: hole.width, height: hole.height - 1 })
+    }
+  }
+
+  compare_with_model(Plan { ..plan, width: 40, first: Side { height: panes.wall_height(), gaps } })
+}
+
+// This doesn't rely on the model's measurement, so it holds the model to account too.
+test "an opening takes the same brickwork off, whether it's entered whole or in parts" (
+  plan: Plan,
+  panes: Panes,
+  to_end: Margin,
+) {
+  parts = panes.holes(plan.perpend)
+  width = 3 * plan.perpend + panes.columns.sum()
+  whole = Hole { x: panes.x, y: panes.y, width, height: panes.tiers.sum() }
+  wall = Elevation { length: panes.x + width + to_end, height: panes.wall_height() }
+  drawing = draw(plan)
+
+  quotes = [[whole], parts].map(holes => {
+    var job = Drawing { ..drawing, sides: [Elevation { ..wall, holes }] }.job()
+    job.rates.opening_threshold_m2 = 0
+    job.rates.at_height[0].above = drawing.mm(panes.wall_height() / 2)
+    estimate.quote(job)
+  })
+
+  (once, divided) = (quotes[0], quotes[1])
+  expect (divided.bricks, divided.mortar) == (once.bricks, once.mortar)
+  expect divided.labor.laying == once.labor.laying
+  expect divided.labor.at_height == once.labor.at_height
 }
 
 // These are on a grid of 2.5 mm, with joints of 10 mm.

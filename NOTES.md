@@ -34,6 +34,7 @@ SPEC.md is a short brief, so these were decided without the owner.
 - A bond with headers is refused unless the brick is at least twice as long as it is wide.
 - A length is at most 100 km, so that an area fits in 64 bits. A job is refused if a total doesn't.
 - An opening that reaches the top of its wall stays open when the wall is rounded up to a course.
+- Openings may touch, to make another shape, and then there's no brickwork between them.
 - An opening is refused if it leaves its wall, overlaps another or is no wider than a perpend joint.
 - An opening is refused if it cuts into a corner, and so is a wall too short to hold its corners.
 - A corner is shared up to the top of the lower wall. It's taken to be a right angle.

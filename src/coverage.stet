@@ -134,6 +134,7 @@ proof fn face_shrinks(
   band_has_room(masonry, wall, height, high, top, threshold)
   prove every opening in wall.openings {
     exact.opening_area(masonry, wall, opening, top, threshold) == 0
+      and exact.seam_area(masonry, wall, opening, top, threshold) == 0
   }
 }
 
@@ -147,14 +148,14 @@ spec fn band(masonry: Masonry, wall: Wall, low: Int, high: Int) -> Rectangle {
   }
 }
 
-// What an opening takes off the face. That's nothing unless it exceeds the threshold.
+// The most that an opening and its seam can take off the face. That's nothing unless it exceeds the
+// threshold.
 spec fn gap(masonry: Masonry, wall: Wall, opening: Opening, threshold: Int) -> Rectangle {
   joint = masonry.joints.perpend.units
   (left, bottom) = (opening.from_start.units, opening.sill.units)
-  (right, head) = (left + opening.width.units, bottom + opening.height.units)
-  top = if head == wall.height.units { exact.built(masonry, head) } else { head }
+  (right, top) = (left + opening.width.units, exact.head(masonry, wall, opening))
   Rectangle {
-    left: if left == 0 { 0 } else { left + joint },
+    left,
     right: if right == wall.length.units { right + joint } else { right },
     bottom,
     top: if opening.width.units * opening.height.units > threshold { top } else { bottom },
@@ -184,11 +185,7 @@ proof fn band_has_room(
   }
 
   // The gaps don't overlap each other or the corner, so they all fit in the band.
-  prove every later in 0..gaps.size {
-    every earlier in 0..later {
-      packing.is_empty(packing.overlap(gaps[later], gaps[earlier]))
-    }
-  }
+  gaps_are_apart(masonry, wall, threshold)
 
   // This is where it matters that no opening cuts into a corner.
   prove every shape in gaps { packing.is_empty(packing.overlap(corner, shape)) }
@@ -196,18 +193,37 @@ proof fn band_has_room(
 
   prove every opening in wall.openings {
     packing.area(packing.overlap(gap(masonry, wall, opening, threshold), frame))
-      == exact.opening_area(masonry, wall, opening, low, threshold)
-        - exact.opening_area(masonry, wall, opening, high, threshold)
+      >= taken_between(masonry, wall, opening, low, high, threshold)
   } by {
     gap_is_measured(masonry, wall, opening, low, high, threshold)
   }
 
-  prove packing.covered(gaps, frame)
+  spec taken =
+    wall.openings.sum(opening => taken_between(masonry, wall, opening, low, high, threshold))
+  prove packing.covered(gaps, frame) >= taken
+  prove taken
     == wall.openings.sum(opening => exact.opening_area(masonry, wall, opening, low, threshold))
       - wall.openings.sum(opening => exact.opening_area(masonry, wall, opening, high, threshold))
+      + wall.openings.sum(opening => exact.seam_area(masonry, wall, opening, low, threshold))
+      - wall.openings.sum(opening => exact.seam_area(masonry, wall, opening, high, threshold))
   area_between(corner, frame, low, high)
   spec face = Rectangle { ..frame, bottom: 0, top: exact.built(masonry, wall.height.units) }
   area_between(face, frame, low, high)
+}
+
+// What an opening and its seam take off the face between two levels.
+spec fn taken_between(
+  masonry: Masonry,
+  wall: Wall,
+  opening: Opening,
+  low: Int,
+  high: Int,
+  threshold: Int,
+) -> Int {
+  exact.opening_area(masonry, wall, opening, low, threshold)
+    - exact.opening_area(masonry, wall, opening, high, threshold)
+    + exact.seam_area(masonry, wall, opening, low, threshold)
+    - exact.seam_area(masonry, wall, opening, high, threshold)
 }
 
 proof fn gap_is_measured(
@@ -218,15 +234,67 @@ proof fn gap_is_measured(
   high: Int,
   threshold: Int,
 ) {
-  require opening.width > masonry.joints.perpend, sound.is_inside(opening, wall), 0 <= low <= high
+  require sound.has_sound_openings(masonry, wall), sound.is_inside(opening, wall), 0 <= low <= high
 
   spec shape = gap(masonry, wall, opening, threshold)
   spec frame = band(masonry, wall, low, high)
   claim packing.area(packing.overlap(shape, frame))
-    == exact.opening_area(masonry, wall, opening, low, threshold)
-      - exact.opening_area(masonry, wall, opening, high, threshold)
+    >= taken_between(masonry, wall, opening, low, high, threshold)
 
   area_between(shape, frame, low, high)
+  seam_fits_side(masonry, wall, opening, low, high, threshold)
+}
+
+// The openings that end where this one begins don't overlap, so between them they run along no
+// more than its side.
+proof fn seam_fits_side(
+  masonry: Masonry,
+  wall: Wall,
+  opening: Opening,
+  low: Int,
+  high: Int,
+  threshold: Int,
+) {
+  require sound.has_sound_openings(masonry, wall), 0 <= low <= high
+
+  spec shape = gap(masonry, wall, opening, threshold)
+  spec side = exact.rise(shape.bottom, shape.top, low) - exact.rise(shape.bottom, shape.top, high)
+  spec joint = masonry.joints.perpend.units
+  claim exact.seam_area(masonry, wall, opening, low, threshold)
+      - exact.seam_area(masonry, wall, opening, high, threshold)
+    <= if shape.left == 0 { 0 } else { joint * side }
+
+  // This is one unit wide, and stands just before the opening.
+  spec column = Rectangle {
+    left: max(shape.left - 1, 0),
+    right: shape.left,
+    bottom: max(shape.bottom, low),
+    top: min(shape.top, high),
+  }
+
+  spec gaps = wall.openings.map(before => gap(masonry, wall, before, threshold))
+  gaps_are_apart(masonry, wall, threshold)
+  packing.fit_in_frame(gaps, column)
+  prove packing.area(column) == if shape.left == 0 { 0 } else { side }
+  prove every before in wall.openings {
+    exact.seam_height(masonry, wall, before, opening, low, threshold)
+        - exact.seam_height(masonry, wall, before, opening, high, threshold)
+      <= packing.area(packing.overlap(gap(masonry, wall, before, threshold), column))
+  }
+
+  spec seam = wall.openings.sum(
+    before => exact.seam_height(masonry, wall, before, opening, low, threshold)
+  )
+    - wall.openings.sum(
+      before => exact.seam_height(masonry, wall, before, opening, high, threshold)
+    )
+  prove seam <= packing.covered(gaps, column)
+  mul_monotonic(seam, packing.area(column), joint)
+}
+
+proof fn gaps_are_apart(masonry: Masonry, wall: Wall, threshold: Int) {
+  require sound.has_sound_openings(masonry, wall)
+  claim packing.are_apart(wall.openings.map(opening => gap(masonry, wall, opening, threshold)))
 }
 
 // What a shape has between two levels is what it has above the one and not above the other.

@@ -25,6 +25,12 @@ pub spec fn built(masonry: Masonry, height: Int) -> Int {
 // How much of the height from `bottom` to `top` is above `level`.
 pub spec fn rise(bottom: Int, top: Int, level: Int) -> Int { max(top, level) - max(bottom, level) }
 
+// An opening that reaches the top of its wall goes on to the top of the last course.
+pub spec fn head(masonry: Masonry, wall: Wall, opening: Opening) -> Int {
+  top = opening.sill.units + opening.height.units
+  if top == wall.height.units { built(masonry, top) } else { top }
+}
+
 pub spec fn opening_area(
   masonry: Masonry,
   wall: Wall,
@@ -37,15 +43,45 @@ pub spec fn opening_area(
 
   at_start = if opening.from_start == 0 { joint } else { 0 }
   at_end = if opening.from_start.units + width == wall.length.units { joint } else { 0 }
-  head = opening.sill.units + height
-  top = if head == wall.height.units { built(masonry, head) } else { head }
-  (width - joint + at_start + at_end) * rise(opening.sill.units, top, level)
+  (width - joint + at_start + at_end)
+    * rise(opening.sill.units, head(masonry, wall, opening), level)
+}
+
+// The height above `level` for which `after` begins just where `before` ends, if both count.
+pub spec fn seam_height(
+  masonry: Masonry,
+  wall: Wall,
+  before: Opening,
+  after: Opening,
+  level: Int,
+  threshold: Int,
+) -> Int {
+  bottom = max(before.sill.units, after.sill.units)
+  top = min(head(masonry, wall, before), head(masonry, wall, after))
+  is_seam = before.from_start.units + before.width.units == after.from_start.units
+    and bottom < top
+    and before.width.units * before.height.units > threshold
+    and after.width.units * after.height.units > threshold
+  if is_seam { rise(bottom, top, level) } else { 0 }
+}
+
+// `opening_area` leaves a joint at an opening's near side, which isn't there along a seam.
+pub spec fn seam_area(
+  masonry: Masonry,
+  wall: Wall,
+  opening: Opening,
+  level: Int,
+  threshold: Int,
+) -> Int {
+  masonry.joints.perpend.units
+    * wall.openings.sum(before => seam_height(masonry, wall, before, opening, level, threshold))
 }
 
 pub spec fn wall_area(masonry: Masonry, wall: Wall, level: Int, threshold: Int) -> Int {
   length = wall.length.units + masonry.joints.perpend.units
   length * rise(0, built(masonry, wall.height.units), level)
     - wall.openings.sum(opening => opening_area(masonry, wall, opening, level, threshold))
+    - wall.openings.sum(opening => seam_area(masonry, wall, opening, level, threshold))
 }
 
 // Two walls share their corner up to the top of the lower one.

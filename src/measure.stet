@@ -55,7 +55,9 @@ fn wall_area(masonry: Masonry, wall: Wall, scope: Scope) -> Int {
 
   length = wall.length.units + masonry.joints.perpend.units
   solid = length * scope.height_within(0, masonry.built_height(wall.height))
-  solid - wall.openings.sum(opening => opening_area(masonry, wall, opening, scope))
+  solid
+    - wall.openings.sum(opening => opening_area(masonry, wall, opening, scope))
+    - wall.openings.sum(opening => seam_area(masonry, wall, opening, scope))
 }
 
 // An opening in the middle of a wall splits each course in two, and both parts are measured one
@@ -69,6 +71,26 @@ fn opening_area(masonry: Masonry, wall: Wall, opening: Opening, scope: Scope) ->
   left = if opening.left() == 0 { 0 } else { opening.left() + joint }
   right = opening.right() + if opening.right() == wall.length.units { joint } else { 0 }
   (right - left) * scope.height_within(opening.bottom(), opening.built_top(wall, masonry))
+}
+
+// Where an opening begins just as another ends, no brick comes before it, and so no joint does.
+fn seam_area(masonry: Masonry, wall: Wall, opening: Opening, scope: Scope) -> Int {
+  claim result == exact.seam_area(masonry, wall, opening, scope.level, scope.threshold.units)
+
+  masonry.joints.perpend.units
+    * wall.openings.sum(before => seam_height(masonry, wall, before, opening, scope))
+}
+
+fn seam_height(masonry: Masonry, wall: Wall, before: Opening, after: Opening, scope: Scope) -> Int {
+  claim result
+    == exact.seam_height(masonry, wall, before, after, scope.level, scope.threshold.units)
+
+  if before.right() != after.left() { return 0 }
+  if not before.is_larger_than(scope.threshold) { return 0 }
+  if not after.is_larger_than(scope.threshold) { return 0 }
+
+  top = min(before.built_top(wall, masonry), after.built_top(wall, masonry))
+  scope.height_within(max(before.bottom(), after.bottom()), top)
 }
 
 // In each course, one wall runs through the corner. The other stops short of it by the first one's

@@ -19,6 +19,7 @@ pub fn every_opening_saves_bricks(job: Job, name: Text, opening: Opening) -> Pro
   // The second job was quoted, so its new opening passed the checks.
   prove opening.width > job.masonry.joints.perpend
   proof opening_covers_its_inside(job.masonry, job.walls[name], opening)
+  proof opening_comes_off_wall(job.masonry, job.walls[name], opened.walls[name], opening, 0, 0)
   proof less_area_takes_fewer_bricks(job, opened)
   proof_only(
     exact.area(opened, 0, 0) < exact.area(job, 0, 0)
@@ -38,6 +39,15 @@ pub fn small_opening_keeps_labor(job: Job, name: Text, opening: Opening) -> Bool
   spec threshold = job.rates.opening_threshold_m2.units
   prove every level: Int {
     exact.area(opened, level, threshold) == exact.area(job, level, threshold)
+  } by {
+    opening_comes_off_wall(
+      job.masonry,
+      job.walls[name],
+      opened.walls[name],
+      opening,
+      level,
+      threshold,
+    )
   }
 
   prove every height: Int {
@@ -88,12 +98,12 @@ pub fn height_never_lowers_labor(job: Job, extra: HeightRate) -> Bool {
 fn with_opening(job: Job, name: Text, opening: Opening) -> Job {
   require job.walls.has(name)
   claim identical(result, Job { ..job, walls: result.walls })
-  claim result.walls.has(name)
-    and result.walls[name].openings == job.walls[name].openings + [opening]
+  claim result.walls.has(name) and adds_opening(job.walls[name], result.walls[name], opening)
   claim every level: Int, threshold: Int {
     exact.area(result, level, threshold)
       == exact.area(job, level, threshold)
-        - exact.opening_area(job.masonry, job.walls[name], opening, level, threshold)
+        - exact.wall_area(job.masonry, job.walls[name], level, threshold)
+        + exact.wall_area(job.masonry, result.walls[name], level, threshold)
   }
 
   claim result.walls.values().sum(wall => wall.openings.size)
@@ -102,6 +112,62 @@ fn with_opening(job: Job, name: Text, opening: Opening) -> Job {
   var opened = job
   opened.walls[name].openings.push(opening)
   opened
+}
+
+spec fn adds_opening(wall: Wall, opened: Wall, opening: Opening) -> Bool {
+  (opened.length, opened.height) == (wall.length, wall.height)
+    and opened.openings == wall.openings + [opening]
+}
+
+// A new opening takes off its own area, and any seams that it makes. A small one takes off nothing.
+proof fn opening_comes_off_wall(
+  masonry: Masonry,
+  wall: Wall,
+  opened: Wall,
+  opening: Opening,
+  level: Int,
+  threshold: Int,
+) {
+  require adds_opening(wall, opened, opening)
+
+  spec is_small = opening.width.units * opening.height.units <= threshold
+  spec saved = exact.wall_area(masonry, wall, level, threshold)
+    - exact.wall_area(masonry, opened, level, threshold)
+  claim saved >= exact.opening_area(masonry, wall, opening, level, threshold)
+  claim if is_small { saved == 0 }
+
+  prove every other in wall.openings {
+    exact.opening_area(masonry, opened, other, level, threshold)
+      == exact.opening_area(masonry, wall, other, level, threshold)
+  }
+
+  prove every other in wall.openings {
+    had = exact.seam_area(masonry, wall, other, level, threshold)
+    has = exact.seam_area(masonry, opened, other, level, threshold)
+    has >= had and (not is_small or has == had)
+  } by {
+    seam_grows(masonry, wall, opened, opening, other, level, threshold)
+  }
+
+  spec own = exact.seam_area(masonry, opened, opening, level, threshold)
+  prove own >= 0 and (not is_small or own == 0)
+}
+
+proof fn seam_grows(
+  masonry: Masonry,
+  wall: Wall,
+  opened: Wall,
+  opening: Opening,
+  other: Opening,
+  level: Int,
+  threshold: Int,
+) {
+  require adds_opening(wall, opened, opening)
+  claim exact.seam_area(masonry, opened, other, level, threshold)
+    == exact.seam_area(masonry, wall, other, level, threshold)
+      + masonry.joints.perpend.units * exact.seam_height(
+        masonry, wall, opening, other, level, threshold,
+      )
 }
 
 proof fn less_area_takes_fewer_bricks(job: Job, less: Job) {

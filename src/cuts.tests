@@ -74,6 +74,16 @@ test "a hole inside one brick is one cut" {
   expect cuts_in(890, openings: [opening(300, 20, 40, 40)]) == 4 + 1
 }
 
+test "nothing is cut where a door meets the fanlight above it" {
+  parts = [opening(890, 0, 910, 200), opening(890, 200, 910, 100)]
+  expect cuts_in(2690, openings: parts) == 8
+}
+
+test "a brick under the sills of two windows that touch is cut once" {
+  halves = [opening(890, 180, 350, 120), opening(1240, 180, 560, 120)]
+  expect cuts_in(2690, openings: halves) == 4 + 4 + 2
+}
+
 test "no perpend stands on the one below it" {
   bond = each(Bond.all)
   for number in 0..8 {

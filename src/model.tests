@@ -160,36 +160,41 @@ fn Drawing.slots(self, side: Int, course: Int) -> List<Slot> {
   slots
 }
 
+// The unbroken stretches of cells that are marked, each from its first cell to just past its last.
+fn stretches(cells: [Bool]) -> List<(Int, Int)> {
+  var found = List<(Int, Int)>(), from = 0
+  for x in 0..=cells.size {
+    if x < cells.size and cells[x] { continue }
+    if x > from { found.push((from, x)) }
+    from = x + 1
+  }
+
+  found
+}
+
 fn Drawing.cuts(self, side: Int) -> Int {
   joint = @brick.perpend
   var cuts = 0
   for course in 0..@built_height(side) / @gauge() {
-    var is_solid = List.filled(@sides[side].length, true)
+    // For each cell along the course, how many rows of its bricks are open.
+    var open_rows = List.filled(@sides[side].length, 0)
     for hole in @sides[side].holes {
-      var rows = 0
       for y in course * @gauge() + @brick.bed..(course + 1) * @gauge() {
-        if @is_open(side, hole, hole.x, y) { rows += 1 }
-      }
-
-      if rows == @brick.height {
-        for x in hole.x..hole.x + hole.width { is_solid[x] = false }
-      } else if rows > 0 {
-        for slot in @slots(side, course) {
-          if 4 * hole.x < slot.to - 4 * joint and slot.from < 4 * (hole.x + hole.width) {
-            cuts += slot.bricks
-          }
-        }
+        if not @is_open(side, hole, hole.x, y) { continue }
+        for x in hole.x..hole.x + hole.width { open_rows[x] += 1 }
       }
     }
 
-    var from = 0
-    for x in 0..=is_solid.size {
-      if x < is_solid.size and is_solid[x] { continue }
-      if x - from > joint {
-        cuts += @cuts_in_run(side, course, 4 * from, 4 * (x + joint))
+    for (from, to) in stretches(open_rows.map(rows => 0 < rows < @brick.height)) {
+      for slot in @slots(side, course) {
+        if 4 * from < slot.to - 4 * joint and slot.from < 4 * to { cuts += slot.bricks }
       }
+    }
 
-      from = x + 1
+    for (from, to) in stretches(open_rows.map(rows => rows < @brick.height)) {
+      if to - from > joint {
+        cuts += @cuts_in_run(side, course, 4 * from, 4 * (to + joint))
+      }
     }
   }
 
@@ -406,7 +411,7 @@ test "a quote agrees with the model, where openings touch to make other shapes" 
 }
 
 // This doesn't rely on the model's measurement, so it holds the model to account too.
-test "an opening takes the same brickwork off, whether it's entered whole or in parts" (
+test "an opening has the same bricks and cuts, whether it's entered whole or in parts" (
   plan: Plan,
   panes: Panes,
   to_end: Margin,
@@ -426,6 +431,7 @@ test "an opening takes the same brickwork off, whether it's entered whole or in 
 
   (once, divided) = (quotes[0], quotes[1])
   expect (divided.bricks, divided.mortar) == (once.bricks, once.mortar)
+  expect divided.walls == once.walls
   expect divided.labor.laying == once.labor.laying
   expect divided.labor.at_height == once.labor.at_height
 }

@@ -34,7 +34,7 @@ SPEC.md is a short brief, so these were decided without the owner.
 - A bond with headers is refused unless the brick is at least twice as long as it is wide.
 - A length is at most 100 km, so that an area fits in 64 bits. A job is refused if a total doesn't.
 - An opening that reaches the top of its wall stays open when the wall is rounded up to a course.
-- Openings may touch, to make another shape, and then there's no brickwork between them.
+- Openings may touch, to make another shape, and then nothing is laid or cut between them.
 - An opening is refused if it leaves its wall, overlaps another or is no wider than a perpend joint.
 - An opening is refused if it cuts into a corner, and so is a wall too short to hold its corners.
 - A corner is shared up to the top of the lower wall. It's taken to be a right angle.
@@ -43,7 +43,7 @@ SPEC.md is a short brief, so these were decided without the owner.
 - A piece within one perpend's width of a whole brick, or of nothing, is made up in the joints and
   isn't a cut. Nor is one that a header can fill, in a thick wall or at a corner.
 - In a thick wall, a cut stretcher is two cuts, unless the piece is narrower than a header.
-- A brick that a sill or a head passes through is a cut, once for each opening that does so.
+- A brick that a sill or a head passes through is a cut, once for each unbroken stretch of them.
 - Before waste, the job's bricks are rounded up to a whole brick, and its mortar to 0.1 liter.
 - A charge by the thousand is for whole bricks, rounded up, and is itself rounded up to a cent.
 - Waste earns no labor. Every opening earns the extra for openings, whatever its size.

@@ -5,7 +5,7 @@ import ./job { Wall }
 import ./masonry { Masonry }
 
 pub fn count(masonry: Masonry, wall: Wall, ends: Ends) -> Int {
-  openings = wall.openings.sorted_by(opening => opening.left())
+  sides = sides_of_openings(masonry, wall)
   var cuts = 0
   for number in 0..masonry.courses_to_reach(wall.height) {
     row = Row { masonry, course: masonry.bond.course(number) }
@@ -13,14 +13,13 @@ pub fn count(masonry: Masonry, wall: Wall, ends: Ends) -> Int {
     bottom = top - masonry.brick.height.units
 
     var run_start = Edge { at: 0, is_corner: top <= ends.start }
-    for opening in openings {
-      opening_top = opening.built_top(wall, masonry)
-      if opening.bottom() <= bottom and top <= opening_top {
-        cuts += row.cuts_in_run(run_start, Edge { at: opening.left() })
-        run_start = Edge { at: opening.right() }
-      } else if opening.bottom() < top and bottom < opening_top {
-        // The sill or the head falls inside this course, so the bricks along it are cut lengthwise.
-        cuts += row.bricks_between(opening.left(), opening.right())
+    for gap in gaps_in_course(sides, bottom, top) {
+      if gap.is_clear {
+        cuts += row.cuts_in_run(run_start, Edge { at: gap.left })
+        run_start = Edge { at: gap.right }
+      } else {
+        // A sill or a head falls inside this course, so the bricks along it are cut lengthwise.
+        cuts += row.bricks_between(gap.left, gap.right)
       }
     }
 
@@ -28,6 +27,47 @@ pub fn count(masonry: Masonry, wall: Wall, ends: Ends) -> Int {
   }
 
   cuts
+}
+
+// An upright side of an opening. The near one is where the opening begins.
+type Side { at: Int, bottom: Int, top: Int, is_near: Bool }
+
+// They're in order along the wall.
+fn sides_of_openings(masonry: Masonry, wall: Wall) -> List<Side> {
+  var sides = List<Side>()
+  for opening in wall.openings {
+    (bottom, top) = (opening.bottom(), opening.built_top(wall, masonry))
+    sides.push(Side { at: opening.left(), bottom, top, is_near: true })
+    sides.push(Side { at: opening.right(), bottom, top, is_near: false })
+  }
+
+  sides.sort_by(side => side.at)
+  sides
+}
+
+// A stretch of a course that's open. It's clear if that's so for the whole height of the bricks.
+type Gap { left: Int, right: Int, is_clear: Bool }
+
+// Walks along the bricks that lie between `bottom` and `top`. Openings that touch make one gap.
+fn gaps_in_course(sides: [Side], bottom: Int, top: Int) -> List<Gap> {
+  var gaps = List<Gap>(), left = 0, open_height = 0
+  for side in sides {
+    if open_height > 0 and side.at > left {
+      is_clear = open_height == top - bottom
+      if edit gaps.last() is some(last) and last.right == left and last.is_clear == is_clear {
+        last.right = side.at
+      } else {
+        gaps.push(Gap { left, right: side.at, is_clear })
+      }
+    }
+
+    // Openings don't overlap, so their heights add up.
+    height = max(min(side.top, top) - max(side.bottom, bottom), 0)
+    open_height += if side.is_near { height } else { -height }
+    left = side.at
+  }
+
+  gaps
 }
 
 // One course, at the size of the job's bricks.
@@ -46,6 +86,9 @@ fn Row.face_at(self, place: Int) -> Face { @course.face_at(place / @quarter()) }
 fn Row.bricks_between(self, left: Int, right: Int) -> Int {
   first = @face_at(fortieths(left) + @joint())
   last = @face_at(fortieths(right) - 1)
+
+  // A stretch that lies within a joint meets no brick.
+  if last.to <= first.from { return 0 }
   @masonry.bond.bricks_behind(Face { from: first.from, to: last.to })
 }
 

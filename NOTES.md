@@ -3,12 +3,22 @@
 ## Open questions
 SPEC.md is a short brief, so these were decided without the owner.
 
+- **Should a narrow pier be counted in whole bricks?** It isn't, so its order can fall short. A pier
+  140 mm long and 3 m high is quoted 27 bricks before waste, and takes a brick in each of its 40
+  courses. Bricks could be counted piece by piece instead, which would raise most quotes a little.
+- **Should a job that needs mortar be refused if it lists no ingredients?** It isn't, since someone
+  else may supply the mortar. The quote gives the liters, and has no cost for them.
+- **Should a wall that's smaller than one brick be refused?** It isn't. So a wall that's entered in
+  meters by mistake, as 6.7 by 1.8, is quoted as one brick, whole packs and the minimum day charge.
+- **Are openings that touch one opening for labor?** No. Each earns its own extra, and is compared
+  with the threshold by itself. They could be joined first, as they are for bricks and cuts.
 - **Is the minimum day charge for the job, or for each day?** For the job. Labor that comes to less
   is topped up to it, and materials come on top. The brief gives no speed to count days by.
 - **Is the size threshold an area?** Yes, an opening's width times its height. One that exceeds it
   comes off the labor in full, and one that equals it doesn't come off at all.
 - **Can an opening that is smaller than a brick reduce the bricks needed?** It reduces the
-  brickwork, which is rounded up to whole bricks once for the job, so the count may not move.
+  brickwork, which is rounded up to whole bricks once for the job, so the count may not move. A vent
+  that's entered as 215 by 65 mm, without the joints around it, takes off only 0.8 of a brick.
 - **Are cuts charged?** No. The brief names extra rates only for openings, corners and height.
 - **Do walls that form a ring have to close at right angles?** No. A job doesn't say which way a
   corner turns, so its plan isn't checked. A ring of three walls is priced as if its corners were

@@ -51,7 +51,7 @@ prices are in your own currency, with no tax added.
 | `rates.opening_threshold_m2` | Every opening comes off the bricks, but only one with more square meters than this comes off the labor. |
 | `rates.minimum_day_charge` | The least that the job's labor comes to. |
 | `walls` | Each wall by name. Measure its `length` along the outside, to the outside of any corner. Its `height` is rounded up to a whole course. |
-| a wall's `openings` | Optional. Each has a `width` and a `height`, is `from_start` along the wall, and has its `sill` above the wall's foot, which is 0 if it's left out. |
+| a wall's `openings` | Optional. Each has a `width` and a `height`, is `from_start` along the wall, and has its `sill` above the wall's foot, which is 0 if it's left out. For another shape, such as a door with a window beside it, enter rectangles that touch. |
 | `corners` | Optional. Each joins the `end_of` one wall to the `start_of` another. If a wall butts into the side of another, measure it to that face, and list no corner. |
 
 [NOTES.md](NOTES.md) has the finer rules, and the questions that the brief left open.
@@ -81,15 +81,16 @@ pub fn summary(source: [u8]) -> Text {
 These are **proved** of every quote that the library returns:
 
 - Each wall is listed with the fewest courses that reach its height, and their built height.
-- The bricks match the measurement that src/exact.stet writes out. No measured area is negative.
+- The bricks match the measurement that src/exact.stet writes out, and no measured area is negative.
+  It goes by area, as if every offcut were used, so your waste has to cover those that aren't.
 - A corner comes off the brickwork once and earns one extra.
 - Adding an opening always leaves less brickwork, and never takes more bricks. If it has room for a
   brick and the joints around it, it takes fewer.
 - The liters of mortar are the volume of the bricks' joints, rounded up to 0.1 liter. Between them,
   the bricks and the mortar fill the measured walls.
-- Each material has the fewest packs that cover the whole job's quantity and its waste. Its line has
-  that quantity with waste, the pack's size and price as you entered them, and what the packs cost,
-  which is never negative.
+- Each material that you list has the fewest packs that cover the whole job's quantity and its waste.
+  Its line has that quantity with waste, the pack's size and price as you entered them, and what the
+  packs cost, which is never negative.
 - Each labor charge has the count from the measurement, your own rate, and the amount that the two
   come to. An extra for height has the height that you entered for it.
 - An opening that doesn't exceed the threshold never lowers the labor.
@@ -115,6 +116,7 @@ The proofs begin at a `Job` and end at a `Quote` or a `Problem`. The rest is **o
   slow model that draws the walls on a grid and lays each brick, for generated sizes of brick and up
   to four extras for height. Cuts are also compared for six real bricks and blocks, including one of
   440 by 100 mm, as the end of a wall and an opening move along each bond.
+- **That an opening has the same bricks, mortar and cuts whether it's entered whole or in parts.**
 - **That a job of ordinary size isn't refused as too large.**
 - **That no job makes the library panic.** Some of its sums are checked for overflow at run time, and
   the proofs say nothing about a call that such a check stops.

@@ -185,7 +185,11 @@ proof fn band_has_room(
   }
 
   // The gaps don't overlap each other or the corner, so they all fit in the band.
-  gaps_are_apart(masonry, wall, threshold)
+  prove every later in 0..gaps.size {
+    every earlier in 0..later {
+      packing.is_empty(packing.overlap(gaps[later], gaps[earlier]))
+    }
+  }
 
   // This is where it matters that no opening cuts into a corner.
   prove every shape in gaps { packing.is_empty(packing.overlap(corner, shape)) }
@@ -273,7 +277,6 @@ proof fn seam_fits_side(
   }
 
   spec gaps = wall.openings.map(before => gap(masonry, wall, before, threshold))
-  gaps_are_apart(masonry, wall, threshold)
   packing.fit_in_frame(gaps, column)
   prove packing.area(column) == if shape.left == 0 { 0 } else { side }
   prove every before in wall.openings {
@@ -289,12 +292,6 @@ proof fn seam_fits_side(
       before => exact.seam_height(masonry, wall, before, opening, high, threshold)
     )
   prove seam <= packing.covered(gaps, column)
-  mul_monotonic(seam, packing.area(column), joint)
-}
-
-proof fn gaps_are_apart(masonry: Masonry, wall: Wall, threshold: Int) {
-  require sound.has_sound_openings(masonry, wall)
-  claim packing.are_apart(wall.openings.map(opening => gap(masonry, wall, opening, threshold)))
 }
 
 // What a shape has between two levels is what it has above the one and not above the other.

@@ -137,11 +137,6 @@ proof fn opening_comes_off_wall(
   claim if is_small { saved == 0 }
 
   prove every other in wall.openings {
-    exact.opening_area(masonry, opened, other, level, threshold)
-      == exact.opening_area(masonry, wall, other, level, threshold)
-  }
-
-  prove every other in wall.openings {
     had = exact.seam_area(masonry, wall, other, level, threshold)
     has = exact.seam_area(masonry, opened, other, level, threshold)
     has >= had and (not is_small or has == had)

@@ -4,8 +4,8 @@
 SPEC.md is a short brief, so these were decided without the owner.
 
 - **Should a narrow pier be counted in whole bricks?** It isn't, so its order can fall short. A pier
-  140 mm long and 3 m high is quoted 27 bricks before waste, and takes a brick in each of its 40
-  courses. Bricks could be counted piece by piece instead, which would raise most quotes a little.
+  140 mm long and 3 m high is quoted 27 bricks before waste, and its pieces can't be cut from fewer
+  than 30. Bricks could be counted piece by piece instead, which would raise most quotes a little.
 - **Should a job that needs mortar be refused if it lists no ingredients?** It isn't, since someone
   else may supply the mortar. The quote gives the liters, and has no cost for them.
 - **Should a wall that's smaller than one brick be refused?** It isn't. So a wall that's entered in

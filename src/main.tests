@@ -1,5 +1,9 @@
 // These tests run the real main on a simulated machine.
+import json
 import server/scenarios { CommandResult, run_command }
+import ./bond { Bond }
+import ./job { Wall }
+import ./masonry { Brick, Length }
 
 const garden_wall: Str = embed "../examples/garden-wall.json"
 const garden_wall_quote: Str = embed "../examples/garden-wall.txt"
@@ -76,5 +80,56 @@ test "a fault in the corners, the brick or the totals is explained" with scenari
       == refusal("a bond with headers needs a brick at least twice as long as it is wide")
     expect run_changed("310", "90000000000000000")
       == refusal("the job's totals are too large to work out")
+  })
+}
+
+// Runs the example with another brick and bond, and one wall named "pier" in place of its own.
+fn run_pier(brick: Brick, bond: Bond, length: Length, height: Length) -> CommandResult {
+  var job = Job.from_json(garden_wall)
+  job.masonry.brick = brick
+  job.masonry.bond = bond
+  job.walls = Map.of_pairs([("pier", Wall { length, height })])
+  job.corners = []
+  run_command("", input: json.encode(job))
+}
+
+fn smaller_than_brick(wall: Str) -> CommandResult {
+  refusal("wall \"{wall}\" is smaller than a brick: lengths are in millimeters")
+}
+
+test "a wall that's entered in meters is refused" with scenarios {
+  with_tool(() => {
+    expect run_changed("1000 }", `1000 }, "back": { "length": 6.7, "height": 1.8 }`)
+      == smaller_than_brick("back")
+
+    // This also leaves the wall's openings outside it.
+    expect run_changed(`"height": 1800,`, `"height": 1.8,`) == smaller_than_brick("street")
+  })
+}
+
+test "a wall the size of a brick's end is quoted, and a smaller one isn't" with scenarios {
+  with_tool(() => {
+    brick = Brick { length: 215, width: 102.5, height: 65 }
+    quote = """
+      Wall  Courses  Built height  Cuts
+      pier        1         75 mm     1
+
+      The walls take 1 brick and 0.3 liters of mortar.
+
+        Bricks   2 with waste: 1 pack of 400 at 310.00         310.00
+        Cement   0.1 kg with waste: 1 pack of 25 kg at 6.50      6.50
+        Sand     0.5 kg with waste: 1 pack of 850 kg at 55.00   55.00
+      Materials                                                371.50
+
+        Laying   1 brick at 600.00 per 1,000                     0.60
+        Top-up   to the minimum day charge                     219.40
+      Labor                                                    220.00
+
+      Total                                                    591.50
+
+      """
+    expect run_pier(brick, :stretcher, 102.5, 65) == CommandResult { stdout: quote }
+    expect run_pier(brick, :stretcher, 102.4, 1800) == smaller_than_brick("pier")
+    expect run_pier(brick, :stretcher, 1800, 64.9) == smaller_than_brick("pier")
   })
 }

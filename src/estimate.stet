@@ -28,6 +28,11 @@ pub fn quote(job: Job) -> Quote {
   claim if not sound.can_be_built(job) { fails problem and sound.has_fault(job, problem) }
   claim if sound.can_be_built(job) { succeeds or fails :too_large }
 
+  // Whatever the checks are, no quote has a wall that's smaller than a brick.
+  claim if succeeds {
+    every _, wall in job.walls { sound.holds_a_brick(job.masonry, wall) }
+  }
+
   claim if succeeds { are_right_summaries(job, result.walls) }
   claim if succeeds { result.bricks == exact.bricks(job, 0, 0) }
   claim if succeeds {

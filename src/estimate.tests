@@ -1,6 +1,6 @@
 import ./bond { Bond }
 import ./job { Wall }
-import ./masonry { Masonry }
+import ./masonry { Length, Masonry, Millimeters }
 import ./materials { Materials }
 import ./problem { Problem }
 import ./rates { Rates }
@@ -51,6 +51,36 @@ test "a brick that's too wide for headers can only be laid in stretcher bond" {
   expect quote(job) fails Problem.brick_too_wide
   job.masonry.bond = :stretcher
   expect quote(job).bricks == 4
+}
+
+// A wall of 1 to 60 m each way, in tenths of a meter.
+type Decimeters = Int where 10 <= it <= 600
+data Sketch { length: Decimeters, height: Decimeters, has_door: Bool }
+type Slip = length | height | both
+
+fn in_millimeters(size: Decimeters) -> Length { Millimeters(100 * size) }
+fn in_meters(size: Decimeters) -> Length { Millimeters.units(size) }
+
+test "a slip into meters is pointed out, in any wall of a job that's otherwise quoted" (
+  sketches: [Sketch; 3],
+  bond: Bond,
+  has_corners: Bool,
+) {
+  walls = sketches.map(sketch => Wall {
+    length: in_millimeters(sketch.length),
+    height: in_millimeters(sketch.height),
+    openings: if sketch.has_door { [opening(215, 0, 460, 900)] } else { [] },
+  })
+
+  var job = if has_corners { joined(walls, bond) } else { job_of(walls, bond) }
+  expect quote(job) succeeds
+
+  (at, slip) = (each(0..3), each(Slip.all))
+  name = job.walls.keys()[at]
+  if slip is :length | :both { job.walls[name].length = in_meters(sketches[at].length) }
+  if slip is :height | :both { job.walls[name].height = in_meters(sketches[at].height) }
+  expect quote(job) fails problem
+    and "{problem}" == "wall \"{name}\" is smaller than a brick: lengths are in millimeters"
 }
 
 test "a job whose area overflows is refused" {

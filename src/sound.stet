@@ -47,6 +47,11 @@ pub spec fn is_sound_wall(job: Job, name: Str, wall: Wall) -> Bool {
     and every opening in wall.openings { not cuts_into_corner(job, name, wall, opening) }
 }
 
+// The wall's face, as it was entered, has room for the end of one brick.
+pub spec fn holds_a_brick(masonry: Masonry, wall: Wall) -> Bool {
+  wall.length.units >= masonry.brick.width.units and wall.height.units >= masonry.brick.height.units
+}
+
 // Each corner takes up one thickness of the wall's length.
 spec fn holds_its_corners(job: Job, name: Str, wall: Wall) -> Bool {
   at_start = any corner in job.corners { corner.start_of == name }

@@ -8,8 +8,6 @@ SPEC.md is a short brief, so these were decided without the owner.
   than 30. Bricks could be counted piece by piece instead, which would raise most quotes a little.
 - **Should a job that needs mortar be refused if it lists no ingredients?** It isn't, since someone
   else may supply the mortar. The quote gives the liters, and has no cost for them.
-- **Should a wall that's smaller than one brick be refused?** It isn't. So a wall that's entered in
-  meters by mistake, as 6.7 by 1.8, is quoted as one brick, whole packs and the minimum day charge.
 - **Are openings that touch one opening for labor?** No. Each earns its own extra, and is compared
   with the threshold by itself. They could be joined first, as they are for bricks and cuts.
 - **Is the minimum day charge for the job, or for each day?** For the job. Labor that comes to less
@@ -36,12 +34,17 @@ SPEC.md is a short brief, so these were decided without the owner.
 5. A higher course never pays me less for a brick than a lower one.
 6. My labor is never below my minimum day charge, and the lines of the quote add up to its total.
 7. A job that can't be built is refused with the reason, and not priced.
+8. The reason for a refusal is a fault that the job really has, in the wall that it names.
+9. No quote has a wall that's smaller than a brick.
 
 ## Other rules
 - A job has one brick, one pair of joint sizes and one bond, and all its walls start at one level.
 - Bricks are counted by area, as if every offcut were used. Waste has to cover those that aren't.
 - Bricks are taken to be solid. The mortar's waste has to cover frogs and holes.
 - A bond with headers is refused unless the brick is at least twice as long as it is wide.
+- A wall is refused if it's shorter than the brick is wide, or lower than the brick is high. That
+  goes by the sizes as entered, in every bond, and a wall that equals either size is quoted.
+- That reason comes ahead of any about the wall's openings, or its room for its corners.
 - A length is at most 100 km, so that an area fits in 64 bits. A job is refused if a total doesn't.
 - An opening that reaches the top of its wall stays open when the wall is rounded up to a course.
 - Openings may touch, to make another shape, and then nothing is laid or cut between them.

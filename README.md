@@ -50,7 +50,7 @@ prices are in your own currency, with no tax added.
 | `rates.per_opening`, `rates.per_corner` | An extra for each one. |
 | `rates.opening_threshold_m2` | Every opening comes off the bricks, but only one with more square meters than this comes off the labor. |
 | `rates.minimum_day_charge` | The least that the job's labor comes to. |
-| `walls` | Each wall by name. Measure its `length` along the outside, to the outside of any corner. Its `height` is rounded up to a whole course. |
+| `walls` | Each wall by name. Measure its `length` along the outside, to the outside of any corner. Its `height` is rounded up to a whole course. A wall that's shorter than the brick is wide, or lower than the brick is high, is refused, as one that's typed in meters nearly always is. |
 | a wall's `openings` | Optional. Each has a `width` and a `height`, is `from_start` along the wall, and has its `sill` above the wall's foot, which is 0 if it's left out. For another shape, such as a door with a window beside it, enter rectangles that touch. |
 | `corners` | Optional. Each joins the `end_of` one wall to the `start_of` another. If a wall butts into the side of another, measure it to that face, and list no corner. |
 
@@ -103,12 +103,15 @@ It's also **proved** that a job is refused if it has any of these faults, which 
 defines:
 
 - no walls, or a brick that's too wide for its bond
+- a wall that's shorter than the brick is wide, or lower than the brick is high
 - a corner that names an unknown wall, joins a wall to itself or is listed twice
 - two corners at one end of a wall, or a wall that's too short for its corners
 - an opening that leaves its wall, overlaps another, is no wider than a joint or cuts into a corner
 
-The reason given is a fault that the job has, in the wall, opening or corners that it names. A job
-with none of them can only be refused as too large. Nothing checks that a ring of walls closes.
+The reason given is a fault that the job has, in the wall, opening or corners that it names. It's
+never about the openings of a wall that's smaller than a brick, or that wall's room for its corners.
+A job with none of these faults can only be refused as too large. Nothing checks that a ring of walls
+closes.
 
 The proofs begin at a `Job` and end at a `Quote` or a `Problem`. The rest is **only tested**:
 

@@ -7,7 +7,9 @@ import ./sound
 
 pub fn check(job: Job) {
   claim succeeds == sound.can_be_built(job)
-  claim if fails problem { sound.has_fault(job, problem) }
+  claim if fails problem {
+    sound.has_fault(job, problem) and not sound.misleads(job, problem)
+  }
 
   if job.walls.is_empty() { fail Problem.no_walls }
   if not suits_bond(job.masonry) { fail Problem.brick_too_wide }
@@ -43,8 +45,15 @@ fn check_wall(job: Job, name: Str, wall: Wall, ends: Ends) {
   proved require corners.are_ends_of(job, job.corners, name, ends)
   claim succeeds == sound.is_sound_wall(job, name, wall)
   claim if fails problem { sound.has_wall_fault(job, name, wall, problem) }
+  claim if not sound.holds_a_brick(job.masonry, wall) { fails :smaller_than_brick(_) }
 
+  // This comes first, since a wall that's entered in meters has no room for its corners or openings
+  // either.
   masonry = job.masonry
+  if wall.length < masonry.brick.width or wall.height < masonry.brick.height {
+    fail Problem.smaller_than_brick(name)
+  }
+
   corner_count = [ends.start, ends.end].count(height => height > 0)
   if wall.length < masonry.thickness() * corner_count { fail Problem.too_short_for_corners(name) }
 

@@ -1,3 +1,4 @@
+import ./bond { Bond }
 import ./samples { corner, job_of, joined, opening }
 
 fn check_openings(openings: List<Opening>) {
@@ -52,13 +53,28 @@ test "a corner can't be entered twice, and an end of a wall has only one" {
   expect check_with_corners([corner("a", "b"), again]) fails Problem.corners_clash(1, 2)
 }
 
+test "a wall has to be as long as a brick is wide and as high as one, in every bond" {
+  bond = each(Bond.all)
+  least = Wall { length: 102.5, height: 65 }
+  check(job_of([least], bond))
+
+  small = each(Wall { length: 102.4, height: 1000 }, Wall { length: 2000, height: 64.9 })
+  expect check(job_of([least, small], bond)) fails Problem.smaller_than_brick("b")
+}
+
+test "that a wall is smaller than a brick comes ahead of its corners and its openings" {
+  openings: List<Opening> = each([], [opening(500, 300, 400, 300)], [opening(0, 0, 5, 5)])
+  small = Wall { length: 102.4, height: 1000, openings }
+  long = Wall { length: 2000, height: 1000 }
+  expect check(joined([small, long])) fails Problem.smaller_than_brick("a")
+}
+
 test "a wall has to be long enough for its corners" {
   long = Wall { length: 2000, height: 1000 }
   check(joined([Wall { length: 102.5, height: 1000 }, Wall { length: 205, height: 1000 }, long]))
-  expect check(joined([
-    Wall { length: 102.4, height: 1000 },
-    long,
-  ])) fails Problem.too_short_for_corners("a")
+  check(joined([Wall { length: 215, height: 1000 }, long], :english))
+  thin = joined([Wall { length: each(102.5, 214.9), height: 1000 }, long], :english)
+  expect check(thin) fails Problem.too_short_for_corners("a")
   expect check(joined([
     long,
     Wall { length: 204.9, height: 1000 },

@@ -27,6 +27,7 @@ pub fn quote(job: Job) -> Quote {
   // totals are too large.
   claim if not sound.can_be_built(job) { fails problem and sound.has_fault(job, problem) }
   claim if sound.can_be_built(job) { succeeds or fails :too_large }
+  claim if fails problem { not sound.misleads(job, problem) }
 
   // Whatever the checks are, no quote has a wall that's smaller than a brick.
   claim if succeeds {

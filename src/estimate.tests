@@ -181,7 +181,12 @@ test "any sizes and prices are either quoted or refused, without a panic" (
     height: min(wall.height, masonry.brick.height * 1000),
   })
 
-  solid = walls.map(wall => Wall { ..wall, openings: [] })
+  // Most of those are refused, so they're also tried with no openings, and no smaller than a brick.
+  solid = walls.map(wall => Wall {
+    length: max(wall.length, masonry.brick.width),
+    height: max(wall.height, masonry.brick.height),
+  })
+
   for shape in [joined(walls), job_of(walls), joined(solid), job_of(solid)] {
     priced = quote(Job { ..shape, masonry, materials: supplies, rates }) catch _ { continue }
     expect priced.bricks >= 0 and priced.mortar >= 0 and priced.total >= rates.minimum_day_charge

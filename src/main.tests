@@ -75,7 +75,7 @@ test "a fault in the corners, the brick or the totals is explained" with scenari
       == refusal(`wall "street" can't make a corner with itself`)
     expect run_changed(`"corners": [`, `"corners": [{ "end_of": "side", "start_of": "street" }, `)
       == refusal("corners 1 and 2 join the same two walls, or the same end of one")
-    expect run_changed("3590", "3.5") == refusal(`wall "side" is too short to hold its corners`)
+    expect run_changed("3590", "200") == refusal(`wall "side" is too short to hold its corners`)
     expect run_changed("102.5", "110")
       == refusal("a bond with headers needs a brick at least twice as long as it is wide")
     expect run_changed("310", "90000000000000000")
@@ -104,6 +104,9 @@ test "a wall that's entered in meters is refused" with scenarios {
 
     // This also leaves the wall's openings outside it.
     expect run_changed(`"height": 1800,`, `"height": 1.8,`) == smaller_than_brick("street")
+
+    // And this leaves it no room for its corner.
+    expect run_changed("3590", "3.5") == smaller_than_brick("side")
   })
 }
 

@@ -251,7 +251,20 @@ fn Drawing.job(self) -> Job {
   job
 }
 
-// Keeps the bond and the gaps if they can be built, and expects the library to refuse the others.
+// Expects the library to refuse each wall that's smaller than a brick's end, and then enlarges it.
+fn Drawing.enlarge_small_walls(edit self) {
+  for side in 0..@sides.size {
+    if @sides[side].length >= @brick.width and @sides[side].height >= @brick.height { continue }
+    job = @job()
+    expect estimate.quote(job) fails Problem.smaller_than_brick(name)
+      and name == job.walls.keys()[side]
+    @sides[side].length = max(@sides[side].length, @brick.width)
+    @sides[side].height = max(@sides[side].height, @brick.height)
+  }
+}
+
+// Keeps the bond, the walls and the gaps if they can be built, and expects the library to refuse
+// the others.
 fn draw(plan: Plan) -> Drawing {
   brick = Unit {
     length: plan.brick_length,
@@ -275,6 +288,7 @@ fn draw(plan: Plan) -> Drawing {
     drawing.sides.push(Elevation { length, height: wall.height })
   }
 
+  drawing.enlarge_small_walls()
   for side, wall in sides {
     for gap in wall.gaps {
       hole = Hole { x: gap.x, y: gap.y, width: gap.width, height: gap.height + 1 }
@@ -423,7 +437,9 @@ test "an opening has the same bricks and cuts, whether it's entered whole or in 
   drawing = draw(plan)
 
   quotes = [[whole], parts].map(holes => {
-    var job = Drawing { ..drawing, sides: [Elevation { ..wall, holes }] }.job()
+    var alone = Drawing { ..drawing, sides: [Elevation { ..wall, holes }] }
+    alone.enlarge_small_walls()
+    var job = alone.job()
     job.rates.opening_threshold_m2 = 0
     job.rates.at_height[0].above = drawing.mm(panes.wall_height() / 2)
     estimate.quote(job)

@@ -5,6 +5,7 @@ pub type Problem =
   | malformed(place: Text, reason: Text)
   | no_walls
   | brick_too_wide
+  | smaller_than_brick(wall: Text)
   | bad_opening(wall: Text, number: Int, fault: OpeningFault)
   | unknown_wall(name: Text)
   | corner_with_itself(wall: Text)
@@ -20,6 +21,8 @@ pub Problem is Shown {
       :malformed(place, reason) => "{place}: {reason}"
       :no_walls => "the job has no walls"
       :brick_too_wide => "a bond with headers needs a brick at least twice as long as it is wide"
+      :smaller_than_brick(wall) =>
+        "wall \"{wall}\" is smaller than a brick: lengths are in millimeters"
       :bad_opening(wall, number, fault) => "opening {number} of wall \"{wall}\" {fault.describe()}"
       :unknown_wall(name) => "a corner names \"{name}\", which isn't a wall"
       :corner_with_itself(wall) => "wall \"{wall}\" can't make a corner with itself"

@@ -42,7 +42,8 @@ pub spec fn has_walls_for_corners(job: Job) -> Bool {
 }
 
 pub spec fn is_sound_wall(job: Job, name: Str, wall: Wall) -> Bool {
-  holds_its_corners(job, name, wall)
+  holds_a_brick(job.masonry, wall)
+    and holds_its_corners(job, name, wall)
     and has_sound_openings(job.masonry, wall)
     and every opening in wall.openings { not cuts_into_corner(job, name, wall, opening) }
 }
@@ -95,9 +96,18 @@ pub spec fn has_fault(job: Job, problem: Problem) -> Bool {
     :corner_with_itself(_) | :corners_clash(_, _) => has_corner_fault(job.corners, problem)
     :unknown_wall(name) => not job.walls.has(name)
       and any corner in job.corners { corner.end_of == name or corner.start_of == name }
-    :too_short_for_corners(name) | :bad_opening(name, _, _) =>
+    :smaller_than_brick(name) | :too_short_for_corners(name) | :bad_opening(name, _, _) =>
       job.walls.get(name) is some(wall) and has_wall_fault(job, name, wall, problem)
     :malformed(_, _) | :too_large => false
+  }
+}
+
+// The reason may be true, but there's a fault behind it that has to be given first.
+pub spec fn misleads(job: Job, problem: Problem) -> Bool {
+  match problem {
+    :too_short_for_corners(name) | :bad_opening(name, _, _) =>
+      job.walls.get(name) is some(wall) and not holds_a_brick(job.masonry, wall)
+    else => false
   }
 }
 
@@ -112,6 +122,7 @@ pub spec fn has_corner_fault(list: [Corner], problem: Problem) -> Bool {
 
 pub spec fn has_wall_fault(job: Job, name: Str, wall: Wall, problem: Problem) -> Bool {
   match problem {
+    :smaller_than_brick(named) => named == name and not holds_a_brick(job.masonry, wall)
     :too_short_for_corners(named) => named == name and not holds_its_corners(job, name, wall)
     :bad_opening(named, number, fault) =>
       named == name and has_opening_fault(job, name, wall, number, fault)

@@ -1,5 +1,5 @@
 #!/bin/sh
-# Adds the library to another program, as its users would, and prices two jobs from there.
+# Adds the library to another program, as its users would, and prices some jobs from there.
 set -eu
 library=$(cd "$(dirname "$0")/.." && pwd)
 
@@ -22,9 +22,15 @@ fn main() {
   _ = wall_estimate.quote(job) catch Problem.bad_opening(wall, _, :outside_wall) {
     Console.print("{wall} is too low")
   }
+
+  job.walls["shed"].height = 1.8
+  _ = wall_estimate.quote(job) catch problem { Console.print("{problem}") }
 }
 END
 
 stet build src/main.stet --dev -o priced
 ./priced > printed
-{ cat "$library/examples/garden-wall.txt"; echo 'shed is too low'; } | diff - printed
+cat "$library/examples/garden-wall.txt" - <<'END' | diff - printed
+shed is too low
+wall "shed" is smaller than a brick: lengths are in millimeters
+END

@@ -136,3 +136,66 @@ test "a wall the size of a brick's end is quoted, and a smaller one isn't" with 
     expect run_pier(brick, :stretcher, 1800, 64.9) == smaller_than_brick("pier")
   })
 }
+
+fn too_narrow() -> CommandResult {
+  refusal(
+    "the brick is too narrow for a bond with headers: "
+      + "its length can be at most 30 mm over twice its width"
+  )
+}
+
+test "a narrow block is refused in English bond, and quoted in stretcher bond" with scenarios {
+  with_tool(() => {
+    block = Brick { length: 440, width: 100, height: 215 }
+    var job = Job.from_json(garden_wall)
+    job.masonry.brick = block
+    job.masonry.bond = :english
+    expect run_command("", input: json.encode(job)) == too_narrow()
+
+    quote = """
+      Wall  Courses  Built height  Cuts
+      pier        2        450 mm     2
+
+      The walls take 8 bricks and 5.4 liters of mortar.
+
+        Bricks   9 with waste: 1 pack of 400 at 310.00       310.00
+        Cement   1.8 kg with waste: 1 pack of 25 kg at 6.50    6.50
+        Sand     9 kg with waste: 1 pack of 850 kg at 55.00   55.00
+      Materials                                              371.50
+
+        Laying   8 bricks at 600.00 per 1,000                  4.80
+        Top-up   to the minimum day charge                   215.20
+      Labor                                                  220.00
+
+      Total                                                  591.50
+
+      """
+    expect run_pier(block, :stretcher, 1790, 450) == CommandResult { stdout: quote }
+  })
+}
+
+test "a brick for headers may be 30 mm over twice its width, and no more" with scenarios {
+  with_tool(() => {
+    brick = Brick { length: 215, width: 92.5, height: 65 }
+    quote = """
+      Wall  Courses  Built height  Cuts
+      pier        2        150 mm     2
+
+      The walls take 16 bricks and 8.4 liters of mortar.
+
+        Bricks   17 with waste: 1 pack of 400 at 310.00         310.00
+        Cement   2.8 kg with waste: 1 pack of 25 kg at 6.50       6.50
+        Sand     13.9 kg with waste: 1 pack of 850 kg at 55.00   55.00
+      Materials                                                 371.50
+
+        Laying   16 bricks at 600.00 per 1,000                    9.60
+        Top-up   to the minimum day charge                      210.40
+      Labor                                                     220.00
+
+      Total                                                     591.50
+
+      """
+    expect run_pier(brick, :english, 890, 150) == CommandResult { stdout: quote }
+    expect run_pier(Brick { ..brick, width: 92.4 }, :flemish_garden_wall, 890, 150) == too_narrow()
+  })
+}

@@ -29,10 +29,13 @@ pub fn quote(job: Job) -> Quote {
   claim if sound.can_be_built(job) { succeeds or fails :too_large }
   claim if fails problem { not sound.misleads(job, problem) }
 
-  // Whatever the checks are, no quote has a wall that's smaller than a brick.
+  // Whatever the checks are, no quote has a wall that's smaller than a brick, or one with a joint
+  // of more than 30 mm down its middle.
   claim if succeeds {
     every _, wall in job.walls { sound.holds_a_brick(job.masonry, wall) }
   }
+
+  claim if succeeds { 0 <= exact.middle_joint(job.masonry) <= 300 }
 
   claim if succeeds { are_right_summaries(job, result.walls) }
   claim if succeeds { result.bricks == exact.bricks(job, 0, 0) }

@@ -114,15 +114,19 @@ pub spec fn bricks(job: Job, level: Int, threshold: Int) -> Int {
 // A liter is a cube of 100 mm, and Liters count in tenths.
 spec fn deciliter() -> Int { 1000 * 1000 * 1000 / 10 }
 
+// The width of the joint down the middle of a wall, between its leaves. One leaf has none.
+pub spec fn middle_joint(masonry: Masonry) -> Int {
+  thickness(masonry) - leaves(masonry) * masonry.brick.width.units
+}
+
 // The mortar that goes with the face of one stretcher, joint by joint. The code gets there another
 // way, by taking the bricks out of the wall's volume.
 spec fn joints_volume(masonry: Masonry) -> Int {
   (length, height) = (masonry.brick.length.units, masonry.brick.height.units)
   (bed, perpend) = (masonry.joints.bed.units, masonry.joints.perpend.units)
-  between_leaves = thickness(masonry) - leaves(masonry) * masonry.brick.width.units
   (length + perpend) * bed * thickness(masonry)
     + perpend * height * thickness(masonry)
-    + length * height * between_leaves
+    + length * height * middle_joint(masonry)
 }
 
 // The mortar for `count` bricks, in tenths of a liter. That face has a brick in each leaf.

@@ -21,10 +21,6 @@ SPEC.md is a short brief, so these were decided without the owner.
 - **Do walls that form a ring have to close at right angles?** No. A job doesn't say which way a
   corner turns, so its plan isn't checked. A ring of three walls is priced as if its corners were
   square, and so is a room whose opposite walls differ in length.
-- **Should a bond with headers be refused for a narrow block, such as 440 by 100 mm?** It isn't. Each
-  header is set out at half a stretcher, and mortar makes up the rest, as it does between the two
-  leaves. So such a quote has very wide joints and a lot of mortar, and a place at the end of a run
-  that's wider than the header, but less than half a stretcher, counts as a cut.
 
 ## Rules that must always hold
 1. I never buy bricks for, or charge for, the same corner twice.
@@ -35,13 +31,15 @@ SPEC.md is a short brief, so these were decided without the owner.
 6. My labor is never below my minimum day charge, and the lines of the quote add up to its total.
 7. A job that can't be built is refused with the reason, and not priced.
 8. The reason for a refusal is a fault that the job really has, in the wall that it names.
-9. No quote has a wall that's smaller than a brick.
+9. No quote has a wall that's smaller than a brick, or headers in a brick too narrow for them.
 
 ## Other rules
 - A job has one brick, one pair of joint sizes and one bond, and all its walls start at one level.
 - Bricks are counted by area, as if every offcut were used. Waste has to cover those that aren't.
 - Bricks are taken to be solid. The mortar's waste has to cover frogs and holes.
-- A bond with headers is refused unless the brick is at least twice as long as it is wide.
+- A bond with headers is refused unless the brick's length is from twice its width to 30 mm over
+  that, whatever the joints. That reason comes ahead of any about a wall or a corner.
+- A header is set out at half a stretcher, and mortar makes up the rest, as it does between leaves.
 - A wall is refused if it's shorter than the brick is wide, or lower than the brick is high. That
   goes by the sizes as entered, in every bond, and a wall that equals either size is quoted.
 - That reason comes ahead of any about the wall's openings, or its room for its corners.

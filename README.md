@@ -42,7 +42,7 @@ prices are in your own currency, with no tax added.
 | Field | What it holds |
 |-|-|
 | `masonry.brick`, `masonry.joints` | The brick's size, the `bed` joint under it and the `perpend` joint beside it. |
-| `masonry.bond` | `stretcher`, for a wall as thick as a brick is wide. `english`, `flemish`, `english_garden_wall` or `flemish_garden_wall`, for one as thick as a brick is long. |
+| `masonry.bond` | `stretcher`, for a wall as thick as a brick is wide. `english`, `flemish`, `english_garden_wall` or `flemish_garden_wall`, for one as thick as a brick is long. Those four have headers, so the brick's length has to be from twice its width to 30 mm over that. Stretcher bond takes any brick or block. |
 | `materials.bricks` | The waste in percent, and a pack's size and price. |
 | `materials.mortar` | The waste in percent. For each ingredient, the kilograms in a cubic meter of mortar, and a pack's weight and price. |
 | `rates.per_thousand_bricks` | Your rate for laying. |
@@ -80,6 +80,8 @@ pub fn summary(source: [u8]) -> Text {
 
 These are **proved** of every quote that the library returns:
 
+- No wall is shorter than the brick is wide or lower than the brick is high, and none has a joint of
+  more than 30 mm down its middle.
 - Each wall is listed with the fewest courses that reach its height, and their built height.
 - The bricks match the measurement that src/exact.stet writes out, and no measured area is negative.
   It goes by area, as if every offcut were used, so your waste has to cover those that aren't.
@@ -102,23 +104,24 @@ These are **proved** of every quote that the library returns:
 It's also **proved** that a job is refused if it has any of these faults, which src/sound.stet
 defines:
 
-- no walls, or a brick that's too wide for its bond
+- no walls, or a brick that's too wide or too narrow for a bond with headers
 - a wall that's shorter than the brick is wide, or lower than the brick is high
 - a corner that names an unknown wall, joins a wall to itself or is listed twice
 - two corners at one end of a wall, or a wall that's too short for its corners
 - an opening that leaves its wall, overlaps another, is no wider than a joint or cuts into a corner
 
 The reason given is a fault that the job has, in the wall, opening or corners that it names. It's
-never about the openings of a wall that's smaller than a brick, or that wall's room for its corners.
-A job with none of these faults can only be refused as too large. Nothing checks that a ring of walls
-closes.
+never about a wall or a corner if the brick doesn't suit the bond. Nor is it about the openings of a
+wall that's smaller than a brick, or that wall's room for its corners. A job with none of these
+faults can only be refused as too large. Nothing checks that a ring of walls closes.
 
 The proofs begin at a `Job` and end at a `Quote` or a `Problem`. The rest is **only tested**:
 
 - **The cuts, and that the measurement is that of a real wall.** Whole quotes are compared with a
   slow model that draws the walls on a grid and lays each brick, for generated sizes of brick and up
   to four extras for height. Cuts are also compared for six real bricks and blocks, including one of
-  440 by 100 mm, as the end of a wall and an opening move along each bond.
+  440 by 100 mm, as the end of a wall and an opening move along each bond. Those that are too narrow
+  for headers are widened to the limit in the bonds that have them.
 - **That an opening has the same bricks, mortar and cuts whether it's entered whole or in parts.**
 - **That a job of ordinary size isn't refused as too large.**
 - **That no job makes the library panic.** Some of its sums are checked for overflow at run time, and

@@ -1,7 +1,7 @@
 // Refuses a job that can't be built.
 import ./corners { Ends }
 import ./job { Corner, Job, Opening, Wall }
-import ./masonry { Masonry }
+import ./masonry { Brick, Masonry, Millimeters }
 import ./problem { OpeningFault, Problem }
 import ./sound
 
@@ -12,15 +12,20 @@ pub fn check(job: Job) {
   }
 
   if job.walls.is_empty() { fail Problem.no_walls }
-  if not suits_bond(job.masonry) { fail Problem.brick_too_wide }
+  if job.masonry.bond.has_headers() { check_header(job.masonry.brick) }
   check_corners(job.corners)
   ends = corners.ends_by_wall(job)
   for name, wall in job.walls { check_wall(job, name, wall, ends[name]) }
 }
 
+const widest_middle_joint: Millimeters = 30
+
 // Two headers take the place of one stretcher, and two stretchers lie side by side along a header.
-fn suits_bond(masonry: Masonry) -> Bool {
-  not masonry.bond.has_headers() or masonry.brick.width * 2 <= masonry.brick.length
+// What they leave of its length is a joint down the middle of the wall.
+fn check_header(brick: Brick) {
+  middle_joint = brick.length - brick.width * 2
+  if middle_joint < 0 { fail Problem.brick_too_wide }
+  if middle_joint > widest_middle_joint { fail Problem.brick_too_narrow }
 }
 
 fn check_corners(list: [Corner]) {

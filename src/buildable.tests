@@ -1,4 +1,5 @@
 import ./bond { Bond }
+import ./masonry { Joints }
 import ./samples { corner, job_of, joined, opening }
 
 fn check_openings(openings: List<Opening>) {
@@ -35,6 +36,32 @@ test "openings may touch, but not overlap" {
 test "an opening has to be wider than a joint" {
   check_openings([opening(500, 300, 10.1, 65)])
   expect check_openings([opening(500, 300, 10, 65)]) fails Problem.bad_opening("a", 1, :too_narrow)
+}
+
+test "only a bond with headers refuses a narrow brick, and its joints make no difference" {
+  var job = job_of([Wall { length: 2000, height: 1000 }], each(Bond.all[1..]))
+  job.masonry.joints = Joints { bed: each(0, 40), perpend: each(0, 10, 40) }
+  job.masonry.brick = Brick { length: 230, width: 100, height: 65 }
+  check(job)
+  job.masonry.brick.length = 230.1
+  expect check(job) fails Problem.brick_too_narrow
+  job.masonry.bond = :stretcher
+  check(job)
+}
+
+test "a brick that doesn't suit its bond comes ahead of any reason about a wall" {
+  long = Wall { length: 2000, height: 1000 }
+  var job = each(
+    job_of([Wall { length: 6.7, height: 1.8 }], :english),
+    job_of([Wall { ..long, openings: [opening(0, 0, 2001, 1000)] }], :english),
+    joined([Wall { length: 200, height: 1000 }, long], :english),
+    Job { ..job_of([long], :english), corners: [corner("a", "x")] },
+  )
+
+  job.masonry.brick.width = 92.4
+  expect check(job) fails Problem.brick_too_narrow
+  job.masonry.brick.width = 107.6
+  expect check(job) fails Problem.brick_too_wide
 }
 
 fn check_with_corners(list: List<Corner>) {

@@ -52,6 +52,7 @@ test "at a corner, a narrow block fills its own width, and not the place of a ha
   expect block_cuts(each(1889.9, 1910.1), Ends { end: 4500 }) == 3
 }
 
+// No job has headers this narrow, but they show the rule more plainly than one that's nearly half.
 test "a narrow header is still set out at half a stretcher" {
   // The course of headers has 102.5 mm left at each end, which a whole header fills.
   expect block_cuts(1790, bond: :english) == 0

@@ -1,6 +1,6 @@
 import ./bond { Bond }
 import ./job { Wall }
-import ./masonry { Length, Masonry, Millimeters }
+import ./masonry { Brick, Length, Masonry, Millimeters }
 import ./materials { Materials }
 import ./problem { Problem }
 import ./rates { Rates }
@@ -187,8 +187,12 @@ test "any sizes and prices are either quoted or refused, without a panic" (
     height: max(wall.height, masonry.brick.height),
   })
 
+  // Few generated bricks suit headers, so this one is also tried at a length that does.
+  header = Brick { ..masonry.brick, length: Length.of(masonry.brick.width * 2) else 100_000_000 }
+  laid = Masonry { ..masonry, brick: each(masonry.brick, header) }
+
   for shape in [joined(walls), job_of(walls), joined(solid), job_of(solid)] {
-    priced = quote(Job { ..shape, masonry, materials: supplies, rates }) catch _ { continue }
+    priced = quote(Job { ..shape, masonry: laid, materials: supplies, rates }) catch _ { continue }
     expect priced.bricks >= 0 and priced.mortar >= 0 and priced.total >= rates.minimum_day_charge
   }
 }

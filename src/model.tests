@@ -251,6 +251,16 @@ fn Drawing.job(self) -> Job {
   job
 }
 
+// Expects the library to refuse headers that are more than 30 mm longer than two bricks are wide,
+// and widens the brick until they aren't.
+fn Drawing.widen_narrow_brick(edit self) {
+  while @leaves() == 2 and @mm(@brick.length - @brick.width - @brick.width) > 30 {
+    one_wall = Drawing { ..self, sides: [Elevation { length: 50, height: 10 }] }
+    expect estimate.quote(one_wall.job()) fails Problem.brick_too_narrow
+    @brick.width += 1
+  }
+}
+
 // Expects the library to refuse each wall that's smaller than a brick's end, and then enlarges it.
 fn Drawing.enlarge_small_walls(edit self) {
   for side in 0..@sides.size {
@@ -263,8 +273,8 @@ fn Drawing.enlarge_small_walls(edit self) {
   }
 }
 
-// Keeps the bond, the walls and the gaps if they can be built, and expects the library to refuse
-// the others.
+// Keeps the bond, the brick, the walls and the gaps if they can be built, and expects the library
+// to refuse the others.
 fn draw(plan: Plan) -> Drawing {
   brick = Unit {
     length: plan.brick_length,
@@ -281,6 +291,7 @@ fn draw(plan: Plan) -> Drawing {
     drawing.bond = :stretcher
   }
 
+  drawing.widen_narrow_brick()
   sides = [plan.first] + plan.others.filter_map(side => side)
   for side, wall in sides {
     inside = if side % 2 == 0 { plan.width } else { plan.depth }
@@ -335,7 +346,7 @@ fn compare_with_model(plan: Plan) {
   expect quote.bricks == bricks
 
   // These are the cells behind the face of one stretcher. A deciliter has 100 cubic centimeters.
-  clay = plan.brick_length * plan.brick_width * plan.brick_height * drawing.leaves()
+  clay = drawing.brick.length * drawing.brick.width * drawing.brick.height * drawing.leaves()
   space = drawing.pitch() * drawing.gauge() * drawing.thickness()
   deciliters = (bricks * (space - clay)).ceil_div(100 * (100 / cell).pow(3) * drawing.leaves())
   expect quote.mortar.units == deciliters
@@ -474,6 +485,7 @@ test "real bricks and blocks are cut as in the model, wherever a wall or an open
   )
 
   var drawing = Drawing { cell_tenths: 25, bond: each(Bond.all), brick }
+  drawing.widen_narrow_brick()
   (pitch, gauge) = (drawing.pitch(), drawing.gauge())
 
   // The longest pattern repeats after three and a half stretchers.

@@ -5,6 +5,7 @@ pub type Problem =
   | malformed(place: Text, reason: Text)
   | no_walls
   | brick_too_wide
+  | brick_too_narrow
   | smaller_than_brick(wall: Text)
   | bad_opening(wall: Text, number: Int, fault: OpeningFault)
   | unknown_wall(name: Text)
@@ -21,6 +22,8 @@ pub Problem is Shown {
       :malformed(place, reason) => "{place}: {reason}"
       :no_walls => "the job has no walls"
       :brick_too_wide => "a bond with headers needs a brick at least twice as long as it is wide"
+      :brick_too_narrow => "the brick is too narrow for a bond with headers: "
+        + "its length can be at most 30 mm over twice its width"
       :smaller_than_brick(wall) =>
         "wall \"{wall}\" is smaller than a brick: lengths are in millimeters"
       :bad_opening(wall, number, fault) => "opening {number} of wall \"{wall}\" {fault.describe()}"

@@ -15,7 +15,17 @@ pub spec fn can_be_built(job: Job) -> Bool {
 }
 
 pub spec fn suits_bond(masonry: Masonry) -> Bool {
-  masonry.bond is :stretcher or masonry.brick.length.units >= 2 * masonry.brick.width.units
+  not is_too_wide(masonry) and not is_too_narrow(masonry)
+}
+
+spec fn is_too_wide(masonry: Masonry) -> Bool {
+  masonry.bond is not :stretcher and masonry.brick.length.units < 2 * masonry.brick.width.units
+}
+
+// Its length is more than 30 mm over twice its width.
+spec fn is_too_narrow(masonry: Masonry) -> Bool {
+  masonry.bond is not :stretcher
+    and masonry.brick.length.units > 2 * masonry.brick.width.units + 300
 }
 
 // A corner joins two different walls. No corner is entered twice, even with its walls the other way
@@ -92,7 +102,8 @@ pub spec fn cuts_into_corner(job: Job, name: Str, wall: Wall, opening: Opening) 
 pub spec fn has_fault(job: Job, problem: Problem) -> Bool {
   match problem {
     :no_walls => job.walls.size == 0
-    :brick_too_wide => not suits_bond(job.masonry)
+    :brick_too_wide => is_too_wide(job.masonry)
+    :brick_too_narrow => is_too_narrow(job.masonry)
     :corner_with_itself(_) | :corners_clash(_, _) => has_corner_fault(job.corners, problem)
     :unknown_wall(name) => not job.walls.has(name)
       and any corner in job.corners { corner.end_of == name or corner.start_of == name }
@@ -102,12 +113,14 @@ pub spec fn has_fault(job: Job, problem: Problem) -> Bool {
   }
 }
 
-// The reason may be true, but there's a fault behind it that has to be given first.
+// The reason may be true, but the job has a fault that has to be given first. The brick comes ahead
+// of any wall, and a wall's size ahead of its corners and openings.
 pub spec fn misleads(job: Job, problem: Problem) -> Bool {
   match problem {
-    :too_short_for_corners(name) | :bad_opening(name, _, _) =>
-      job.walls.get(name) is some(wall) and not holds_a_brick(job.masonry, wall)
-    else => false
+    :no_walls | :brick_too_wide | :brick_too_narrow => false
+    :too_short_for_corners(name) | :bad_opening(name, _, _) => not suits_bond(job.masonry)
+      or (job.walls.get(name) is some(wall) and not holds_a_brick(job.masonry, wall))
+    else => not suits_bond(job.masonry)
   }
 }
 

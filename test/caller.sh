@@ -25,6 +25,9 @@ fn main() {
 
   job.walls["shed"].height = 1.8
   _ = wall_estimate.quote(job) catch problem { Console.print("{problem}") }
+
+  job.masonry.brick.length = 440
+  _ = wall_estimate.quote(job) catch problem { Console.print("{problem}") }
 }
 END
 
@@ -33,4 +36,5 @@ stet build src/main.stet --dev -o priced
 cat "$library/examples/garden-wall.txt" - <<'END' | diff - printed
 shed is too low
 wall "shed" is smaller than a brick: lengths are in millimeters
+the brick is too narrow for a bond with headers: its length can be at most 30 mm over twice its width
 END

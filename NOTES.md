@@ -1,26 +1,8 @@
 # Notes
 
 ## Open questions
-SPEC.md is a short brief, so these were decided without the owner.
-
-- **Should a narrow pier be counted in whole bricks?** It isn't, so its order can fall short. A pier
-  140 mm long and 3 m high is quoted 27 bricks before waste, and its pieces can't be cut from fewer
-  than 30. Bricks could be counted piece by piece instead, which would raise most quotes a little.
-- **Should a job that needs mortar be refused if it lists no ingredients?** It isn't, since someone
-  else may supply the mortar. The quote gives the liters, and has no cost for them.
-- **Are openings that touch one opening for labor?** No. Each earns its own extra, and is compared
-  with the threshold by itself. They could be joined first, as they are for bricks and cuts.
-- **Is the minimum day charge for the job, or for each day?** For the job. Labor that comes to less
-  is topped up to it, and materials come on top. The brief gives no speed to count days by.
-- **Is the size threshold an area?** Yes, an opening's width times its height. One that exceeds it
-  comes off the labor in full, and one that equals it doesn't come off at all.
-- **Can an opening that is smaller than a brick reduce the bricks needed?** It reduces the
-  brickwork, which is rounded up to whole bricks once for the job, so the count may not move. A vent
-  that's entered as 215 by 65 mm, without the joints around it, takes off only 0.8 of a brick.
-- **Are cuts charged?** No. The brief names extra rates only for openings, corners and height.
-- **Do walls that form a ring have to close at right angles?** No. A job doesn't say which way a
-  corner turns, so its plan isn't checked. A ring of three walls is priced as if its corners were
-  square, and so is a room whose opposite walls differ in length.
+- **Should an opening whose height is typed in meters be refused?** It isn't. One that's 910 by 1.8
+  is priced as a slit, so the quote has the bricks and the labor for a wall with no gap there.
 
 ## Rules that must always hold
 1. I never buy bricks for, or charge for, the same corner twice.
@@ -35,8 +17,12 @@ SPEC.md is a short brief, so these were decided without the owner.
 
 ## Other rules
 - A job has one brick, one pair of joint sizes and one bond, and all its walls start at one level.
-- Bricks are counted by area, as if every offcut were used. Waste has to cover those that aren't.
+- Bricks are counted by area, in a narrow pier too, as if every offcut were used. Waste has to cover
+  those that aren't.
+- An opening that's smaller than a brick may leave the count of bricks where it was.
 - Bricks are taken to be solid. The mortar's waste has to cover frogs and holes.
+- An empty list of mortar ingredients means that someone else supplies the mortar. The quote gives
+  the liters, and has no cost for them.
 - A bond with headers is refused unless the brick's length is from twice its width to 30 mm over
   that, whatever the joints. That reason comes ahead of any about a wall or a corner.
 - A header is set out at half a stretcher, and mortar makes up the rest, as it does between leaves.
@@ -46,16 +32,23 @@ SPEC.md is a short brief, so these were decided without the owner.
 - A length is at most 100 km, so that an area fits in 64 bits. A job is refused if a total doesn't.
 - An opening that reaches the top of its wall stays open when the wall is rounded up to a course.
 - Openings may touch, to make another shape, and then nothing is laid or cut between them.
+- Openings that touch are separate openings for labor, since each has its own frame. Each earns its
+  own extra, and is compared with the threshold by itself.
 - An opening is refused if it leaves its wall, overlaps another or is no wider than a perpend joint.
 - An opening is refused if it cuts into a corner, and so is a wall too short to hold its corners.
-- A corner is shared up to the top of the lower wall. It's taken to be a right angle.
+- A corner is shared up to the top of the lower wall.
+- Every corner is priced as a right angle, and a ring of walls isn't checked.
 - An end of a wall has at most one corner, and two walls share at most one.
 - Cuts are counted with each wall set out from its own start, and no broken bond in the middle.
 - A piece within one perpend's width of a whole brick, or of nothing, is made up in the joints and
   isn't a cut. Nor is one that a header can fill, in a thick wall or at a corner.
 - In a thick wall, a cut stretcher is two cuts, unless the piece is narrower than a header.
 - A brick that a sill or a head passes through is a cut, once for each unbroken stretch of them.
+- Cuts aren't charged.
 - Before waste, the job's bricks are rounded up to a whole brick, and its mortar to 0.1 liter.
 - A charge by the thousand is for whole bricks, rounded up, and is itself rounded up to a cent.
 - Waste earns no labor. Every opening earns the extra for openings, whatever its size.
+- The threshold is an area, an opening's width times its height. An opening that exceeds it comes
+  off the labor in full, and one that equals it doesn't come off at all.
 - A corner earns one extra, whatever its height.
+- The minimum day charge is one floor on the whole job's labor. Materials come on top.

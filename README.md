@@ -44,17 +44,17 @@ prices are in your own currency, with no tax added.
 | `masonry.brick`, `masonry.joints` | The brick's size, the `bed` joint under it and the `perpend` joint beside it. |
 | `masonry.bond` | `stretcher`, for a wall as thick as a brick is wide. `english`, `flemish`, `english_garden_wall` or `flemish_garden_wall`, for one as thick as a brick is long. Those four have headers, so the brick's length has to be from twice its width to 30 mm over that. Stretcher bond takes any brick or block. |
 | `materials.bricks` | The waste in percent, and a pack's size and price. |
-| `materials.mortar` | The waste in percent. For each ingredient, the kilograms in a cubic meter of mortar, and a pack's weight and price. |
+| `materials.mortar` | The waste in percent. For each ingredient, the kilograms in a cubic meter of mortar, and a pack's weight and price. List none if someone else supplies the mortar. |
 | `rates.per_thousand_bricks` | Your rate for laying. |
 | `rates.at_height` | Optional. Each extra is charged on every course whose top is higher than its `above`. Extras add up, so a course that's above two of them earns both. |
 | `rates.per_opening`, `rates.per_corner` | An extra for each one. |
 | `rates.opening_threshold_m2` | Every opening comes off the bricks, but only one with more square meters than this comes off the labor. |
 | `rates.minimum_day_charge` | The least that the job's labor comes to. |
 | `walls` | Each wall by name. Measure its `length` along the outside, to the outside of any corner. Its `height` is rounded up to a whole course. A wall that's shorter than the brick is wide, or lower than the brick is high, is refused, as one that's typed in meters nearly always is. |
-| a wall's `openings` | Optional. Each has a `width` and a `height`, is `from_start` along the wall, and has its `sill` above the wall's foot, which is 0 if it's left out. For another shape, such as a door with a window beside it, enter rectangles that touch. |
+| a wall's `openings` | Optional. Each has a `width` and a `height`, is `from_start` along the wall, and has its `sill` above the wall's foot, which is 0 if it's left out. For another shape, such as a door with a window beside it, enter rectangles that touch. They are still separate openings for labor, since each has its own frame: each earns `per_opening`, and is compared with the threshold by itself. |
 | `corners` | Optional. Each joins the `end_of` one wall to the `start_of` another. If a wall butts into the side of another, measure it to that face, and list no corner. |
 
-[NOTES.md](NOTES.md) has the finer rules, and the questions that the brief left open.
+[NOTES.md](NOTES.md) has the finer rules, and any question that's still open.
 
 ## The library
 

@@ -157,6 +157,14 @@ test "packs are rounded up once for the job, and not for each wall" {
   expect order.mortar.map(line => line.packs.count) == [1, 1]
 }
 
+test "with no ingredients, the mortar is measured and not priced" {
+  var job = job_of([Wall { length: 890, height: 1125 }])
+  job.materials.mortar.ingredients = Map()
+  priced = quote(job)
+  expect priced.mortar == 17.9
+  expect priced.materials.total == 300
+}
+
 test "a small opening comes off the bricks, and not off the labor" {
   priced =
     quote(job_of([Wall { length: 890, height: 750, openings: [opening(215, 75, 460, 150)] }]))

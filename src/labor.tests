@@ -43,6 +43,11 @@ test "small openings aren't added together to pass the threshold" {
   expect price(job_of([tall_wall(small)])).laying.count == 640
 }
 
+test "openings that touch each earn the extra" {
+  touching = [opening(890, 0, 910, 2100), opening(1800, 975, 900, 1125)]
+  expect price(job_of([tall_wall(touching)])).openings == Charge { count: 2, rate: 25, amount: 50 }
+}
+
 test "a corner's bricks and its extra are each charged once" {
   labor = price(joined([tall_wall(), tall_wall()]))
   expect labor.laying.count == 2 * 640 - 16

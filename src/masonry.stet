@@ -64,7 +64,7 @@ internal fn Masonry.bricks_to_fill(self, area: Int) -> Int {
 // Mortar fills all of the wall that isn't brick, including the joint between two leaves.
 internal fn Masonry.mortar_to_lay(self, bricks: Int) -> Liters {
   claim if succeeds { result.units == exact.mortar(self, bricks) }
-  claim if succeeds and bricks >= 0 and sound.suits_bond(self) { result >= 0 }
+  claim if succeeds and bricks >= 0 and not sound.is_too_wide(self) { result >= 0 }
 
   // These are the volumes behind the face of one stretcher, where each leaf has one brick.
   wall = checked.times(@pitch() * @gauge(), @thickness().units)

@@ -18,7 +18,7 @@ pub spec fn suits_bond(masonry: Masonry) -> Bool {
   not is_too_wide(masonry) and not is_too_narrow(masonry)
 }
 
-spec fn is_too_wide(masonry: Masonry) -> Bool {
+pub spec fn is_too_wide(masonry: Masonry) -> Bool {
   masonry.bond is not :stretcher and masonry.brick.length.units < 2 * masonry.brick.width.units
 }
 

@@ -1,8 +1,9 @@
 # Notes
 
 ## Open questions
-- **Should an opening whose height is typed in meters be refused?** It isn't. One that's 910 by 1.8
-  is priced as a slit, so the quote has the bricks and the labor for a wall with no gap there.
+- **Should a height in meters be caught when the bed joints are thin?** An opening is only refused if
+  it's no higher than a bed joint. With joints of 2 mm, or none, one that's 910 by 2.1 is still priced
+  as a slit. A sill that's typed in meters, such as 0.9, is never caught.
 
 ## Rules that must always hold
 1. I never buy bricks for, or charge for, the same corner twice.
@@ -14,9 +15,12 @@
 7. A job that can't be built is refused with the reason, and not priced.
 8. The reason for a refusal is a fault that the job really has, in the wall that it names.
 9. No quote has a wall that's smaller than a brick, or headers in a brick too narrow for them.
+10. Adding a cavity to a job that's still quoted never changes its bricks, and never lowers its total.
+11. An opening takes the same blocks and ties whether it's entered whole or in parts.
+12. Every rule above that's about bricks holds for blocks too, and rule 4 holds for ties.
 
 ## Other rules
-- A job has one brick, one pair of joint sizes and one bond, and all its walls start at one level.
+- A job has one brick, one bond for it and one pair of joint sizes. All its walls start at one level.
 - Bricks are counted by area, in a narrow pier too, as if every offcut were used. Waste has to cover
   those that aren't.
 - An opening that's smaller than a brick may leave the count of bricks where it was.
@@ -35,6 +39,7 @@
 - Openings that touch are separate openings for labor, since each has its own frame. Each earns its
   own extra, and is compared with the threshold by itself.
 - An opening is refused if it leaves its wall, overlaps another or is no wider than a perpend joint.
+- So is one that's no higher than a bed joint. That reason comes just after "no wider than a joint".
 - An opening is refused if it cuts into a corner, and so is a wall too short to hold its corners.
 - A corner is shared up to the top of the lower wall.
 - Every corner is priced as a right angle, and a ring of walls isn't checked.
@@ -52,3 +57,22 @@
   off the labor in full, and one that equals it doesn't come off at all.
 - A corner earns one extra, whatever its height.
 - The minimum day charge is one floor on the whole job's labor. Materials come on top.
+
+### With a cavity
+- Each inner leaf is in stretcher bond, with its wall's joints, entered height and openings.
+- At each end that's a corner, it's shorter by the outer leaf's thickness and the cavity's width, for
+  its whole height. Openings stay in line through both leaves.
+- Its courses, blocks, cuts, corners and mortar follow the rules for bricks, from its own start.
+- Ties go by the inner leaves' lengths times their entered heights, less every opening, and by the
+  length of the jambs. The job's sum is rounded up once.
+- A jamb is an opening's upright side, as entered, unless it's at the wall's end. Where another
+  opening is against part of that side, only the rest is a jamb.
+- Each leaf's mortar is rounded up to 0.1 liter for the whole job, and their sum is ordered once.
+- Blocks earn only the cavity's rate and extras for height, by block courses, with the job's threshold.
+- An opening or a corner earns its extra once, and one minimum covers both leaves. Ties earn nothing.
+- A wall needs one whole thickness, which is both leaves and the cavity, for each of its corners.
+- An opening that's nearer than that to a corner's end of its wall is refused, at any height.
+- A width under 25 or over 300 mm, even 0 or less, is refused. That reason comes after "no walls" and
+  any about the brick, and ahead of any about a wall or a corner.
+- A wall is refused if it's shorter than the block is wide, or lower than the block is high, as
+  entered. Of that wall's reasons, only "smaller than a brick" comes first.

@@ -108,7 +108,8 @@ defines:
 - a wall that's shorter than the brick is wide, or lower than the brick is high
 - a corner that names an unknown wall, joins a wall to itself or is listed twice
 - two corners at one end of a wall, or a wall that's too short for its corners
-- an opening that leaves its wall, overlaps another, is no wider than a joint or cuts into a corner
+- an opening that leaves its wall, overlaps another, is no wider or no higher than a joint, or cuts
+  into a corner
 
 The reason given is a fault that the job has, in the wall, opening or corners that it names. It's
 never about a wall or a corner if the brick doesn't suit the bond. Nor is it about the openings of a

@@ -80,6 +80,7 @@ fn placement_fault(masonry: Masonry, wall: Wall, ends: Ends, opening: Opening) -
 
   // Such a gap only leaves out mortar, and measuring it as an opening would add bricks.
   if opening.width <= masonry.joints.perpend { return :too_narrow }
+  if opening.height <= masonry.joints.bed { return :too_low }
 
   thickness = masonry.thickness().units
   is_in_start = opening.left() < thickness and opening.bottom() < ends.start

@@ -38,6 +38,23 @@ test "an opening has to be wider than a joint" {
   expect check_openings([opening(500, 300, 10, 65)]) fails Problem.bad_opening("a", 1, :too_narrow)
 }
 
+test "an opening has to be higher than a bed joint, whatever the perpends are" {
+  var job = job_of([Wall { length: 2000, height: 1000, openings: [opening(500, 300, 400, 12.1)] }])
+  job.masonry.joints = Joints { bed: 12, perpend: each(0, 20) }
+  check(job)
+  job.walls["a"].openings[0].height = 12
+  expect check(job) fails Problem.bad_opening("a", 1, :too_low)
+}
+
+test "that an opening is too low comes just after that it's too narrow" {
+  expect check_openings([opening(1900, 0, 400, 2)]) fails Problem.bad_opening("a", 1, :outside_wall)
+  expect check_openings([opening(500, 300, 0.9, 2)]) fails Problem.bad_opening("a", 1, :too_narrow)
+  expect check_between_corners(opening(0, 0, 900, 2)) fails Problem.bad_opening("b", 1, :too_low)
+
+  overlapping = [opening(500, 0, 400, 300), opening(500, 0, 400, 2)]
+  expect check_openings(overlapping) fails Problem.bad_opening("a", 2, :too_low)
+}
+
 test "only a bond with headers refuses a narrow brick, and its joints make no difference" {
   var job = job_of([Wall { length: 2000, height: 1000 }], each(Bond.all[1..]))
   job.masonry.joints = Joints { bed: each(0, 40), perpend: each(0, 10, 40) }

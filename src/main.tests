@@ -110,6 +110,13 @@ test "a wall that's entered in meters is refused" with scenarios {
   })
 }
 
+test "an opening whose height is entered in meters is refused" with scenarios {
+  with_tool(() => {
+    expect run_changed(`910, "height": 1800`, `910, "height": 1.8`)
+      == refusal(`opening 1 of wall "street" is no higher than a joint: lengths are in millimeters`)
+  })
+}
+
 test "a wall the size of a brick's end is quoted, and a smaller one isn't" with scenarios {
   with_tool(() => {
     brick = Brick { length: 215, width: 102.5, height: 65 }

@@ -12,13 +12,14 @@ import ./samples { corner, joined }
 // The sizes that are generated. Every length in the model is in cells.
 type Span = Int where 0 <= it <= 70
 type Place = Int where 0 <= it <= 50
-type Rise = Int where 0 <= it <= 12
+type Rise = Int where 0 <= it <= 18
 type Extent = Int where 1 <= it <= 24
+type Height = Int where 1 <= it <= 29
 type Thickness = Int where 1 <= it <= 6
 type Joint = Int where 0 <= it <= 3
 
 data Gap { x: Place, y: Rise, width: Extent, height: Rise }
-data Side { height: Extent, gaps: List<Gap> }
+data Side { height: Height, gaps: List<Gap> }
 
 // Extras for height come in any order, and may begin at the same height, or above every wall.
 data Extra { above: Place, cents_per_thousand: u16 }
@@ -93,7 +94,7 @@ fn Drawing.fits(self, side: Int, hole: Hole) -> Bool {
     }
   }
 
-  hole.width > @brick.perpend
+  hole.width > @brick.perpend and hole.height > @brick.bed
 }
 
 // Draws each layer from above, where the cells of a corner are the same cells for both its walls.
@@ -403,22 +404,22 @@ type Tier = Int where 1 <= it <= 4
 // A rectangle that's divided into nine panes. Few generated gaps touch, and all of these do.
 data Panes { x: Margin, y: Margin, headroom: Margin, columns: [Column; 3], tiers: [Tier; 3] }
 
-fn Panes.holes(self, perpend: Int) -> List<Hole> {
+fn Panes.holes(self, perpend: Int, bed: Int) -> List<Hole> {
   var holes = List<Hole>(), y: Int = @y
-  for height in @tiers {
+  for tier in @tiers {
     var x: Int = @x
     for column in @columns {
-      holes.push(Hole { x, y, width: perpend + column, height })
+      holes.push(Hole { x, y, width: perpend + column, height: bed + tier })
       x += perpend + column
     }
 
-    y += height
+    y += bed + tier
   }
 
   holes
 }
 
-fn Panes.wall_height(self) -> Int { @y + @tiers.sum() + @headroom }
+fn Panes.wall_height(self, bed: Int) -> Int { @y + 3 * bed + @tiers.sum() + @headroom }
 
 test "a quote agrees with the model, where openings touch to make other shapes" (
   plan: Plan,
@@ -426,13 +427,14 @@ test "a quote agrees with the model, where openings touch to make other shapes" 
   is_solid: [Bool; 9],
 ) {
   var gaps = List<Gap>()
-  for at, hole in panes.holes(plan.perpend) {
+  for at, hole in panes.holes(plan.perpend, plan.bed) {
     if not is_solid[at] {
       gaps.push(Gap { x: hole.x, y: hole.y, width: hole.width, height: hole.height - 1 })
     }
   }
 
-  compare_with_model(Plan { ..plan, width: 40, first: Side { height: panes.wall_height(), gaps } })
+  first = Side { height: panes.wall_height(plan.bed), gaps }
+  compare_with_model(Plan { ..plan, width: 40, first })
 }
 
 // This doesn't rely on the model's measurement, so it holds the model to account too.
@@ -441,10 +443,10 @@ test "an opening has the same bricks and cuts, whether it's entered whole or in 
   panes: Panes,
   to_end: Margin,
 ) {
-  parts = panes.holes(plan.perpend)
+  parts = panes.holes(plan.perpend, plan.bed)
   width = 3 * plan.perpend + panes.columns.sum()
-  whole = Hole { x: panes.x, y: panes.y, width, height: panes.tiers.sum() }
-  wall = Elevation { length: panes.x + width + to_end, height: panes.wall_height() }
+  whole = Hole { x: panes.x, y: panes.y, width, height: 3 * plan.bed + panes.tiers.sum() }
+  wall = Elevation { length: panes.x + width + to_end, height: panes.wall_height(plan.bed) }
   drawing = draw(plan)
 
   quotes = [[whole], parts].map(holes => {
@@ -452,7 +454,7 @@ test "an opening has the same bricks and cuts, whether it's entered whole or in 
     alone.enlarge_small_walls()
     var job = alone.job()
     job.rates.opening_threshold_m2 = 0
-    job.rates.at_height[0].above = drawing.mm(panes.wall_height() / 2)
+    job.rates.at_height[0].above = drawing.mm(wall.height / 2)
     estimate.quote(job)
   })
 

@@ -14,7 +14,7 @@ pub type Problem =
   | too_short_for_corners(wall: Text)
   | too_large
 
-pub type OpeningFault = outside_wall | too_narrow | in_corner | overlaps(number: Int)
+pub type OpeningFault = outside_wall | too_narrow | too_low | in_corner | overlaps(number: Int)
 
 pub Problem is Shown {
   fn text(self) -> Text {
@@ -41,6 +41,7 @@ fn OpeningFault.describe(self) -> Text {
   match self {
     :outside_wall => "reaches outside the wall"
     :too_narrow => "is no wider than a joint"
+    :too_low => "is no higher than a joint: lengths are in millimeters"
     :in_corner => "cuts into a corner"
     :overlaps(number) => "overlaps opening {number}"
   }

@@ -70,10 +70,11 @@ spec fn holds_its_corners(job: Job, name: Str, wall: Wall) -> Bool {
   wall.length.units >= exact.thickness(job.masonry) * (Int(at_start) + Int(at_end))
 }
 
-// Each opening is wider than a joint, lies inside the wall and is apart from the others.
+// Each opening is wider and higher than a joint, lies inside the wall and is apart from the others.
 pub spec fn has_sound_openings(masonry: Masonry, wall: Wall) -> Bool {
   every at, opening in wall.openings {
     opening.width > masonry.joints.perpend
+      and opening.height > masonry.joints.bed
       and is_inside(opening, wall)
       and every earlier in 0..at { are_apart(opening, wall.openings[earlier]) }
   }
@@ -154,6 +155,7 @@ spec fn has_opening_fault(
   match fault {
     :outside_wall => not is_inside(opening, wall)
     :too_narrow => opening.width <= job.masonry.joints.perpend
+    :too_low => opening.height <= job.masonry.joints.bed
     :in_corner => cuts_into_corner(job, name, wall, opening)
     :overlaps(other) => 1 <= other < number and not are_apart(opening, wall.openings[other - 1])
   }

@@ -3,6 +3,7 @@
 pub module
 
 import ./src/bond
+import ./src/cavity
 import ./src/estimate
 import ./src/job
 import ./src/labor
@@ -34,6 +35,7 @@ pub type MortarSupply = materials.MortarSupply
 pub type Ingredient = materials.Ingredient
 pub type Rates = rates.Rates
 pub type HeightRate = rates.HeightRate
+pub type Cavity = cavity.Cavity
 
 // What he gets back.
 pub type Quote = estimate.Quote
@@ -63,4 +65,5 @@ pub type Area = masonry.Area
 pub type PackWeight = materials.PackWeight
 pub type Waste = materials.Waste
 pub type Positive = materials.Positive
+pub type TieRate = cavity.TieRate
 pub type Price = money.Price

@@ -1,7 +1,7 @@
 // Refuses a job that can't be built.
 import ./corners { Ends }
 import ./job { Corner, Job, Opening, Wall }
-import ./masonry { Brick, Masonry, Millimeters }
+import ./masonry { Brick, Millimeters }
 import ./problem { OpeningFault, Problem }
 import ./sound
 
@@ -13,6 +13,7 @@ pub fn check(job: Job) {
 
   if job.walls.is_empty() { fail Problem.no_walls }
   if job.masonry.bond.has_headers() { check_header(job.masonry.brick) }
+  if job.cavity is some(cavity) { check_cavity_width(cavity.width) }
   check_corners(job.corners)
   ends = corners.ends_by_wall(job)
   for name, wall in job.walls { check_wall(job, name, wall, ends[name]) }
@@ -26,6 +27,13 @@ fn check_header(brick: Brick) {
   middle_joint = brick.length - brick.width * 2
   if middle_joint < 0 { fail Problem.brick_too_wide }
   if middle_joint > widest_middle_joint { fail Problem.brick_too_narrow }
+}
+
+const narrowest_cavity: Millimeters = 25
+const widest_cavity: Millimeters = 300
+
+fn check_cavity_width(width: Millimeters) {
+  if width < narrowest_cavity or width > widest_cavity { fail Problem.bad_cavity_width }
 }
 
 fn check_corners(list: [Corner]) {
@@ -48,22 +56,26 @@ fn clash(a: Corner, b: Corner) -> Bool {
 
 fn check_wall(job: Job, name: Str, wall: Wall, ends: Ends) {
   proved require corners.are_ends_of(job, job.corners, name, ends)
+  proved require sound.has_sound_cavity(job)
   claim succeeds == sound.is_sound_wall(job, name, wall)
   claim if fails problem { sound.has_wall_fault(job, name, wall, problem) }
   claim if not sound.holds_a_brick(job.masonry, wall) { fails :smaller_than_brick(_) }
+  claim if not sound.holds_a_block(job, wall) {
+    fails :smaller_than_brick(_) or fails :smaller_than_block(_)
+  }
 
   // This comes first, since a wall that's entered in meters has no room for its corners or openings
   // either.
-  masonry = job.masonry
-  if wall.length < masonry.brick.width or wall.height < masonry.brick.height {
-    fail Problem.smaller_than_brick(name)
+  if is_smaller(wall, job.masonry.brick) { fail Problem.smaller_than_brick(name) }
+  if job.cavity is some(cavity) and is_smaller(wall, cavity.block) {
+    fail Problem.smaller_than_block(name)
   }
 
   corner_count = [ends.start, ends.end].count(height => height > 0)
-  if wall.length < masonry.thickness() * corner_count { fail Problem.too_short_for_corners(name) }
+  if wall.length < job.whole_thickness() * corner_count { fail Problem.too_short_for_corners(name) }
 
   for at, opening in wall.openings {
-    if placement_fault(masonry, wall, ends, opening) is some(fault) {
+    if placement_fault(job, wall, ends, opening) is some(fault) {
       fail Problem.bad_opening(name, at + 1, fault)
     }
 
@@ -73,18 +85,24 @@ fn check_wall(job: Job, name: Str, wall: Wall, ends: Ends) {
   }
 }
 
-fn placement_fault(masonry: Masonry, wall: Wall, ends: Ends, opening: Opening) -> OpeningFault? {
+fn is_smaller(wall: Wall, brick: Brick) -> Bool {
+  wall.length < brick.width or wall.height < brick.height
+}
+
+fn placement_fault(job: Job, wall: Wall, ends: Ends, opening: Opening) -> OpeningFault? {
   if opening.right() > wall.length.units or opening.top() > wall.height.units {
     return :outside_wall
   }
 
   // Such a gap only leaves out mortar, and measuring it as an opening would add bricks.
-  if opening.width <= masonry.joints.perpend { return :too_narrow }
-  if opening.height <= masonry.joints.bed { return :too_low }
+  if opening.width <= job.masonry.joints.perpend { return :too_narrow }
+  if opening.height <= job.masonry.joints.bed { return :too_low }
 
-  thickness = masonry.thickness().units
-  is_in_start = opening.left() < thickness and opening.bottom() < ends.start
-  is_in_end = opening.right() > wall.length.units - thickness and opening.bottom() < ends.end
+  // An inner leaf stops short of a corner for its whole height, even above a lower wall.
+  level = if job.cavity is none { opening.bottom() } else { 0 }
+  thickness = job.whole_thickness().units
+  is_in_start = opening.left() < thickness and level < ends.start
+  is_in_end = opening.right() > wall.length.units - thickness and level < ends.end
   if is_in_start or is_in_end { :in_corner } else { none }
 }
 

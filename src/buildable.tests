@@ -1,6 +1,7 @@
 import ./bond { Bond }
+import ./cavity { Cavity }
 import ./masonry { Joints }
-import ./samples { corner, job_of, joined, opening }
+import ./samples { corner, job_of, joined, opening, standard_cavity, with_cavity }
 
 fn check_openings(openings: List<Opening>) {
   check(job_of([Wall { length: 2000, height: 1000, openings }]))
@@ -142,4 +143,70 @@ test "an opening may be beside a corner or above it, but not in it" {
     opening(0, 1049.9, 500, 500),
   )
   expect check_between_corners(gap) fails Problem.bad_opening("b", 1, :in_corner)
+}
+
+fn with_width(job: Job, width: Millimeters) -> Job {
+  Job { ..job, cavity: Cavity { ..standard_cavity(), width } }
+}
+
+test "a cavity is from 25 to 300 mm wide" {
+  job = job_of([Wall { length: 2000, height: 1000 }])
+  check(with_width(job, each(25, 300)))
+  width: Millimeters = each(24.9, 300.1, 0, -100, Millimeters.units(Int.max_value()))
+  expect check(with_width(job, width)) fails Problem.bad_cavity_width
+}
+
+test "the cavity's width comes after the brick, and ahead of any wall or corner" {
+  long = Wall { length: 2000, height: 1000 }
+  faulty = each(
+    job_of([Wall { length: 6.7, height: 1.8 }], :english),
+    job_of([Wall { ..long, openings: [opening(0, 0, 2001, 1000)] }], :english),
+    Job { ..job_of([long], :english), corners: [corner("a", each("a", "x"))] },
+  )
+
+  var job = with_width(faulty, 0.1)
+  expect check(job) fails Problem.bad_cavity_width
+  job.masonry.brick.width = 92.4
+  expect check(job) fails Problem.brick_too_narrow
+  job.walls = Map()
+  expect check(job) fails Problem.no_walls
+}
+
+test "a cavity wall has to be as long as a block is wide, and as high as one" {
+  var job = job_of([Wall { length: 140, height: 215 }])
+  job.cavity = Cavity { ..standard_cavity(), block: Brick { length: 440, width: 140, height: 215 } }
+  check(job)
+  job.walls["b"] = each(Wall { length: 139.9, height: 215 }, Wall { length: 140, height: 214.9 })
+  expect check(job) fails Problem.smaller_than_block("b")
+}
+
+test "of a wall's reasons, only the brick comes ahead of the block" {
+  small = Wall { length: 200, height: 200, openings: [opening(500, 300, 400, 300)] }
+  var job = with_cavity(joined([small, Wall { length: 2000, height: 1000 }]))
+  expect check(job) fails Problem.smaller_than_block("a")
+  job.walls["a"].height = 64.9
+  expect check(job) fails Problem.smaller_than_brick("a")
+}
+
+test "a cavity wall needs its whole thickness for each corner" {
+  (bond, whole): (Bond, Millimeters) = each((:stretcher, 302.5), (:flemish, 415))
+  walls = [whole, whole * 2, whole].map(length => Wall { length, height: 1000 })
+  var job = with_cavity(joined(walls, bond))
+  check(job)
+
+  name = each("a", "b", "c")
+  job.walls[name].length -= 0.1
+  expect check(job) fails Problem.too_short_for_corners(named) and named == name
+}
+
+test "an opening keeps a whole thickness from a cavity wall's corner, at any height" {
+  (low, sill) = (Wall { length: 2000, height: 1000 }, Millimeters(each(0, 1500)))
+  tall = Wall { length: 2000, height: 2000, openings: [opening(302.5, sill, 1395, 500)] }
+  var job = with_cavity(joined([low, tall, low]))
+  job.walls["a"].openings = [opening(0, 0, 500, 500)]
+  job.walls["c"].openings = [opening(1500, 0, 500, 500)]
+  check(job)
+
+  job.walls["b"].openings[0].from_start = each(302.4, 302.6)
+  expect check(job) fails Problem.bad_opening("b", 1, :in_corner)
 }

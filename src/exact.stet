@@ -18,6 +18,11 @@ pub spec fn thickness(masonry: Masonry) -> Int {
   if masonry.bond is :stretcher { masonry.brick.width.units } else { masonry.brick.length.units }
 }
 
+pub spec fn whole_thickness(job: Job) -> Int {
+  cavity = job.cavity else return thickness(job.masonry)
+  thickness(job.masonry) + cavity.width.units + cavity.block.width.units
+}
+
 pub spec fn built(masonry: Masonry, height: Int) -> Int {
   height.ceil_div(gauge(masonry)) * gauge(masonry)
 }

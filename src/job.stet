@@ -1,6 +1,7 @@
 // What the bricklayer enters.
 import json { Json }
-import ./masonry { Area, Distance, Length, Masonry }
+import ./cavity { Cavity }
+import ./masonry { Area, Distance, Length, Masonry, Millimeters }
 import ./materials { Materials }
 import ./problem { Problem }
 import ./rates { Rates }
@@ -11,6 +12,7 @@ pub data Job {
   rates: Rates,
   walls: Map<Text, Wall>,  // by name
   corners: List<Corner> = [],
+  cavity: Cavity? = none,  // With one, `walls` are the outer leaves.
 }
 
 // A right angle, where the end of one wall meets the start of another.
@@ -41,6 +43,12 @@ internal fn Opening.is_larger_than(self, area: Area) -> Bool {
 // to a whole course.
 internal fn Opening.built_top(self, wall: Wall, masonry: Masonry) -> Int {
   if @top() == wall.height.units { masonry.built_height(wall.height) } else { @top() }
+}
+
+// How thick the walls are, through both leaves if there's a cavity.
+internal fn Job.whole_thickness(self) -> Millimeters {
+  cavity = @cavity else return @masonry.thickness()
+  @masonry.thickness() + cavity.width + cavity.block.width
 }
 
 internal fn Job.opening_count(self) -> Int { @walls.values().sum(wall => wall.openings.size) }

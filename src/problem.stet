@@ -6,7 +6,9 @@ pub type Problem =
   | no_walls
   | brick_too_wide
   | brick_too_narrow
+  | bad_cavity_width
   | smaller_than_brick(wall: Text)
+  | smaller_than_block(wall: Text)
   | bad_opening(wall: Text, number: Int, fault: OpeningFault)
   | unknown_wall(name: Text)
   | corner_with_itself(wall: Text)
@@ -24,8 +26,10 @@ pub Problem is Shown {
       :brick_too_wide => "a bond with headers needs a brick at least twice as long as it is wide"
       :brick_too_narrow => "the brick is too narrow for a bond with headers: "
         + "its length can be at most 30 mm over twice its width"
+      :bad_cavity_width => "the cavity has to be from 25 to 300 mm wide"
       :smaller_than_brick(wall) =>
         "wall \"{wall}\" is smaller than a brick: lengths are in millimeters"
+      :smaller_than_block(wall) => "wall \"{wall}\" is smaller than a block"
       :bad_opening(wall, number, fault) => "opening {number} of wall \"{wall}\" {fault.describe()}"
       :unknown_wall(name) => "a corner names \"{name}\", which isn't a wall"
       :corner_with_itself(wall) => "wall \"{wall}\" can't make a corner with itself"

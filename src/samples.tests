@@ -1,5 +1,6 @@
 // Values that the tests share.
 import ./bond { Bond }
+import ./cavity { Cavity }
 import ./job { Corner, Job, Opening, Wall }
 import ./masonry { Brick, Distance, Joints, Length, Masonry }
 import ./materials { BrickSupply, Ingredient, Materials, MortarSupply }
@@ -34,6 +35,23 @@ pub fn rates() -> Rates {
     minimum_day_charge: 220,
   }
 }
+
+// Its blocks take up 450 by 225 mm with their joints. Behind stretchers, the inner leaf is 202.5 mm
+// from the outside, and the whole wall is 302.5 mm thick.
+pub fn standard_cavity() -> Cavity {
+  Cavity {
+    width: 100,
+    block: Brick { length: 440, width: 100, height: 215 },
+    blocks: BrickSupply { waste_percent: 5, pack_size: 72, pack_price: 130 },
+    ties: BrickSupply { waste_percent: 10, pack_size: 50, pack_price: 14.5 },
+    ties_per_m2: 2.5,
+    ties_per_jamb_m: 3.4,
+    per_thousand_blocks: 1900,
+    at_height: [HeightRate { above: 1500, extra_per_thousand: 300 }],
+  }
+}
+
+pub fn with_cavity(job: Job) -> Job { Job { ..job, cavity: standard_cavity() } }
 
 // A job whose walls are named a, b, c and so on.
 pub fn job_of(walls: [Wall], bond: Bond = :stretcher) -> Job {

@@ -9,6 +9,7 @@ pub spec fn can_be_built(job: Job) -> Bool {
   opaque
   job.walls.size > 0
     and suits_bond(job.masonry)
+    and has_sound_cavity(job)
     and has_sound_corners(job.corners)
     and has_walls_for_corners(job)
     and every name, wall in job.walls { is_sound_wall(job, name, wall) }
@@ -26,6 +27,12 @@ pub spec fn is_too_wide(masonry: Masonry) -> Bool {
 spec fn is_too_narrow(masonry: Masonry) -> Bool {
   masonry.bond is not :stretcher
     and masonry.brick.length.units > 2 * masonry.brick.width.units + 300
+}
+
+// If there's a cavity, it's from 25 to 300 mm wide.
+pub spec fn has_sound_cavity(job: Job) -> Bool {
+  cavity = job.cavity else return true
+  250 <= cavity.width.units <= 3000
 }
 
 // A corner joins two different walls. No corner is entered twice, even with its walls the other way
@@ -53,6 +60,7 @@ pub spec fn has_walls_for_corners(job: Job) -> Bool {
 
 pub spec fn is_sound_wall(job: Job, name: Str, wall: Wall) -> Bool {
   holds_a_brick(job.masonry, wall)
+    and holds_a_block(job, wall)
     and holds_its_corners(job, name, wall)
     and has_sound_openings(job.masonry, wall)
     and every opening in wall.openings { not cuts_into_corner(job, name, wall, opening) }
@@ -63,11 +71,16 @@ pub spec fn holds_a_brick(masonry: Masonry, wall: Wall) -> Bool {
   wall.length.units >= masonry.brick.width.units and wall.height.units >= masonry.brick.height.units
 }
 
-// Each corner takes up one thickness of the wall's length.
+pub spec fn holds_a_block(job: Job, wall: Wall) -> Bool {
+  cavity = job.cavity else return true
+  wall.length.units >= cavity.block.width.units and wall.height.units >= cavity.block.height.units
+}
+
+// Each corner takes up one whole thickness of the wall's length.
 spec fn holds_its_corners(job: Job, name: Str, wall: Wall) -> Bool {
   at_start = any corner in job.corners { corner.start_of == name }
   at_end = any corner in job.corners { corner.end_of == name }
-  wall.length.units >= exact.thickness(job.masonry) * (Int(at_start) + Int(at_end))
+  wall.length.units >= exact.whole_thickness(job) * (Int(at_start) + Int(at_end))
 }
 
 // Each opening is wider and higher than a joint, lies inside the wall and is apart from the others.
@@ -89,11 +102,12 @@ spec fn are_apart(a: Opening, b: Opening) -> Bool {
     or max(a.sill, b.sill) >= min(a.sill + a.height, b.sill + b.height)
 }
 
+// With a cavity, an opening can't be above a corner either.
 pub spec fn cuts_into_corner(job: Job, name: Str, wall: Wall, opening: Opening) -> Bool {
-  thickness = exact.thickness(job.masonry)
+  thickness = exact.whole_thickness(job)
   to_end = wall.length.units - opening.from_start.units - opening.width.units
   any corner in job.corners {
-    opening.sill.units < exact.corner_height(job, corner)
+    (job.cavity is not none or opening.sill.units < exact.corner_height(job, corner))
       and ((corner.start_of == name and opening.from_start.units < thickness)
         or (corner.end_of == name and to_end < thickness))
   }
@@ -105,23 +119,32 @@ pub spec fn has_fault(job: Job, problem: Problem) -> Bool {
     :no_walls => job.walls.size == 0
     :brick_too_wide => is_too_wide(job.masonry)
     :brick_too_narrow => is_too_narrow(job.masonry)
+    :bad_cavity_width => not has_sound_cavity(job)
     :corner_with_itself(_) | :corners_clash(_, _) => has_corner_fault(job.corners, problem)
     :unknown_wall(name) => not job.walls.has(name)
       and any corner in job.corners { corner.end_of == name or corner.start_of == name }
-    :smaller_than_brick(name) | :too_short_for_corners(name) | :bad_opening(name, _, _) =>
+    :smaller_than_brick(name) | :smaller_than_block(name) =>
+      job.walls.get(name) is some(wall) and has_wall_fault(job, name, wall, problem)
+    :too_short_for_corners(name) | :bad_opening(name, _, _) =>
       job.walls.get(name) is some(wall) and has_wall_fault(job, name, wall, problem)
     :malformed(_, _) | :too_large => false
   }
 }
 
 // The reason may be true, but the job has a fault that has to be given first. The brick comes ahead
-// of any wall, and a wall's size ahead of its corners and openings.
+// of the cavity, and that ahead of any wall. In a wall, the order is its size against a brick, its
+// size against a block, and then its corners and openings.
 pub spec fn misleads(job: Job, problem: Problem) -> Bool {
+  is_ahead_of_walls = not suits_bond(job.masonry) or not has_sound_cavity(job)
   match problem {
     :no_walls | :brick_too_wide | :brick_too_narrow => false
-    :too_short_for_corners(name) | :bad_opening(name, _, _) => not suits_bond(job.masonry)
+    :bad_cavity_width => not suits_bond(job.masonry)
+    :smaller_than_block(name) => is_ahead_of_walls
       or (job.walls.get(name) is some(wall) and not holds_a_brick(job.masonry, wall))
-    else => not suits_bond(job.masonry)
+    :too_short_for_corners(name) | :bad_opening(name, _, _) => is_ahead_of_walls
+      or (job.walls.get(name) is some(wall)
+        and not (holds_a_brick(job.masonry, wall) and holds_a_block(job, wall)))
+    else => is_ahead_of_walls
   }
 }
 
@@ -137,6 +160,7 @@ pub spec fn has_corner_fault(list: [Corner], problem: Problem) -> Bool {
 pub spec fn has_wall_fault(job: Job, name: Str, wall: Wall, problem: Problem) -> Bool {
   match problem {
     :smaller_than_brick(named) => named == name and not holds_a_brick(job.masonry, wall)
+    :smaller_than_block(named) => named == name and not holds_a_block(job, wall)
     :too_short_for_corners(named) => named == name and not holds_its_corners(job, name, wall)
     :bad_opening(named, number, fault) =>
       named == name and has_opening_fault(job, name, wall, number, fault)

@@ -40,7 +40,9 @@ pub type Cavity = cavity.Cavity
 // What he gets back.
 pub type Quote = estimate.Quote
 pub type WallSummary = estimate.WallSummary
+pub type InnerLeaf = estimate.InnerLeaf
 pub type Order = materials.Order
+pub type CavityOrder = materials.CavityOrder
 pub type BrickOrder = materials.BrickOrder
 pub type IngredientOrder = materials.IngredientOrder
 pub type Packs = materials.Packs

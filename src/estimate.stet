@@ -1,24 +1,31 @@
 // Turns a job into a quote.
 import ./buildable
+import ./cavity { Cavity }
+import ./checked
 import ./corners
 import ./cuts
 import ./exact
+import ./inner
 import ./job { Job }
 import ./labor { Labor }
 import ./masonry { Liters, Millimeters }
-import ./materials { Order }
+import ./materials { CavityOrder, Order }
 import ./measure { Scope }
 import ./money { Money }
 import ./sound
 
 pub data Quote {
   walls: List<WallSummary>,
-  bricks: Int,     // before waste
-  mortar: Liters,  // before waste
+  bricks: Int,                    // before waste
+  inner_leaf: InnerLeaf? = none,  // only if the job has a cavity
+  mortar: Liters,                 // before waste, for both leaves
   materials: Order,
   labor: Labor,
   total: Money,
 }
+
+// These are before waste too.
+pub data InnerLeaf { walls: List<WallSummary>, blocks: Int, mortar: Liters }
 
 pub data WallSummary { name: Text, courses: Int, built_height: Millimeters, cuts: Int }
 
@@ -63,12 +70,31 @@ pub fn quote(job: Job) -> Quote {
 
   buildable.check(job)
   bricks = measure.bricks(job, Scope {})
-  mortar = job.masonry.mortar_to_lay(bricks)
+  var mortar = job.masonry.mortar_to_lay(bricks)
   proof exact.measured_quantities_fill_walls(job)
-  order = job.materials.order(bricks, mortar)
+
+  var inner_leaf: InnerLeaf? = none, for_cavity: CavityOrder? = none
+  if job.cavity is some(cavity) {
+    leaf = measure_inner_leaf(job, cavity)
+    mortar = Liters.units(checked.plus(mortar.units, leaf.mortar.units))
+    for_cavity = materials.order_for_cavity(cavity, leaf.blocks)
+    inner_leaf = leaf
+  }
+
+  order = job.materials.order(bricks, mortar, for_cavity)
   work = labor.price(job)
   total = money.plus(order.total, work.total)
-  Quote { walls: summarize_walls(job), bricks, mortar, materials: order, labor: work, total }
+  walls = summarize_walls(job)
+  Quote { walls, bricks, inner_leaf, mortar, materials: order, labor: work, total }
+}
+
+fn measure_inner_leaf(job: Job, cavity: Cavity) -> InnerLeaf {
+  proved require sound.can_be_built(job) and job.cavity == cavity
+
+  leaf = inner.leaf(job, cavity)
+  blocks = measure.bricks(leaf, Scope {})
+  mortar = leaf.masonry.mortar_to_lay(blocks)
+  InnerLeaf { walls: summarize_walls(leaf), blocks, mortar }
 }
 
 fn summarize_walls(job: Job) -> List<WallSummary> {

@@ -1,4 +1,5 @@
 // Adds waste to the job's bricks and mortar, and rounds them up to whole packs.
+import ./cavity { Cavity }
 import ./checked
 import ./masonry { Liters }
 import ./money { Money, Price }
@@ -24,8 +25,14 @@ pub data Ingredient {
 }
 
 // What to buy for the whole job.
-pub data Order { bricks: BrickOrder, mortar: List<IngredientOrder>, total: Money }
+pub data Order {
+  bricks: BrickOrder,
+  cavity: CavityOrder? = none,
+  mortar: List<IngredientOrder>,
+  total: Money,
+}
 
+pub data CavityOrder { blocks: BrickOrder }
 pub data BrickOrder { with_waste: Int, pack_size: Int, packs: Packs }
 pub data IngredientOrder { name: Text, with_waste: Kilograms, pack_kg: Kilograms, packs: Packs }
 pub data Packs { count: Int, price: Money, cost: Money }
@@ -34,20 +41,30 @@ const hundred_percent = 1000  // in a Percent's units
 const liters_in_cubic_meter = 1000
 
 // Takes the totals of the whole job, so that nothing is rounded up to a pack more than once.
-internal fn Materials.order(self, bricks: Int, mortar: Liters) -> Order {
+internal fn Materials.order(
+  self,
+  bricks: Int,
+  mortar: Liters,
+  cavity: CavityOrder? = none,
+) -> Order {
   claim succeeds or fails :too_large
   claim if succeeds { is_right_order(self, bricks, mortar, result) }
   claim if succeeds and bricks >= 0 and mortar >= 0 { is_never_negative(result) }
 
   brick_order = @bricks.order(bricks)
   var total = brick_order.packs.cost, ingredients = List<IngredientOrder>()
+  if cavity is some(lines) { total = money.plus(total, lines.blocks.packs.cost) }
   for name, ingredient in @mortar.ingredients {
     order = ingredient.order(name, mortar, @mortar.waste_percent)
     total = money.plus(total, order.packs.cost)
     ingredients.push(order)
   }
 
-  Order { bricks: brick_order, mortar: ingredients, total }
+  Order { bricks: brick_order, cavity, mortar: ingredients, total }
+}
+
+internal fn order_for_cavity(cavity: Cavity, blocks: Int) -> CavityOrder {
+  CavityOrder { blocks: cavity.blocks.order(blocks) }
 }
 
 fn BrickSupply.order(self, bricks: Int) -> BrickOrder {

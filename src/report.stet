@@ -1,19 +1,22 @@
 // Lays a quote out for a person to read.
 import unicode
-import ./estimate { Quote }
+import ./estimate { Quote, WallSummary }
 import ./labor { Charge, Labor }
-import ./materials { Order, Packs }
+import ./materials { BrickOrder, Order, Packs }
 import ./money { Money }
 
 type Row = List<Text>
 
 pub fn text(quote: Quote) -> Text {
-  [walls_table(quote), quantities(quote), prices_table(quote)].join("\n")
+  var parts: List<Text> = [walls_table("Wall", quote.walls)]
+  if quote.inner_leaf is some(leaf) { parts.push(walls_table("Inner leaf", leaf.walls)) }
+  parts.append([quantities(quote), prices_table(quote)])
+  parts.join("\n")
 }
 
-fn walls_table(quote: Quote) -> Text {
-  var rows: List<Row> = [["Wall", "Courses", "Built height", "Cuts"]]
-  for wall in quote.walls {
+fn walls_table(heading: Str, walls: [WallSummary]) -> Text {
+  var rows: List<Row> = [[heading, "Courses", "Built height", "Cuts"]]
+  for wall in walls {
     height = "{number(wall.built_height)} mm"
     rows.push([wall.name, wall.courses.with_commas(), height, wall.cuts.with_commas()])
   }
@@ -22,7 +25,9 @@ fn walls_table(quote: Quote) -> Text {
 }
 
 fn quantities(quote: Quote) -> Text {
-  "The walls take {quote.bricks.with_noun("brick")} and {number(quote.mortar)} liters of mortar.\n"
+  var counts = quote.bricks.with_noun("brick")
+  if quote.inner_leaf is some(leaf) { counts.add(", {leaf.blocks.with_noun("block")}") }
+  "The walls take {counts} and {number(quote.mortar)} liters of mortar.\n"
 }
 
 fn prices_table(quote: Quote) -> Text {
@@ -35,15 +40,8 @@ fn prices_table(quote: Quote) -> Text {
 }
 
 fn material_rows(order: Order) -> List<Row> {
-  bricks = order.bricks
-  var rows: List<Row> = [
-    packs_row(
-      "Bricks",
-      bricks.with_waste.with_commas(),
-      bricks.pack_size.with_commas(),
-      bricks.packs,
-    ),
-  ]
+  var rows: List<Row> = [pieces_row("Bricks", order.bricks)]
+  if order.cavity is some(lines) { rows.push(pieces_row("Blocks", lines.blocks)) }
   for line in order.mortar {
     rows.push(
       packs_row(line.name, "{number(line.with_waste)} kg", "{number(line.pack_kg)} kg", line.packs)
@@ -52,6 +50,10 @@ fn material_rows(order: Order) -> List<Row> {
 
   rows.push(["Materials", "", amount(order.total)])
   rows
+}
+
+fn pieces_row(name: Str, line: BrickOrder) -> Row {
+  packs_row(name, line.with_waste.with_commas(), line.pack_size.with_commas(), line.packs)
 }
 
 fn packs_row(name: Str, needed: Str, pack_size: Str, packs: Packs) -> Row {

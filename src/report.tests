@@ -1,8 +1,8 @@
-import ./estimate { WallSummary }
+import ./estimate { InnerLeaf }
 import ./job { Opening, Wall }
 import ./labor { HeightCharge }
 import ./masonry { Millimeters }
-import ./materials { BrickOrder, IngredientOrder }
+import ./materials { CavityOrder, IngredientOrder }
 import ./rates { HeightRate }
 import ./samples { job_of, joined, opening }
 
@@ -78,6 +78,35 @@ test "every figure is printed in its own place, with all its digits" {
     "Labor 9,001.00",
     "Total 1,234,567.89",
   ]
+}
+
+test "so is every figure for a cavity" {
+  var quote = distinct_figures()
+  quote.inner_leaf = InnerLeaf {
+    walls: [WallSummary { name: "front", courses: 1101, built_height: 1102.5, cuts: 1103 }],
+    blocks: 2101,
+    mortar: 210,
+  }
+
+  quote.materials.cavity = CavityOrder {
+    blocks: BrickOrder {
+      with_waste: 3101,
+      pack_size: 3102,
+      packs: Packs { count: 3103, price: 3104, cost: 3105 },
+    },
+  }
+
+  plain = printed_lines(distinct_figures())
+  expect printed_lines(quote)
+    == plain[..3]
+      + [
+        "Inner leaf Courses Built height Cuts",
+        "front 1,101 1,102.5 mm 1,103",
+        "The walls take 2,001 bricks, 2,101 blocks and 2,002.5 liters of mortar.",
+        plain[4],
+        "Blocks 3,101 with waste: 3,103 packs of 3,102 at 3,104.00 3,105.00",
+      ]
+      + plain[5..]
 }
 
 // The amount at the end of a line.

@@ -13,6 +13,7 @@ import ./materials { CavityOrder, Order }
 import ./measure { Scope }
 import ./money { Money }
 import ./sound
+import ./ties
 
 pub data Quote {
   walls: List<WallSummary>,
@@ -25,7 +26,7 @@ pub data Quote {
 }
 
 // These are before waste too.
-pub data InnerLeaf { walls: List<WallSummary>, blocks: Int, mortar: Liters }
+pub data InnerLeaf { walls: List<WallSummary>, blocks: Int, ties: Int, mortar: Liters }
 
 pub data WallSummary { name: Text, courses: Int, built_height: Millimeters, cuts: Int }
 
@@ -77,7 +78,7 @@ pub fn quote(job: Job) -> Quote {
   if job.cavity is some(cavity) {
     leaf = measure_inner_leaf(job, cavity)
     mortar = Liters.units(checked.plus(mortar.units, leaf.mortar.units))
-    for_cavity = materials.order_for_cavity(cavity, leaf.blocks)
+    for_cavity = materials.order_for_cavity(cavity, leaf.blocks, leaf.ties)
     inner_leaf = leaf
   }
 
@@ -94,7 +95,7 @@ fn measure_inner_leaf(job: Job, cavity: Cavity) -> InnerLeaf {
   leaf = inner.leaf(job, cavity)
   blocks = measure.bricks(leaf, Scope {})
   mortar = leaf.masonry.mortar_to_lay(blocks)
-  InnerLeaf { walls: summarize_walls(leaf), blocks, mortar }
+  InnerLeaf { walls: summarize_walls(leaf), blocks, ties: ties.count(leaf, cavity), mortar }
 }
 
 fn summarize_walls(job: Job) -> List<WallSummary> {

@@ -1,5 +1,6 @@
 import ./bond { Bond }
 import ./estimate { InnerLeaf, WallSummary, quote }
+import ./materials { CavityOrder }
 import ./samples { job_of, joined, opening, standard_cavity, with_cavity }
 
 fn walls_behind(job: Job) -> List<Wall> { leaf(with_cavity(job), standard_cavity()).walls.values() }
@@ -46,9 +47,10 @@ test "each leaf's mortar is rounded up, and their sum is ordered once" {
   expect priced.materials.mortar.map(line => line.packs.count) == [1, 1]
 }
 
-test "blocks get their own waste and packs" {
+test "blocks and ties get their own waste and packs" {
   order = quote(with_cavity(job_of([Wall { length: 3140, height: 2250 }]))).materials
-  blocks = order.cavity?.blocks else panic("the job has a cavity")
+  CavityOrder { blocks, ties } = order.cavity else panic("the job has a cavity")
   expect (blocks.with_waste, blocks.packs.count) == (74, 2)  // for 70 blocks
-  expect order.total == 2 * 300 + 2 * 130 + 3 * 6 + 55
+  expect (ties.with_waste, ties.packs.count) == (20, 1)  // for 18 ties
+  expect order.total == 947.5  // with 600 for bricks, and 73 for mortar
 }

@@ -1,4 +1,4 @@
-// Adds waste to the job's bricks and mortar, and rounds them up to whole packs.
+// Adds waste to the job's materials, and rounds them up to whole packs.
 import ./cavity { Cavity }
 import ./checked
 import ./masonry { Liters }
@@ -13,6 +13,7 @@ pub type Positive = Int where it > 0
 // How the bricklayer buys his materials.
 pub data Materials { bricks: BrickSupply, mortar: MortarSupply }
 
+// Blocks and ties are bought in the same way.
 pub data BrickSupply { waste_percent: Waste, pack_size: Positive, pack_price: Price }
 
 // The ingredients are by name, such as cement and sand, or just one for a ready mix.
@@ -32,7 +33,7 @@ pub data Order {
   total: Money,
 }
 
-pub data CavityOrder { blocks: BrickOrder }
+pub data CavityOrder { blocks: BrickOrder, ties: BrickOrder }
 pub data BrickOrder { with_waste: Int, pack_size: Int, packs: Packs }
 pub data IngredientOrder { name: Text, with_waste: Kilograms, pack_kg: Kilograms, packs: Packs }
 pub data Packs { count: Int, price: Money, cost: Money }
@@ -53,7 +54,10 @@ internal fn Materials.order(
 
   brick_order = @bricks.order(bricks)
   var total = brick_order.packs.cost, ingredients = List<IngredientOrder>()
-  if cavity is some(lines) { total = money.plus(total, lines.blocks.packs.cost) }
+  if cavity is some(lines) {
+    total = money.plus(total, money.plus(lines.blocks.packs.cost, lines.ties.packs.cost))
+  }
+
   for name, ingredient in @mortar.ingredients {
     order = ingredient.order(name, mortar, @mortar.waste_percent)
     total = money.plus(total, order.packs.cost)
@@ -63,8 +67,8 @@ internal fn Materials.order(
   Order { bricks: brick_order, cavity, mortar: ingredients, total }
 }
 
-internal fn order_for_cavity(cavity: Cavity, blocks: Int) -> CavityOrder {
-  CavityOrder { blocks: cavity.blocks.order(blocks) }
+internal fn order_for_cavity(cavity: Cavity, blocks: Int, ties: Int) -> CavityOrder {
+  CavityOrder { blocks: cavity.blocks.order(blocks), ties: cavity.ties.order(ties) }
 }
 
 fn BrickSupply.order(self, bricks: Int) -> BrickOrder {

@@ -26,7 +26,10 @@ fn walls_table(heading: Str, walls: [WallSummary]) -> Text {
 
 fn quantities(quote: Quote) -> Text {
   var counts = quote.bricks.with_noun("brick")
-  if quote.inner_leaf is some(leaf) { counts.add(", {leaf.blocks.with_noun("block")}") }
+  if quote.inner_leaf is some(leaf) {
+    counts.add(", {leaf.blocks.with_noun("block")}, {leaf.ties.with_noun("tie")}")
+  }
+
   "The walls take {counts} and {number(quote.mortar)} liters of mortar.\n"
 }
 
@@ -41,7 +44,10 @@ fn prices_table(quote: Quote) -> Text {
 
 fn material_rows(order: Order) -> List<Row> {
   var rows: List<Row> = [pieces_row("Bricks", order.bricks)]
-  if order.cavity is some(lines) { rows.push(pieces_row("Blocks", lines.blocks)) }
+  if order.cavity is some(lines) {
+    rows.append([pieces_row("Blocks", lines.blocks), pieces_row("Ties", lines.ties)])
+  }
+
   for line in order.mortar {
     rows.push(
       packs_row(line.name, "{number(line.with_waste)} kg", "{number(line.pack_kg)} kg", line.packs)

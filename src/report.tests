@@ -85,6 +85,7 @@ test "so is every figure for a cavity" {
   quote.inner_leaf = InnerLeaf {
     walls: [WallSummary { name: "front", courses: 1101, built_height: 1102.5, cuts: 1103 }],
     blocks: 2101,
+    ties: 2102,
     mortar: 210,
   }
 
@@ -94,6 +95,11 @@ test "so is every figure for a cavity" {
       pack_size: 3102,
       packs: Packs { count: 3103, price: 3104, cost: 3105 },
     },
+    ties: BrickOrder {
+      with_waste: 3201,
+      pack_size: 3202,
+      packs: Packs { count: 3203, price: 3204, cost: 3205 },
+    },
   }
 
   plain = printed_lines(distinct_figures())
@@ -102,9 +108,10 @@ test "so is every figure for a cavity" {
       + [
         "Inner leaf Courses Built height Cuts",
         "front 1,101 1,102.5 mm 1,103",
-        "The walls take 2,001 bricks, 2,101 blocks and 2,002.5 liters of mortar.",
+        "The walls take 2,001 bricks, 2,101 blocks, 2,102 ties and 2,002.5 liters of mortar.",
         plain[4],
         "Blocks 3,101 with waste: 3,103 packs of 3,102 at 3,104.00 3,105.00",
+        "Ties 3,201 with waste: 3,203 packs of 3,202 at 3,204.00 3,205.00",
       ]
       + plain[5..]
 }

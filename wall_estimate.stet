@@ -47,6 +47,7 @@ pub type BrickOrder = materials.BrickOrder
 pub type IngredientOrder = materials.IngredientOrder
 pub type Packs = materials.Packs
 pub type Labor = labor.Labor
+pub type LeafLabor = labor.LeafLabor
 pub type Charge = labor.Charge
 pub type HeightCharge = labor.HeightCharge
 pub type Problem = problem.Problem

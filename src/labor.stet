@@ -2,6 +2,7 @@
 import ./checked
 import ./coverage
 import ./exact
+import ./inner
 import ./job { Job }
 import ./masonry { Distance }
 import ./measure { Scope }
@@ -12,13 +13,16 @@ import ./sound
 pub data Labor {
   laying: Charge,  // for every brick, as if the small openings were solid wall
   at_height: List<HeightCharge>,
+  blocks: LeafLabor? = none,  // the same two for the inner leaf, if the job has a cavity
   openings: Charge,
   corners: Charge,
   top_up: Money,  // what the rest falls short of the minimum day charge
   total: Money,
 }
 
-// A rate for bricks is for a thousand of them, and any other is for one.
+pub data LeafLabor { laying: Charge, at_height: List<HeightCharge>, total: Money }
+
+// A rate for bricks or blocks is for a thousand of them, and any other is for one.
 pub data Charge { count: Int, rate: Money, amount: Money }
 
 pub data HeightCharge { above: Distance, charge: Charge }
@@ -31,21 +35,44 @@ internal fn price(job: Job) -> Labor {
   claim if succeeds { has_nested_extras(result) }
   claim if succeeds { adds_up(result, job.rates.minimum_day_charge) }
 
-  laying = per_thousand(paid_bricks_above(job, 0), job.rates.per_thousand_bricks)
+  bricks = price_leaf(job)
   openings = per_item(job.opening_count(), job.rates.per_opening)
   corners = per_item(job.corners.size, job.rates.per_corner)
 
-  var earned = money.plus(laying.amount, money.plus(openings.amount, corners.amount))
-  var at_height = List<HeightCharge>()
+  var earned = money.plus(bricks.total, money.plus(openings.amount, corners.amount))
+  var blocks: LeafLabor? = none
+  if job.cavity is some(cavity) {
+    leaf = price_leaf(inner.leaf(job, cavity))
+    earned = money.plus(earned, leaf.total)
+    blocks = leaf
+  }
+
+  total = max(earned, job.rates.minimum_day_charge)
+  Labor {
+    laying: bricks.laying,
+    at_height: bricks.at_height,
+    blocks,
+    openings,
+    corners,
+    top_up: total - earned,
+    total,
+  }
+}
+
+// What's charged for each leaf. The rest is charged once, however many there are.
+fn price_leaf(job: Job) -> LeafLabor {
+  proved require sound.can_be_built(job)
+
+  laying = per_thousand(paid_bricks_above(job, 0), job.rates.per_thousand_bricks)
+  var total = laying.amount, at_height = List<HeightCharge>()
   for rate in job.rates.at_height {
     line = height_charge(job, rate)
-    earned = money.plus(earned, line.charge.amount)
+    total = money.plus(total, line.charge.amount)
     at_height.push(line)
   }
 
   proof coverage.paid_bricks_shrink_with_height(job)
-  total = max(earned, job.rates.minimum_day_charge)
-  Labor { laying, at_height, openings, corners, top_up: total - earned, total }
+  LeafLabor { laying, at_height, total }
 }
 
 fn height_charge(job: Job, rate: HeightRate) -> HeightCharge {

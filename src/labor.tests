@@ -1,5 +1,5 @@
 import ./job { Opening, Wall }
-import ./samples { job_of, joined, opening }
+import ./samples { job_of, joined, opening, with_cavity }
 
 // This is 20 bricks by 32 courses.
 fn tall_wall(openings: List<Opening> = []) -> Wall { Wall { length: 4490, height: 2400, openings } }
@@ -63,3 +63,41 @@ test "a small job is topped up to the minimum day charge" {
 }
 
 test "part of a cent is rounded up" { expect per_thousand(1, 600.01).amount == 0.61 }
+
+// Behind 30 courses of 20 bricks, this has 10 courses of 10 blocks.
+fn cavity_wall(openings: List<Opening> = []) -> Wall {
+  Wall { length: 4490, height: 2250, openings }
+}
+
+fn block_counts(job: Job) -> List<Int> {
+  blocks = price(with_cavity(job)).blocks else panic("the job has a cavity")
+  [blocks.laying.count] + blocks.at_height.map(line => line.charge.count)
+}
+
+test "blocks earn the cavity's rates by their own courses, and bricks keep theirs" {
+  labor = price(with_cavity(job_of([cavity_wall()])))
+  expect labor.blocks == LeafLabor {
+    laying: Charge { count: 100, rate: 1900, amount: 190 },
+    at_height: [HeightCharge { above: 1500, charge: Charge { count: 40, rate: 300, amount: 12 } }],
+    total: 202,
+  }
+
+  expect labor.total == 360 + 20 + 202
+}
+
+test "an opening only comes off the blocks' labor if it's over the threshold" {
+  expect block_counts(job_of([cavity_wall([opening(890, 1350, 1000, 500)])])) == [100, 40]
+  expect block_counts(job_of([cavity_wall([opening(890, 1125, 910, 675)])])) == [94, 36]
+}
+
+test "an opening or a corner earns its extra once for both leaves" {
+  labor = price(with_cavity(joined([cavity_wall([opening(890, 0, 910, 2100)]), cavity_wall()])))
+  expect labor.openings == Charge { count: 1, rate: 25, amount: 25 }
+  expect labor.corners == Charge { count: 1, rate: 30, amount: 30 }
+}
+
+test "one minimum covers both leaves" {
+  labor = price(with_cavity(job_of([Wall { length: 2240, height: 900 }])))
+  expect labor.top_up == 220 - 72 - 38
+  expect labor.total == 220
+}

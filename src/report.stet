@@ -1,7 +1,7 @@
 // Lays a quote out for a person to read.
 import unicode
 import ./estimate { Quote, WallSummary }
-import ./labor { Charge, Labor }
+import ./labor { Charge, HeightCharge, Labor }
 import ./materials { BrickOrder, Order, Packs }
 import ./money { Money }
 
@@ -69,13 +69,8 @@ fn packs_row(name: Str, needed: Str, pack_size: Str, packs: Packs) -> Row {
 
 // An extra is left out if there's nothing that it applies to.
 fn labor_rows(labor: Labor) -> List<Row> {
-  var rows: List<Row> = [bricks_row("Laying", labor.laying)]
-  for line in labor.at_height {
-    if line.charge.count > 0 {
-      rows.push(bricks_row("Above {number(line.above)} mm", line.charge))
-    }
-  }
-
+  var rows = leaf_rows("brick", labor.laying, labor.at_height)
+  if labor.blocks is some(leaf) { rows.append(leaf_rows("block", leaf.laying, leaf.at_height)) }
   if labor.openings.count > 0 { rows.push(items_row("Openings", labor.openings)) }
   if labor.corners.count > 0 { rows.push(items_row("Corners", labor.corners)) }
   if labor.top_up > 0 {
@@ -86,8 +81,19 @@ fn labor_rows(labor: Labor) -> List<Row> {
   rows
 }
 
-fn bricks_row(name: Str, charge: Charge) -> Row {
-  detail = "{charge.count.with_noun("brick")} at {amount(charge.rate)} per 1,000"
+fn leaf_rows(noun: Str, laying: Charge, at_height: [HeightCharge]) -> List<Row> {
+  var rows: List<Row> = [per_thousand_row("Laying", noun, laying)]
+  for line in at_height {
+    if line.charge.count > 0 {
+      rows.push(per_thousand_row("Above {number(line.above)} mm", noun, line.charge))
+    }
+  }
+
+  rows
+}
+
+fn per_thousand_row(name: Str, noun: Str, charge: Charge) -> Row {
+  detail = "{charge.count.with_noun(noun)} at {amount(charge.rate)} per 1,000"
   ["  {name}", detail, amount(charge.amount)]
 }
 

@@ -1,10 +1,11 @@
+import ./cavity { Cavity }
 import ./estimate { InnerLeaf }
 import ./job { Opening, Wall }
-import ./labor { HeightCharge }
+import ./labor { LeafLabor }
 import ./masonry { Millimeters }
 import ./materials { CavityOrder, IngredientOrder }
 import ./rates { HeightRate }
-import ./samples { job_of, joined, opening }
+import ./samples { job_of, joined, opening, standard_cavity }
 
 // Its lines, without the padding between columns or the empty lines between parts.
 fn printed_lines(quote: Quote) -> List<Text> {
@@ -102,18 +103,25 @@ test "so is every figure for a cavity" {
     },
   }
 
-  plain = printed_lines(distinct_figures())
-  expect printed_lines(quote)
-    == plain[..3]
-      + [
-        "Inner leaf Courses Built height Cuts",
-        "front 1,101 1,102.5 mm 1,103",
-        "The walls take 2,001 bricks, 2,101 blocks, 2,102 ties and 2,002.5 liters of mortar.",
-        plain[4],
-        "Blocks 3,101 with waste: 3,103 packs of 3,102 at 3,104.00 3,105.00",
-        "Ties 3,201 with waste: 3,203 packs of 3,202 at 3,204.00 3,205.00",
-      ]
-      + plain[5..]
+  quote.labor.blocks = LeafLabor {
+    laying: Charge { count: 5101, rate: 5102, amount: 5103 },
+    at_height: [
+      HeightCharge { above: 6101, charge: Charge { count: 1, rate: 6102, amount: 6103 } },
+      HeightCharge { above: 9000, charge: Charge { count: 0, rate: 6104, amount: 0 } },
+    ],
+    total: 6105,
+  }
+
+  var expected = printed_lines(distinct_figures())
+  expected.insert(3, "Inner leaf Courses Built height Cuts")
+  expected.insert(4, "front 1,101 1,102.5 mm 1,103")
+  expected[5] =
+    "The walls take 2,001 bricks, 2,101 blocks, 2,102 ties and 2,002.5 liters of mortar."
+  expected.insert(7, "Blocks 3,101 with waste: 3,103 packs of 3,102 at 3,104.00 3,105.00")
+  expected.insert(8, "Ties 3,201 with waste: 3,203 packs of 3,202 at 3,204.00 3,205.00")
+  expected.insert(15, "Laying 5,101 blocks at 5,102.00 per 1,000 5,103.00")
+  expected.insert(16, "Above 6,101 mm 1 block at 6,102.00 per 1,000 6,103.00")
+  expect printed_lines(quote) == expected
 }
 
 // The amount at the end of a line.
@@ -130,6 +138,7 @@ test "the amounts that are printed add up to the totals that are printed" (
   courses: Courses,
   has_opening: Bool,
   has_corner: Bool,
+  has_cavity: Bool,
   extras: List<Extra>,
   minimum_cents: u16,
 ) {
@@ -142,9 +151,15 @@ test "the amounts that are printed add up to the totals that are printed" (
     extra_per_thousand: Money.units(extra.cents_per_thousand),
   })
 
+  if has_cavity {
+    job.cavity = Cavity { ..standard_cavity(), at_height: job.rates.at_height.reversed() }
+    for name in job.walls.keys() { job.walls[name].height += 150 }  // to hold a block
+  }
+
   var part = 0, parts = 0
   lines = printed_lines(estimate.quote(job))
-  for line in lines[walls.size + 2..lines.size - 1] {
+  tables = if has_cavity { 2 } else { 1 }
+  for line in lines[tables * (walls.size + 1) + 1..lines.size - 1] {
     if line.starts_with("Materials ") or line.starts_with("Labor ") {
       expect cents(line) == part
       parts += part

@@ -1,5 +1,5 @@
 import ./bond { Bond }
-import ./job { Wall }
+import ./job { Opening, Wall }
 import ./masonry { Brick, Length, Masonry, Millimeters }
 import ./materials { Materials }
 import ./problem { Problem }
@@ -202,5 +202,23 @@ test "any sizes and prices are either quoted or refused, without a panic" (
   for shape in [joined(walls), job_of(walls), joined(solid), job_of(solid)] {
     priced = quote(Job { ..shape, masonry: laid, materials: supplies, rates }) catch _ { continue }
     expect priced.bricks >= 0 and priced.mortar >= 0 and priced.total >= rates.minimum_day_charge
+  }
+}
+
+test "any cavity is either quoted or refused, without a panic" (
+  drawn: Cavity,
+  length: Length,
+  height: Length,
+) {
+  // Most generated widths and walls are refused, so this also tries ones that leave room.
+  cavity = Cavity { ..drawn, width: each(drawn.width, 25, 300) }
+  roomy = Length.of(cavity.block.width * 2 + 2000) else 100_000_000
+  gap = Opening { from_start: roomy - 1200, width: 100, height: 20 }
+  plain = Wall { length, height: min(height, min(cavity.block.height, 65) * 1000) }
+  opened = Wall { length: roomy, height: max(plain.height, cavity.block.height), openings: [gap] }
+  for job in [job_of([plain]), joined([plain, plain]), job_of([opened]), joined([opened, plain])] {
+    priced = quote(Job { ..job, cavity }) catch _ { continue }
+    without = quote(job)
+    expect priced.bricks == without.bricks and priced.total >= without.total
   }
 }

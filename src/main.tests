@@ -2,11 +2,15 @@
 import json
 import server/scenarios { CommandResult, run_command }
 import ./bond { Bond }
-import ./job { Wall }
+import ./cavity { Cavity }
+import ./job { Opening, Wall }
 import ./masonry { Brick, Length }
+import ./samples { corner, opening, standard_cavity }
 
 const garden_wall: Str = embed "../examples/garden-wall.json"
 const garden_wall_quote: Str = embed "../examples/garden-wall.txt"
+const extension: Str = embed "../examples/cavity-extension.json"
+const extension_quote: Str = embed "../examples/cavity-extension.txt"
 
 fn with_tool(scene: fn()) {
   scenarios.run(main, autostart: false, files: [("job.json", garden_wall)], scene)
@@ -204,5 +208,133 @@ test "a brick for headers may be 30 mm over twice its width, and no more" with s
       """
     expect run_pier(brick, :english, 890, 150) == CommandResult { stdout: quote }
     expect run_pier(Brick { ..brick, width: 92.4 }, :flemish_garden_wall, 890, 150) == too_narrow()
+  })
+}
+
+fn run_job(job: Job) -> CommandResult { run_command("", input: json.encode(job)) }
+
+fn run_extension(from: Str, to: Str) -> CommandResult {
+  run_command("", input: extension.replace(from, to))
+}
+
+test "an extension is quoted with its inner leaf and ties" with scenarios {
+  with_tool(() => {
+    expect run_command("", input: extension) == CommandResult { stdout: extension_quote }
+  })
+}
+
+test "a cavity that can't be built is refused, with the reason" with scenarios {
+  with_tool(() => {
+    var job = Job.from_json(extension)
+    job.walls["back"] = Wall { length: 604.9, height: 2700 }
+    expect run_job(job) == refusal(`wall "back" is too short to hold its corners`)
+
+    width = each("0.1", "0", "-100", "300.1", "200000000")
+    expect run_extension(`  "width": 100`, "\"width\": {width}")
+      == refusal("the cavity has to be from 25 to 300 mm wide")
+  })
+}
+
+test "a mistake in the cavity is refused, and only its extras are optional" with scenarios {
+  with_tool(() => {
+    expect run_extension("3.4", "-0.1") == refusal("cavity.ties_per_jamb_m: must be at least 0")
+    expect run_extension(": 2.5", ": 2.55")
+      == refusal("cavity.ties_per_m2: must have at most 1 digits after the point")
+    expect run_extension(`"ties_per_m2": 2.5,`, "") == refusal("cavity.ties_per_m2: is needed")
+
+    lower =
+      run_extension(",\n    \"at_height\": [\{ \"above\": 1500, \"extra_per_thousand\": 300 }]", "")
+    expect lower.stdout.ends_with(" 4,255.57\n")
+  })
+}
+
+test "a small cavity wall has one minimum, and has to be as high as a block" with scenarios {
+  with_tool(() => {
+    var job = Job.from_json(garden_wall)
+    job.masonry.bond = :stretcher
+    job.walls = Map.of_pairs([("infill", Wall { length: 890, height: 225 })])
+    job.corners = []
+    job.cavity = Cavity { ..standard_cavity(), width: 25, at_height: [] }
+    quote = """
+      Wall    Courses  Built height  Cuts
+      infill        3        225 mm     2
+
+      Inner leaf  Courses  Built height  Cuts
+      infill            1        225 mm     0
+
+      The walls take 12 bricks, 2 blocks, 1 tie and 5 liters of mortar.
+
+        Bricks   13 with waste: 1 pack of 400 at 310.00        310.00
+        Blocks   3 with waste: 1 pack of 72 at 130.00          130.00
+        Ties     2 with waste: 1 pack of 50 at 14.50            14.50
+        Cement   1.7 kg with waste: 1 pack of 25 kg at 6.50      6.50
+        Sand     8.3 kg with waste: 1 pack of 850 kg at 55.00   55.00
+      Materials                                                516.00
+
+        Laying   12 bricks at 600.00 per 1,000                   7.20
+        Laying   2 blocks at 1,900.00 per 1,000                  3.80
+        Top-up   to the minimum day charge                     209.00
+      Labor                                                    220.00
+
+      Total                                                    736.00
+
+      """
+    expect run_job(job) == CommandResult { stdout: quote }
+
+    job.walls["infill"].height = 214.9
+    expect run_job(job) == refusal(`wall "infill" is smaller than a block`)
+  })
+}
+
+test "an opening may be exactly a whole thickness from a corner, and no nearer" with scenarios {
+  with_tool(() => {
+    openings: List<Opening> = [
+      opening(0, 0, 900, 2400),
+      opening(1500, 0, 900, 2100),
+      opening(2400, 900, 1000, 1200),
+      opening(4110, 1350, 500, 1000),
+    ]
+
+    var job = Job.from_json(garden_wall)
+    job.walls = Map.of_pairs([
+      ("front", Wall { length: 5000, height: 2400, openings }),
+      ("side", Wall { length: 2000, height: 1000 }),
+    ])
+
+    job.corners = [corner("front", "side")]
+    job.cavity = Cavity { ..standard_cavity(), width: 75 }
+    quote = """
+      Wall   Courses  Built height  Cuts
+      front       32      2,400 mm   149
+      side        14      1,050 mm    28
+
+      Inner leaf  Courses  Built height  Cuts
+      front            11      2,475 mm    43
+      side              5      1,125 mm     7
+
+      The walls take 970 bricks, 77 blocks, 48 ties and 421.5 liters of mortar.
+
+        Bricks          1,019 with waste: 3 packs of 400 at 310.00        930.00
+        Blocks          81 with waste: 2 packs of 72 at 130.00            260.00
+        Ties            53 with waste: 2 packs of 50 at 14.50              29.00
+        Cement          139.1 kg with waste: 6 packs of 25 kg at 6.50      39.00
+        Sand            695.5 kg with waste: 1 pack of 850 kg at 55.00     55.00
+      Materials                                                         1,313.00
+
+        Laying          1,028 bricks at 600.00 per 1,000                  616.80
+        Above 1,500 mm  304 bricks at 100.00 per 1,000                     30.40
+        Laying          81 blocks at 1,900.00 per 1,000                   153.90
+        Above 1,500 mm  29 blocks at 300.00 per 1,000                       8.70
+        Openings        4 at 25.00                                        100.00
+        Corners         1 at 30.00                                         30.00
+      Labor                                                               939.80
+
+      Total                                                             2,252.80
+
+      """
+    expect run_job(job) == CommandResult { stdout: quote }
+
+    job.walls["front"].openings[3].from_start = 4110.1
+    expect run_job(job) == refusal(`opening 4 of wall "front" cuts into a corner`)
   })
 }

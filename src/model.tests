@@ -1,13 +1,15 @@
 // Compares whole quotes with a slow model, which draws the walls on a grid, counts the cells, and
 // lays each course out brick by brick. It calls none of the library's arithmetic.
 import ./bond { Bond }
-import ./estimate
+import ./cavity { Cavity, TieRate }
+import ./estimate { WallSummary }
 import ./job { Job, Opening, Wall }
+import ./labor { HeightCharge }
 import ./masonry { Area, Brick, Distance, Joints, Masonry, Millimeters }
 import ./money { Money }
 import ./problem { Problem }
 import ./rates { HeightRate }
-import ./samples { corner, joined }
+import ./samples { corner, joined, standard_cavity }
 
 // The sizes that are generated. Every length in the model is in cells.
 type Span = Int where 0 <= it <= 70
@@ -48,11 +50,32 @@ data Plan {
   threshold: Place,
 }
 
+// A cavity and the blocks behind it. It's only drawn in centimeters, since the narrowest would be
+// 250 cells on the finer grid. The rates for ties are in tenths.
+type CavityWidth = Int where 3 <= it <= 30
+
+data Lining {
+  width: CavityWidth,
+  block_length: Extent,
+  block_width: Extent,
+  block_height: Extent,
+  ties_per_m2: u16,
+  ties_per_jamb_m: u16,
+  extras: Extras,
+}
+
 // What's drawn has no limits on its sizes, so that a real brick fits on a fine grid.
 data Unit { length: Int, width: Int, height: Int, perpend: Int, bed: Int }
 data Hole { x: Int, y: Int, width: Int, height: Int }
 data Elevation { length: Int, height: Int, holes: List<Hole> = [] }
-data Drawing { cell_tenths: Int, bond: Bond, brick: Unit, sides: List<Elevation> = [] }
+
+data Drawing {
+  cell_tenths: Int,
+  bond: Bond,
+  brick: Unit,
+  sides: List<Elevation> = [],
+  lining: Lining? = none,
+}
 
 fn Drawing.leaves(self) -> Int {
   if @bond is :stretcher { 1 } else { 2 }
@@ -60,6 +83,10 @@ fn Drawing.leaves(self) -> Int {
 
 fn Drawing.thickness(self) -> Int {
   if @bond is :stretcher { @brick.width } else { @brick.length }
+}
+
+fn Drawing.whole_thickness(self) -> Int {
+  @thickness() + (@lining.map(lining => lining.width + lining.block_width) else 0)
 }
 
 fn Drawing.pitch(self) -> Int { @brick.length + @brick.perpend }
@@ -87,9 +114,10 @@ fn Drawing.fits(self, side: Int, hole: Hole) -> Bool {
   wall = @sides[side]
   for x in hole.x..hole.x + hole.width {
     for y in hole.y..hole.y + hole.height {
+      level = if @lining is none { y } else { 0 }
       if x >= wall.length or y >= wall.height { return false }
-      if x < @thickness() and @meets(side, -1, y) { return false }
-      if x >= wall.length - @thickness() and @meets(side, 1, y) { return false }
+      if x < @whole_thickness() and @meets(side, -1, level) { return false }
+      if x >= wall.length - @whole_thickness() and @meets(side, 1, level) { return false }
       if wall.holes.any(other => @is_open(side, other, x, y)) { return false }
     }
   }
@@ -222,6 +250,58 @@ fn Drawing.cuts_in_run(self, side: Int, course: Int, start: Int, end: Int) -> In
   cuts
 }
 
+// Keeps the columns of each wall that are clear of the outer leaf and the cavity around its
+// corners.
+fn Drawing.inner_leaf(self, lining: Lining) -> Drawing {
+  block = Unit {
+    ..@brick,
+    length: lining.block_length,
+    width: lining.block_width,
+    height: lining.block_height,
+  }
+
+  var leaf = Drawing { cell_tenths: @cell_tenths, bond: :stretcher, brick: block }
+  for side, wall in @sides {
+    var columns = List<Int>()
+    for x in 0..wall.length {
+      if @meets(side, -1, 0) and x < @thickness() + lining.width { continue }
+      if @meets(side, 1, 0) and wall.length - 1 - x < @thickness() + lining.width { continue }
+      columns.push(x)
+    }
+
+    holes = wall.holes.map(hole => Hole {
+      ..hole,
+      x: columns.find(hole.x) else panic("an opening goes through both leaves"),
+    })
+
+    leaf.sides.push(Elevation { length: columns.size, height: wall.height, holes })
+  }
+
+  leaf
+}
+
+// Counts an inner leaf's solid cells, and the upright edges that have a solid cell on just one
+// side.
+fn Drawing.ties(self, lining: Lining) -> Int {
+  var cells = 0, edges = 0
+  for side, wall in @sides {
+    for y in 0..wall.height {
+      row = List.filled_by(wall.length, x => wall.holes.any(hole => @is_open(side, hole, x, y)))
+      cells += row.count(is_open => not is_open)
+      for x in 1..wall.length { edges += Int(row[x - 1] != row[x]) }
+    }
+  }
+
+  (cells * lining.ties_per_m2 + 100 * edges * lining.ties_per_jamb_m).ceil_div(10 * 100 * 100)
+}
+
+fn Drawing.rates(self, extras: [Extra]) -> List<HeightRate> {
+  extras.map(extra => HeightRate {
+    above: @mm(extra.above),
+    extra_per_thousand: Money.units(extra.cents_per_thousand),
+  })
+}
+
 fn Drawing.mm(self, cells: Int) -> Millimeters { Millimeters.units(cells * @cell_tenths) }
 
 fn Drawing.job(self) -> Job {
@@ -249,6 +329,19 @@ fn Drawing.job(self) -> Job {
     bond: @bond,
   }
 
+  job.cavity = @lining.map(lining => Cavity {
+    ..standard_cavity(),
+    width: @mm(lining.width),
+    block: Brick {
+      length: @mm(lining.block_length),
+      width: @mm(lining.block_width),
+      height: @mm(lining.block_height),
+    },
+    ties_per_m2: TieRate.units(lining.ties_per_m2),
+    ties_per_jamb_m: TieRate.units(lining.ties_per_jamb_m),
+    at_height: @rates(lining.extras),
+  })
+
   job
 }
 
@@ -262,21 +355,28 @@ fn Drawing.widen_narrow_brick(edit self) {
   }
 }
 
-// Expects the library to refuse each wall that's smaller than a brick's end, and then enlarges it.
+// Expects the library to refuse each wall that's smaller than a brick's end or a block's, and then
+// enlarges it.
 fn Drawing.enlarge_small_walls(edit self) {
   for side in 0..@sides.size {
-    if @sides[side].length >= @brick.width and @sides[side].height >= @brick.height { continue }
-    job = @job()
-    expect estimate.quote(job) fails Problem.smaller_than_brick(name)
-      and name == job.walls.keys()[side]
-    @sides[side].length = max(@sides[side].length, @brick.width)
-    @sides[side].height = max(@sides[side].height, @brick.height)
+    name = @job().walls.keys()[side]
+    @enlarge(side, @brick.width, @brick.height, :smaller_than_brick(name))
+    if @lining is some(lining) {
+      @enlarge(side, lining.block_width, lining.block_height, :smaller_than_block(name))
+    }
   }
+}
+
+fn Drawing.enlarge(edit self, side: Int, length: Int, height: Int, reason: Problem) {
+  if @sides[side].length >= length and @sides[side].height >= height { return }
+  expect estimate.quote(@job()) fails problem and problem == reason
+  @sides[side].length = max(@sides[side].length, length)
+  @sides[side].height = max(@sides[side].height, height)
 }
 
 // Keeps the bond, the brick, the walls and the gaps if they can be built, and expects the library
 // to refuse the others.
-fn draw(plan: Plan) -> Drawing {
+fn draw(plan: Plan, lining: Lining?) -> Drawing {
   brick = Unit {
     length: plan.brick_length,
     width: plan.brick_width,
@@ -285,7 +385,8 @@ fn draw(plan: Plan) -> Drawing {
     bed: plan.bed,
   }
 
-  var drawing = Drawing { cell_tenths: plan.grid.tenths, bond: plan.bond, brick }
+  grid = if lining is none { plan.grid } else { Grid.centimeter }
+  var drawing = Drawing { cell_tenths: grid.tenths, bond: plan.bond, brick, lining }
   if drawing.leaves() == 2 and brick.width + brick.width > brick.length {
     one_wall = Drawing { ..drawing, sides: [Elevation { length: 50, height: 10 }] }
     expect estimate.quote(one_wall.job()) fails Problem.brick_too_wide
@@ -296,14 +397,17 @@ fn draw(plan: Plan) -> Drawing {
   sides = [plan.first] + plan.others.filter_map(side => side)
   for side, wall in sides {
     inside = if side % 2 == 0 { plan.width } else { plan.depth }
-    length = 2 * drawing.thickness() + plan.perpend + inside
+    length = 2 * drawing.whole_thickness() + plan.perpend + inside
     drawing.sides.push(Elevation { length, height: wall.height })
   }
 
   drawing.enlarge_small_walls()
   for side, wall in sides {
+    // Few gaps would clear the corner of a cavity wall, so they're moved up to just short of that.
+    is_moved = lining is not none and drawing.meets(side, -1, 0)
+    shift = if is_moved { drawing.whole_thickness() - 1 } else { 0 }
     for gap in wall.gaps {
-      hole = Hole { x: gap.x, y: gap.y, width: gap.width, height: gap.height + 1 }
+      hole = Hole { x: shift + gap.x, y: gap.y, width: gap.width, height: gap.height + 1 }
       fits = drawing.fits(side, hole)
       drawing.sides[side].holes.push(hole)
       if not fits {
@@ -323,40 +427,51 @@ fn packs_for(amount: Int, waste_percent: Int, pack: Int) -> Int {
   packs
 }
 
-fn compare_with_model(plan: Plan) {
-  drawing = draw(plan)
+fn Drawing.compare_walls(self, walls: [WallSummary]) {
+  expect walls.size == @sides.size
+  for side, wall in walls {
+    expect wall.built_height == @mm(@built_height(side))
+    expect wall.courses * @gauge() == @built_height(side)
+    expect wall.cuts == @cuts(side)
+  }
+}
+
+fn Drawing.deciliters(self, bricks: Int) -> Int {
+  // These are the cells behind the face of one stretcher. A deciliter has 100 cubic centimeters.
+  clay = @brick.length * @brick.width * @brick.height * @leaves()
+  space = @pitch() * @gauge() * @thickness()
+  (bricks * (space - clay)).ceil_div(100 * (100 / @cell_tenths).pow(3) * @leaves())
+}
+
+// Returns the cents that the extras come to.
+fn Drawing.compare_extras(self, extras: [Extra], threshold: Int, lines: [HeightCharge]) -> Int {
+  expect lines.size == extras.size
+  var total = 0
+  for at, extra in extras {
+    line = lines[at]
+    higher = @bricks(extra.above, threshold)
+    cents = (higher * extra.cents_per_thousand).ceil_div(1000)
+    expect line.above == @mm(extra.above)
+    expect (line.charge.count, line.charge.amount.units) == (higher, cents)
+    total += cents
+  }
+
+  total
+}
+
+fn compare_with_model(plan: Plan, lining: Lining? = none) {
+  drawing = draw(plan, lining)
   cell = drawing.cell_tenths
   var job = drawing.job()
   job.materials.bricks.pack_size = 10
-  job.rates.at_height = plan.extras.map(extra => HeightRate {
-    above: drawing.mm(extra.above),
-    extra_per_thousand: Money.units(extra.cents_per_thousand),
-  })
-
+  job.rates.at_height = drawing.rates(plan.extras)
   job.rates.opening_threshold_m2 = Area.units(plan.threshold * cell * cell)
   job.rates.minimum_day_charge = 100
 
   quote = estimate.quote(job)
-  for side, wall in quote.walls {
-    expect wall.built_height == drawing.mm(drawing.built_height(side))
-    expect wall.courses * drawing.gauge() == drawing.built_height(side)
-    expect wall.cuts == drawing.cuts(side)
-  }
-
+  drawing.compare_walls(quote.walls)
   bricks = drawing.bricks(0, 0)
   expect quote.bricks == bricks
-
-  // These are the cells behind the face of one stretcher. A deciliter has 100 cubic centimeters.
-  clay = drawing.brick.length * drawing.brick.width * drawing.brick.height * drawing.leaves()
-  space = drawing.pitch() * drawing.gauge() * drawing.thickness()
-  deciliters = (bricks * (space - clay)).ceil_div(100 * (100 / cell).pow(3) * drawing.leaves())
-  expect quote.mortar.units == deciliters
-
-  // These are in cents, at the prices in samples.tests. A deciliter takes 30 g of cement.
-  materials = packs_for(bricks, 5, 10) * 30_000
-    + packs_for(deciliters * 30, 10, 25_000) * 600
-    + packs_for(deciliters * 150, 10, 850_000) * 5500
-  expect quote.materials.total.units == materials
 
   laid = drawing.bricks(0, plan.threshold)
   openings = drawing.sides.sum(side => side.holes.size)
@@ -364,22 +479,40 @@ fn compare_with_model(plan: Plan) {
   expect quote.labor.laying.count == laid
   expect (quote.labor.openings.count, quote.labor.corners.count) == (openings, corners)
 
+  // These are in cents, at the prices in samples.tests.
+  var materials = packs_for(bricks, 5, 10) * 30_000
   var labor = laid * 60 + openings * 2500 + corners * 3000
-  expect quote.labor.at_height.size == plan.extras.size
-  for at, extra in plan.extras {
-    line = quote.labor.at_height[at]
-    higher = drawing.bricks(extra.above, plan.threshold)
-    cents = (higher * extra.cents_per_thousand).ceil_div(1000)
-    expect line.above == drawing.mm(extra.above)
-    expect (line.charge.count, line.charge.amount.units) == (higher, cents)
-    labor += cents
+  labor += drawing.compare_extras(plan.extras, plan.threshold, quote.labor.at_height)
+
+  var deciliters = drawing.deciliters(bricks)
+  if lining is some(cavity) {
+    leaf = drawing.inner_leaf(cavity)
+    (some(measured), some(work)) =
+      (quote.inner_leaf, quote.labor.blocks) else panic("the quote has no inner leaf")
+    leaf.compare_walls(measured.walls)
+    (blocks, ties) = (leaf.bricks(0, 0), leaf.ties(cavity))
+    expect (measured.blocks, measured.ties) == (blocks, ties)
+
+    deciliters += leaf.deciliters(blocks)
+    materials += packs_for(blocks, 5, 72) * 13_000 + packs_for(ties, 10, 50) * 1450
+    labor += leaf.bricks(0, plan.threshold) * 190
+    labor += leaf.compare_extras(cavity.extras, plan.threshold, work.at_height)
   }
 
+  // A deciliter takes 30 g of cement.
+  materials += packs_for(deciliters * 30, 10, 25_000) * 600
+    + packs_for(deciliters * 150, 10, 850_000) * 5500
+  expect quote.mortar.units == deciliters
+  expect quote.materials.total.units == materials
   expect quote.total.units == materials + max(labor, 10_000)
 }
 
 test "a quote agrees with the model, for any size of brick" (plan: Plan) {
   compare_with_model(plan)
+}
+
+test "a cavity wall's quote agrees with the model" (plan: Plan, lining: Lining) {
+  compare_with_model(plan, lining)
 }
 
 // Most real bricks have this shape, and few generated ones do.
@@ -421,11 +554,7 @@ fn Panes.holes(self, perpend: Int, bed: Int) -> List<Hole> {
 
 fn Panes.wall_height(self, bed: Int) -> Int { @y + 3 * bed + @tiers.sum() + @headroom }
 
-test "a quote agrees with the model, where openings touch to make other shapes" (
-  plan: Plan,
-  panes: Panes,
-  is_solid: [Bool; 9],
-) {
+fn with_panes(plan: Plan, panes: Panes, is_solid: [Bool; 9]) -> Plan {
   var gaps = List<Gap>()
   for at, hole in panes.holes(plan.perpend, plan.bed) {
     if not is_solid[at] {
@@ -434,20 +563,33 @@ test "a quote agrees with the model, where openings touch to make other shapes" 
   }
 
   first = Side { height: panes.wall_height(plan.bed), gaps }
-  compare_with_model(Plan { ..plan, width: 40, first })
+  Plan { ..plan, width: 40, first }
+}
+
+test "a quote agrees with the model, where openings touch to make other shapes" (
+  plan: Plan,
+  panes: Panes,
+  is_solid: [Bool; 9],
+) {
+  compare_with_model(with_panes(plan, panes, is_solid))
+}
+
+test "a cavity wall's quote agrees with the model, where openings touch" (
+  plan: Plan,
+  panes: Panes,
+  is_solid: [Bool; 9],
+  lining: Lining,
+) {
+  compare_with_model(with_panes(plan, panes, is_solid), lining)
 }
 
 // This doesn't rely on the model's measurement, so it holds the model to account too.
-test "an opening has the same bricks and cuts, whether it's entered whole or in parts" (
-  plan: Plan,
-  panes: Panes,
-  to_end: Margin,
-) {
+fn compare_whole_with_parts(plan: Plan, panes: Panes, to_end: Margin, lining: Lining? = none) {
   parts = panes.holes(plan.perpend, plan.bed)
   width = 3 * plan.perpend + panes.columns.sum()
   whole = Hole { x: panes.x, y: panes.y, width, height: 3 * plan.bed + panes.tiers.sum() }
   wall = Elevation { length: panes.x + width + to_end, height: panes.wall_height(plan.bed) }
-  drawing = draw(plan)
+  drawing = draw(plan, lining)
 
   quotes = [[whole], parts].map(holes => {
     var alone = Drawing { ..drawing, sides: [Elevation { ..wall, holes }] }
@@ -463,6 +605,26 @@ test "an opening has the same bricks and cuts, whether it's entered whole or in 
   expect divided.walls == once.walls
   expect divided.labor.laying == once.labor.laying
   expect divided.labor.at_height == once.labor.at_height
+  expect divided.inner_leaf == once.inner_leaf
+  expect divided.materials == once.materials
+  expect divided.labor.blocks == once.labor.blocks
+}
+
+test "an opening has the same bricks and cuts, whether it's entered whole or in parts" (
+  plan: Plan,
+  panes: Panes,
+  to_end: Margin,
+) {
+  compare_whole_with_parts(plan, panes, to_end)
+}
+
+test "an opening has the same blocks and ties, whether it's entered whole or in parts" (
+  plan: Plan,
+  panes: Panes,
+  to_end: Margin,
+  lining: Lining,
+) {
+  compare_whole_with_parts(plan, panes, to_end, lining)
 }
 
 // These are on a grid of 2.5 mm, with joints of 10 mm.

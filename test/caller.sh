@@ -6,12 +6,13 @@ library=$(cd "$(dirname "$0")/.." && pwd)
 stet new caller tool empty
 cd caller
 stet add "$library" trade/wall_estimate
-cp "$library/examples/garden-wall.json" src/
+cp "$library/examples/garden-wall.json" "$library/examples/cavity-extension.json" src/
 
 cat > src/main.stet <<'END'
-import trade/wall_estimate { Job, Opening, Problem, Wall }
+import trade/wall_estimate { Cavity, InnerLeaf, Job, Opening, Problem, Wall }
 
 const garden_wall: Str = embed "garden-wall.json"
+const extension: Str = embed "cavity-extension.json"
 
 fn main() {
   var job = Job.from_json(garden_wall)
@@ -28,6 +29,16 @@ fn main() {
 
   job.masonry.brick.length = 440
   _ = wall_estimate.quote(job) catch problem { Console.print("{problem}") }
+
+  job = Job.from_json(extension)
+  cavity: Cavity = job.cavity else panic("the extension has a cavity")
+  job.cavity = Cavity { ..cavity, ties_per_jamb_m: 0 }
+  quote = wall_estimate.quote(job)
+  leaf: InnerLeaf = quote.inner_leaf else panic("so its quote has an inner leaf")
+  Console.print("{leaf.blocks} blocks and {leaf.ties} ties")
+  if quote.materials.cavity is some(order) and quote.labor.blocks is some(labor) {
+    Console.print("{order.blocks.packs.cost} to buy, and {labor.total} to lay")
+  }
 }
 END
 
@@ -37,4 +48,6 @@ cat "$library/examples/garden-wall.txt" - <<'END' | diff - printed
 shed is too low
 wall "shed" is smaller than a brick: lengths are in millimeters
 the brick is too narrow for a bond with headers: its length can be at most 30 mm over twice its width
+221 blocks and 58 ties
+520.00 to buy, and 460.10 to lay
 END

@@ -85,7 +85,7 @@ proof fn area_by_wall(job: Job, level: Int, threshold: Int) {
 
 proof fn own_area_shrinks(job: Job, name: Text, wall: Wall, low: Int, high: Int, threshold: Int) {
   require sound.has_sound_corners(job.corners), sound.is_sound_wall(job, name, wall)
-  require job.walls.get(name) == wall, 0 <= low <= high
+  require sound.has_sound_cavity(job), job.walls.get(name) == wall, 0 <= low <= high
   claim own_area(job, name, wall, low, threshold) >= own_area(job, name, wall, high, threshold) >= 0
 
   if job.corners.find_where(corner => corner.end_of == name) is some(at) {

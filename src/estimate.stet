@@ -5,6 +5,7 @@ import ./checked
 import ./corners
 import ./cuts
 import ./exact
+import ./exact_cavity
 import ./inner
 import ./job { Job }
 import ./labor { Labor }
@@ -12,6 +13,7 @@ import ./masonry { Liters, Millimeters }
 import ./materials { CavityOrder, Order }
 import ./measure { Scope }
 import ./money { Money }
+import ./setback
 import ./sound
 import ./ties
 
@@ -43,20 +45,35 @@ pub fn quote(job: Job) -> Quote {
     every _, wall in job.walls { sound.holds_a_brick(job.masonry, wall) }
   }
 
+  // Nor is any inner leaf smaller than a block, once it's been shortened at its corners.
+  claim if succeeds and job.cavity is some(cavity) {
+    every name, wall in job.walls {
+      wall.length.units - exact_cavity.shortening(job, cavity, name) >= cavity.block.width.units
+        and wall.height >= cavity.block.height
+    }
+  }
+
   claim if succeeds { 0 <= exact.middle_joint(job.masonry) <= 300 }
 
   claim if succeeds { are_right_summaries(job, result.walls) }
   claim if succeeds { result.bricks == exact.bricks(job, 0, 0) }
   claim if succeeds {
-    result.mortar.units == exact.mortar(job.masonry, result.bricks)
+    outer_mortar(result) == exact.mortar(job.masonry, result.bricks)
   }
 
-  claim if succeeds { exact.fills_walls(job, result.bricks, result.mortar.units) }
+  claim if succeeds {
+    exact.fills_walls(job.masonry, exact.area(job, 0, 0), result.bricks, outer_mortar(result))
+  }
+
+  claim if succeeds { has_right_cavity(job, result) }
   claim if succeeds { exact.is_right_labor(job, result.labor) }
+  claim if succeeds { labor.has_right_blocks(job, result.labor) }
 
   // Height never lowers the price of a course, and never earns on bricks that aren't there.
   claim if succeeds { result.labor.at_height.all(line => line.charge.amount >= 0) }
-  claim if succeeds { labor.has_nested_extras(result.labor) }
+  claim if succeeds {
+    labor.has_nested_extras(result.labor.laying, result.labor.at_height)
+  }
 
   claim if succeeds {
     materials.is_right_order(job.materials, result.bricks, result.mortar, result.materials)
@@ -91,8 +108,12 @@ pub fn quote(job: Job) -> Quote {
 
 fn measure_inner_leaf(job: Job, cavity: Cavity) -> InnerLeaf {
   proved require sound.can_be_built(job) and job.cavity == cavity
+  claim succeeds or fails :too_large
+  claim if succeeds { is_right_inner_leaf(job, cavity, result) }
 
   leaf = inner.leaf(job, cavity)
+  proof setback.leaf_has_area(job, cavity, leaf, 0, 0)
+  proof exact.measured_quantities_fill_walls(leaf)
   blocks = measure.bricks(leaf, Scope {})
   mortar = leaf.masonry.mortar_to_lay(blocks)
   InnerLeaf { walls: summarize_walls(leaf), blocks, ties: ties.count(leaf, cavity), mortar }
@@ -120,4 +141,27 @@ spec fn are_right_summaries(job: Job, summaries: [WallSummary]) -> Bool {
       and summaries[at].courses == wall.value.height.units.ceil_div(gauge)
       and summaries[at].built_height.units == summaries[at].courses * gauge
   }
+}
+
+spec fn outer_mortar(quote: Quote) -> Int {
+  quote.mortar.units - (quote.inner_leaf?.mortar.units else 0)
+}
+
+// A quote has an inner leaf, and orders blocks and ties for it, just if the job has a cavity.
+spec fn has_right_cavity(job: Job, quote: Quote) -> Bool {
+  cavity = job.cavity else return quote.inner_leaf is none and quote.materials.cavity is none
+  leaf = quote.inner_leaf else return false
+  order = quote.materials.cavity else return false
+  is_right_inner_leaf(job, cavity, leaf)
+    and materials.is_right_for_cavity(cavity, leaf.blocks, leaf.ties, order)
+    and order.blocks.packs.cost >= 0
+}
+
+spec fn is_right_inner_leaf(job: Job, cavity: Cavity, leaf: InnerLeaf) -> Bool {
+  blockwork = exact_cavity.blockwork(job, cavity)
+  area = exact_cavity.area(job, cavity, 0, 0)
+  are_right_summaries(exact_cavity.in_blocks(job, cavity), leaf.walls)
+    and 0 <= leaf.blocks == exact_cavity.blocks(job, cavity, 0, 0)
+    and 0 <= leaf.mortar.units == exact.mortar(blockwork, leaf.blocks)
+    and exact.fills_walls(blockwork, area, leaf.blocks, leaf.mortar.units)
 }

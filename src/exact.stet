@@ -140,10 +140,10 @@ pub spec fn mortar(masonry: Masonry, count: Int) -> Int {
 }
 
 // Nothing runs out before the walls are up: between them, the bricks and the mortar fill them.
-pub spec fn fills_walls(job: Job, count: Int, deciliters: Int) -> Bool {
-  brick = job.masonry.brick
+pub spec fn fills_walls(masonry: Masonry, face: Int, count: Int, deciliters: Int) -> Bool {
+  brick = masonry.brick
   clay = count * brick.length.units * brick.width.units * brick.height.units
-  clay + deciliters * deciliter() >= area(job, 0, 0) * thickness(job.masonry)
+  clay + deciliters * deciliter() >= face * thickness(masonry)
 }
 
 // The bricks that earn labor in the courses whose tops are above `height`.
@@ -152,7 +152,7 @@ pub spec fn paid_bricks(job: Job, height: Int) -> Int {
 }
 
 // Each of these says that a line shows the count and the rate, and the amount that they come to.
-spec fn is_per_thousand(charge: Charge, count: Int, rate: Price) -> Bool {
+pub spec fn is_per_thousand(charge: Charge, count: Int, rate: Price) -> Bool {
   charge.count == count
     and charge.rate == rate
     and charge.amount.units == (count * rate.units).ceil_div(1000)
@@ -167,12 +167,17 @@ pub spec fn is_right_extra(job: Job, rate: HeightRate, line: HeightCharge) -> Bo
     and is_per_thousand(line.charge, paid_bricks(job, rate.above.units), rate.extra_per_thousand)
 }
 
+pub spec fn is_right_laying(job: Job, laying: Charge, at_height: [HeightCharge]) -> Bool {
+  is_per_thousand(laying, paid_bricks(job, 0), job.rates.per_thousand_bricks)
+    and at_height.size == job.rates.at_height.size
+    and every at, rate in job.rates.at_height { is_right_extra(job, rate, at_height[at]) }
+}
+
+// This covers every line but those for blocks.
 pub spec fn is_right_labor(job: Job, labor: Labor) -> Bool {
   rates = job.rates
   openings = job.walls.values().sum(wall => wall.openings.size)
-  is_per_thousand(labor.laying, paid_bricks(job, 0), rates.per_thousand_bricks)
-    and labor.at_height.size == rates.at_height.size
-    and (every at, rate in rates.at_height { is_right_extra(job, rate, labor.at_height[at]) })
+  is_right_laying(job, labor.laying, labor.at_height)
     and is_per_item(labor.openings, openings, rates.per_opening)
     and is_per_item(labor.corners, job.corners.size, rates.per_corner)
 }
@@ -180,7 +185,7 @@ pub spec fn is_right_labor(job: Job, labor: Labor) -> Bool {
 pub proof fn measured_quantities_fill_walls(job: Job) {
   spec count = bricks(job, 0, 0)
   spec deciliters = mortar(job.masonry, count)
-  claim fills_walls(job, count, deciliters)
+  claim fills_walls(job.masonry, area(job, 0, 0), count, deciliters)
 
   spec masonry = job.masonry
   spec clay = masonry.brick.length.units * masonry.brick.width.units * masonry.brick.height.units

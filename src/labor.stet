@@ -1,13 +1,16 @@
 // Prices the bricklayer's work.
+import ./cavity { Cavity }
 import ./checked
 import ./coverage
 import ./exact
+import ./exact_cavity
 import ./inner
 import ./job { Job }
 import ./masonry { Distance }
 import ./measure { Scope }
 import ./money { Money, Price }
 import ./rates { HeightRate }
+import ./setback
 import ./sound
 
 pub data Labor {
@@ -32,7 +35,8 @@ internal fn price(job: Job) -> Labor {
   claim succeeds or fails :too_large
   claim if succeeds { exact.is_right_labor(job, result) }
   claim if succeeds { result.at_height.all(line => line.charge.amount >= 0) }
-  claim if succeeds { has_nested_extras(result) }
+  claim if succeeds { has_nested_extras(result.laying, result.at_height) }
+  claim if succeeds { has_right_blocks(job, result) }
   claim if succeeds { adds_up(result, job.rates.minimum_day_charge) }
 
   bricks = price_leaf(job)
@@ -42,7 +46,7 @@ internal fn price(job: Job) -> Labor {
   var earned = money.plus(bricks.total, money.plus(openings.amount, corners.amount))
   var blocks: LeafLabor? = none
   if job.cavity is some(cavity) {
-    leaf = price_leaf(inner.leaf(job, cavity))
+    leaf = price_blocks(job, cavity)
     earned = money.plus(earned, leaf.total)
     blocks = leaf
   }
@@ -59,9 +63,30 @@ internal fn price(job: Job) -> Labor {
   }
 }
 
+fn price_blocks(job: Job, cavity: Cavity) -> LeafLabor {
+  proved require sound.can_be_built(job) and job.cavity == cavity
+  claim succeeds or fails :too_large
+  claim if succeeds {
+    exact_cavity.is_right_labor(job, cavity, result) and is_fair(result)
+  }
+
+  leaf = inner.leaf(job, cavity)
+  prove every height: Int {
+    exact.paid_bricks(leaf, height) == exact_cavity.paid_blocks(job, cavity, height)
+  } by {
+    spec level = height - height % exact.gauge(leaf.masonry)
+    setback.leaf_has_area(job, cavity, leaf, level, job.rates.opening_threshold_m2.units)
+  }
+
+  price_leaf(leaf)
+}
+
 // What's charged for each leaf. The rest is charged once, however many there are.
 fn price_leaf(job: Job) -> LeafLabor {
   proved require sound.can_be_built(job)
+  claim succeeds or fails :too_large
+  claim if succeeds { exact.is_right_laying(job, result.laying, result.at_height) }
+  claim if succeeds { is_fair(result) }
 
   laying = per_thousand(paid_bricks_above(job, 0), job.rates.per_thousand_bricks)
   var total = laying.amount, at_height = List<HeightCharge>()
@@ -103,6 +128,7 @@ fn per_item(count: Int, rate: Price) -> Charge {
 // The total is the sum of the lines. It's never below the minimum, nor topped up past it.
 pub spec fn adds_up(labor: Labor, minimum: Price) -> Bool {
   extras = labor.at_height.sum(line => line.charge.amount.units)
+    + (labor.blocks?.total.units else 0)
     + labor.openings.amount.units
     + labor.corners.amount.units
   labor.total.units == labor.laying.amount.units + extras + labor.top_up.units
@@ -111,10 +137,25 @@ pub spec fn adds_up(labor: Labor, minimum: Price) -> Bool {
 }
 
 // No extra is charged on more bricks than are laid, or than one that begins lower down.
-pub spec fn has_nested_extras(labor: Labor) -> Bool {
-  every line in labor.at_height {
-    0 <= line.charge.count <= labor.laying.count and every lower in labor.at_height {
+pub spec fn has_nested_extras(laying: Charge, at_height: [HeightCharge]) -> Bool {
+  every line in at_height {
+    0 <= line.charge.count <= laying.count and every lower in at_height {
       if lower.above <= line.above { line.charge.count <= lower.charge.count }
     }
   }
+}
+
+// No amount is negative, the extras are nested, and the total is the sum of the lines.
+pub spec fn is_fair(leaf: LeafLabor) -> Bool {
+  leaf.laying.amount >= 0
+    and leaf.at_height.all(line => line.charge.amount >= 0)
+    and has_nested_extras(leaf.laying, leaf.at_height)
+    and leaf.total.units
+      == leaf.laying.amount.units + leaf.at_height.sum(line => line.charge.amount.units)
+}
+
+// Blocks are charged for if there's a cavity, and only then.
+pub spec fn has_right_blocks(job: Job, labor: Labor) -> Bool {
+  cavity = job.cavity else return labor.blocks is none
+  labor.blocks is some(leaf) and exact_cavity.is_right_labor(job, cavity, leaf) and is_fair(leaf)
 }

@@ -50,6 +50,7 @@ internal fn Materials.order(
 ) -> Order {
   claim succeeds or fails :too_large
   claim if succeeds { is_right_order(self, bricks, mortar, result) }
+  claim if succeeds { result.cavity == cavity }
   claim if succeeds and bricks >= 0 and mortar >= 0 { is_never_negative(result) }
 
   brick_order = @bricks.order(bricks)
@@ -68,6 +69,11 @@ internal fn Materials.order(
 }
 
 internal fn order_for_cavity(cavity: Cavity, blocks: Int, ties: Int) -> CavityOrder {
+  claim succeeds or fails :too_large
+  claim if succeeds { is_right_for_cavity(cavity, blocks, ties, result) }
+  claim if succeeds and blocks >= 0 { result.blocks.packs.cost >= 0 }
+  claim if succeeds and ties >= 0 { result.ties.packs.cost >= 0 }
+
   CavityOrder { blocks: cavity.blocks.order(blocks), ties: cavity.ties.order(ties) }
 }
 
@@ -121,7 +127,24 @@ pub spec fn is_right_order(
       is_right_ingredient(materials.mortar, names[at], mortar, order.mortar[at])
     })
     and order.total.units
-      == order.bricks.packs.cost.units + order.mortar.sum(line => line.packs.cost.units)
+      == order.bricks.packs.cost.units
+        + cavity_cost(order.cavity)
+        + order.mortar.sum(line => line.packs.cost.units)
+}
+
+pub spec fn cavity_cost(order: CavityOrder?) -> Int {
+  lines = order else return 0
+  lines.blocks.packs.cost.units + lines.ties.packs.cost.units
+}
+
+pub spec fn is_right_for_cavity(
+  cavity: Cavity,
+  blocks: Int,
+  ties: Int,
+  order: CavityOrder,
+) -> Bool {
+  is_right_brick_order(cavity.blocks, blocks, order.blocks)
+    and is_right_brick_order(cavity.ties, ties, order.ties)
 }
 
 spec fn is_right_brick_order(supply: BrickSupply, bricks: Int, line: BrickOrder) -> Bool {

@@ -1,8 +1,11 @@
 // Rules that compare the quotes for two jobs. Each function quotes a job, adds one thing to it and
 // quotes it again. Nothing calls them, since they're only here for their claims.
+import ./cavity { Cavity }
 import ./estimate { quote }
 import ./exact
+import ./exact_cavity
 import ./job { Corner, Job, Opening, Wall }
+import ./labor { Labor }
 import ./masonry { Masonry }
 import ./rates { HeightRate }
 
@@ -57,6 +60,27 @@ pub fn small_opening_keeps_labor(job: Job, name: Text, opening: Opening) -> Bool
   spec extras = before.at_height.map(line => line.charge.amount.units)
   prove after.at_height.map(line => line.charge.amount.units) == extras
   prove after.at_height.sum(line => line.charge.amount.units) == extras.sum()
+  prove after.blocks?.total == before.blocks?.total by {
+    if job.cavity is some(cavity) {
+      spec masonry = exact_cavity.blockwork(job, cavity)
+      prove every level: Int {
+        exact_cavity.area(opened, cavity, level, threshold)
+          == exact_cavity.area(job, cavity, level, threshold)
+      } by {
+        opening_comes_off_wall(
+          masonry,
+          job.walls[name],
+          opened.walls[name],
+          opening,
+          level,
+          threshold,
+        )
+      }
+
+      same_blocks_earn_the_same(job, opened, cavity, before, after)
+    }
+  }
+
   prove after.openings.amount >= before.openings.amount
   after.laying.amount == before.laying.amount and after.total >= before.total
 }
@@ -92,6 +116,12 @@ pub fn height_never_lowers_labor(job: Job, extra: HeightRate) -> Bool {
   spec added = after.at_height[extras.size].charge.amount.units
   prove after.at_height.map(line => line.charge.amount.units) == extras + [added]
   prove after.at_height.sum(line => line.charge.amount.units) == extras.sum() + added
+  prove after.blocks?.total == before.blocks?.total by {
+    if job.cavity is some(cavity) {
+      same_blocks_earn_the_same(job, raised, cavity, before, after)
+    }
+  }
+
   after.total >= before.total
 }
 
@@ -106,11 +136,40 @@ fn with_opening(job: Job, name: Text, opening: Opening) -> Job {
         + exact.wall_area(job.masonry, result.walls[name], level, threshold)
   }
 
+  claim every cavity: Cavity, level: Int, threshold: Int {
+    masonry = exact_cavity.blockwork(job, cavity)
+    exact_cavity.area(result, cavity, level, threshold)
+      == exact_cavity.area(job, cavity, level, threshold)
+        - exact.wall_area(masonry, job.walls[name], level, threshold)
+        + exact.wall_area(masonry, result.walls[name], level, threshold)
+  }
+
   claim result.walls.values().sum(wall => wall.openings.size)
     == job.walls.values().sum(wall => wall.openings.size) + 1
 
   var opened = job
   opened.walls[name].openings.push(opening)
+  prove every cavity: Cavity, level: Int {
+    exact_cavity.strips(opened, cavity, level) == exact_cavity.strips(job, cavity, level)
+  }
+
+  prove every cavity: Cavity, level: Int {
+    job.corners.sum(
+      corner => exact.corner_area(exact_cavity.in_blocks(opened, cavity), corner, level)
+    )
+      == job.corners.sum(
+        corner => exact.corner_area(exact_cavity.in_blocks(job, cavity), corner, level)
+      )
+  }
+
+  prove every cavity: Cavity, level: Int, threshold: Int {
+    masonry = exact_cavity.blockwork(job, cavity)
+    opened.walls.values().sum(wall => exact.wall_area(masonry, wall, level, threshold))
+      == job.walls.values().sum(wall => exact.wall_area(masonry, wall, level, threshold))
+        - exact.wall_area(masonry, job.walls[name], level, threshold)
+        + exact.wall_area(masonry, opened.walls[name], level, threshold)
+  }
+
   opened
 }
 
@@ -163,6 +222,38 @@ proof fn seam_grows(
       + masonry.joints.perpend.units * exact.seam_height(
         masonry, wall, opening, other, level, threshold,
       )
+}
+
+proof fn same_blocks_earn_the_same(
+  job: Job,
+  other: Job,
+  cavity: Cavity,
+  before: Labor,
+  after: Labor,
+) {
+  require job.cavity == cavity, other.cavity == cavity, other.masonry == job.masonry
+  require labor.has_right_blocks(job, before), labor.has_right_blocks(other, after)
+
+  spec threshold = job.rates.opening_threshold_m2.units
+
+  require other.rates.opening_threshold_m2.units == threshold
+  require every level: Int {
+    exact_cavity.area(other, cavity, level, threshold)
+      == exact_cavity.area(job, cavity, level, threshold)
+  }
+
+  claim after.blocks?.total == before.blocks?.total
+
+  prove every height: Int {
+    exact_cavity.paid_blocks(other, cavity, height) == exact_cavity.paid_blocks(job, cavity, height)
+  }
+
+  if before.blocks is some(had) and after.blocks is some(has) {
+    prove has.at_height.map(line => line.charge.amount.units)
+      == had.at_height.map(line => line.charge.amount.units)
+    prove has.at_height.sum(line => line.charge.amount.units)
+      == had.at_height.sum(line => line.charge.amount.units)
+  }
 }
 
 proof fn less_area_takes_fewer_bricks(job: Job, less: Job) {

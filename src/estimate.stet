@@ -6,6 +6,7 @@ import ./corners
 import ./cuts
 import ./exact
 import ./exact_cavity
+import ./exact_ties
 import ./inner
 import ./job { Job }
 import ./labor { Labor }
@@ -114,6 +115,7 @@ fn measure_inner_leaf(job: Job, cavity: Cavity) -> InnerLeaf {
   leaf = inner.leaf(job, cavity)
   proof setback.leaf_has_area(job, cavity, leaf, 0, 0)
   proof exact.measured_quantities_fill_walls(leaf)
+  proof exact_ties.leaf_has_ties(job, cavity, leaf)
   blocks = measure.bricks(leaf, Scope {})
   mortar = leaf.masonry.mortar_to_lay(blocks)
   InnerLeaf { walls: summarize_walls(leaf), blocks, ties: ties.count(leaf, cavity), mortar }
@@ -155,6 +157,7 @@ spec fn has_right_cavity(job: Job, quote: Quote) -> Bool {
   is_right_inner_leaf(job, cavity, leaf)
     and materials.is_right_for_cavity(cavity, leaf.blocks, leaf.ties, order)
     and order.blocks.packs.cost >= 0
+    and order.ties.packs.cost >= 0
 }
 
 spec fn is_right_inner_leaf(job: Job, cavity: Cavity, leaf: InnerLeaf) -> Bool {
@@ -162,6 +165,7 @@ spec fn is_right_inner_leaf(job: Job, cavity: Cavity, leaf: InnerLeaf) -> Bool {
   area = exact_cavity.area(job, cavity, 0, 0)
   are_right_summaries(exact_cavity.in_blocks(job, cavity), leaf.walls)
     and 0 <= leaf.blocks == exact_cavity.blocks(job, cavity, 0, 0)
+    and 0 <= leaf.ties == exact_ties.ties(job, cavity)
     and 0 <= leaf.mortar.units == exact.mortar(blockwork, leaf.blocks)
     and exact.fills_walls(blockwork, area, leaf.blocks, leaf.mortar.units)
 }

@@ -9,7 +9,7 @@ fn ties_for(job: Job, ties_per_m2: TieRate, ties_per_jamb_m: TieRate) -> Int {
 }
 
 // With a tie for each one, this is the jambs' length in millimeters.
-fn jambs_of(openings: List<Opening>) -> Int {
+fn jambs_for(openings: List<Opening>) -> Int {
   ties_for(job_of([Wall { length: 4000, height: 2000, openings }]), 0, 1000)
 }
 
@@ -27,17 +27,17 @@ test "ties are rounded up once, for every wall's area and jambs together" {
 }
 
 test "a side at the wall's end isn't a jamb, and a gateway's is as high as was entered" {
-  expect jambs_of([opening(each(0.1, 3099.9), 0, 900, 2000)]) == 4000
-  expect jambs_of([opening(each(0, 3100), 0, 900, 2000)]) == 2000
-  expect jambs_of([opening(0, 500, 4000, 500)]) == 0
+  expect jambs_for([opening(each(0.1, 3099.9), 0, 900, 2000)]) == 4000
+  expect jambs_for([opening(each(0, 3100), 0, 900, 2000)]) == 2000
+  expect jambs_for([opening(0, 500, 4000, 500)]) == 0
 }
 
 test "only the part of a side that's against another opening isn't a jamb" {
   door = opening(1000, 0, 900, 1800)
-  expect jambs_of([door, opening(each(500, 1900), 1000, 500, 600)]) == 2 * 1800
-  expect jambs_of([door, opening(each(500, 1900), 1400, 500, 600)]) == 2 * 2000
-  expect jambs_of([door, opening(each(499.9, 1900.1), 1000, 500, 600)]) == 2 * 2400
-  expect jambs_of([door, opening(each(100, 1000, 1900), 1800, 900, 200)]) == 2 * 2000
+  expect jambs_for([door, opening(each(500, 1900), 1000, 500, 600)]) == 2 * 1800
+  expect jambs_for([door, opening(each(500, 1900), 1400, 500, 600)]) == 2 * 2000
+  expect jambs_for([door, opening(each(499.9, 1900.1), 1000, 500, 600)]) == 2 * 2400
+  expect jambs_for([door, opening(each(100, 1000, 1900), 1800, 900, 200)]) == 2 * 2000
 }
 
 test "ties are counted on a huge wall, and refused if the count doesn't fit" {

@@ -219,6 +219,7 @@ test "any cavity is either quoted or refused, without a panic" (
   for job in [job_of([plain]), joined([plain, plain]), job_of([opened]), joined([opened, plain])] {
     priced = quote(Job { ..job, cavity }) catch _ { continue }
     without = quote(job)
-    expect priced.bricks == without.bricks and priced.total >= without.total
+    expect (priced.walls, priced.bricks) == (without.walls, without.bricks)
+    expect priced.total >= without.total
   }
 }

@@ -182,3 +182,54 @@ spec fn is_priced_at(packs: Packs, price: Price) -> Bool {
 pub spec fn is_never_negative(order: Order) -> Bool {
   order.bricks.packs.cost >= 0 and order.mortar.all(line => line.packs.cost >= 0)
 }
+
+// With the same bricks and no less mortar, an order has the same line for bricks, and the rest of
+// what isn't for a cavity costs no less.
+pub proof fn more_never_costs_less(
+  materials: Materials,
+  bricks: Int,
+  less: Liters,
+  more: Liters,
+  small: Order,
+  large: Order,
+) {
+  require is_right_order(materials, bricks, less, small),
+    is_right_order(materials, bricks, more, large)
+  require less <= more
+  claim large.bricks == small.bricks
+  claim large.total.units - cavity_cost(large.cavity)
+    >= small.total.units - cavity_cost(small.cavity)
+
+  prove every at in 0..small.mortar.size {
+    small.mortar[at].packs.cost <= large.mortar[at].packs.cost
+  } by {
+    spec name = materials.mortar.ingredients.keys()[at]
+    more_mortar_takes_more_packs(
+      materials.mortar,
+      name,
+      less,
+      more,
+      small.mortar[at],
+      large.mortar[at],
+    )
+  }
+
+  prove small.mortar.sum(line => line.packs.cost.units)
+    <= large.mortar.sum(line => line.packs.cost.units)
+}
+
+proof fn more_mortar_takes_more_packs(
+  supply: MortarSupply,
+  name: Text,
+  less: Liters,
+  more: Liters,
+  small: IngredientOrder,
+  large: IngredientOrder,
+) {
+  require is_right_ingredient(supply, name, less, small),
+    is_right_ingredient(supply, name, more, large)
+  require less <= more
+  claim small.packs.cost <= large.packs.cost
+
+  prove small.packs.count <= large.packs.count
+}

@@ -7,6 +7,7 @@ import ./exact_cavity
 import ./job { Corner, Job, Opening, Wall }
 import ./labor { Labor }
 import ./masonry { Masonry }
+import ./materials
 import ./rates { HeightRate }
 
 // Any opening leaves less brickwork, and never takes more bricks. One that has room for a brick and
@@ -119,6 +120,123 @@ pub fn height_never_lowers_labor(job: Job, extra: HeightRate) -> Bool {
   prove after.blocks?.total == before.blocks?.total by {
     if job.cavity is some(cavity) {
       same_blocks_earn_the_same(job, raised, cavity, before, after)
+    }
+  }
+
+  after.total >= before.total
+}
+
+// A cavity never changes the bricks, their order or their labor, and never lowers the total.
+pub fn cavity_only_adds(job: Job, cavity: Cavity) -> Bool {
+  require job.cavity is none
+  claim if succeeds { result }
+
+  lined = Job { ..job, cavity }
+  (before, after) = (quote(job), quote(lined))
+  prove every level: Int, threshold: Int {
+    exact.area(lined, level, threshold) == exact.area(job, level, threshold)
+  }
+
+  prove every height: Int {
+    exact.paid_bricks(lined, height) == exact.paid_bricks(job, height)
+  }
+
+  prove after.bricks == before.bricks and after.mortar >= before.mortar
+  proof materials.more_never_costs_less(
+    job.materials, before.bricks, before.mortar, after.mortar, before.materials, after.materials,
+  )
+
+  spec extras = before.labor.at_height.map(line => line.charge.amount.units)
+  prove after.labor.at_height.map(line => line.charge.amount.units) == extras
+  prove after.labor.at_height.sum(line => line.charge.amount.units) == extras.sum()
+  prove (after.labor.blocks?.total.units else 0) >= 0
+  prove after.labor.total >= before.labor.total
+  after.bricks == before.bricks
+    and after.materials.bricks == before.materials.bricks
+    and after.labor.laying == before.labor.laying
+    and after.total >= before.total
+}
+
+// The next three say of blocks what's said above of bricks. `small_opening_keeps_labor` covers
+// both.
+pub fn every_opening_saves_blocks(
+  job: Job,
+  cavity: Cavity,
+  name: Text,
+  opening: Opening,
+) -> ProofOnly<Bool> {
+  require job.cavity == cavity, job.walls.has(name)
+  claim if succeeds { result }
+
+  opened = with_opening(job, name, opening)
+  (before, after) = (quote(job).inner_leaf, quote(opened).inner_leaf)
+  spec masonry = exact_cavity.blockwork(job, cavity)
+  spec inside = (opening.width.units - masonry.joints.perpend.units) * opening.height.units
+  prove opening.width > masonry.joints.perpend
+  proof opening_covers_its_inside(masonry, job.walls[name], opening)
+  proof opening_comes_off_wall(masonry, job.walls[name], opened.walls[name], opening, 0, 0)
+  proof less_area_takes_fewer_blocks(job, opened, cavity)
+  proof_only(
+    exact_cavity.area(opened, cavity, 0, 0) < exact_cavity.area(job, cavity, 0, 0)
+      and before is some(had)
+      and after is some(has)
+      and has.blocks <= had.blocks
+      and (inside < exact.brick_area(masonry) or has.blocks < had.blocks)
+  )
+}
+
+// Apart from the strips by which it shortens the two leaves, a corner comes off exactly once.
+pub fn inner_corner_comes_off_once(job: Job, cavity: Cavity, corner: Corner) -> ProofOnly<Bool> {
+  require job.cavity == cavity
+  claim if succeeds { result }
+
+  joined = Job { ..job, corners: job.corners + [corner] }
+  (before, after) = (quote(job).inner_leaf, quote(joined).inner_leaf)
+  spec shared = exact.corner_area(exact_cavity.in_blocks(job, cavity), corner, 0)
+  spec strips = exact_cavity.strips(joined, cavity, 0) - exact_cavity.strips(job, cavity, 0)
+  proof corner_adds_strips(job, joined, cavity, corner)
+  prove exact.area(exact_cavity.in_blocks(joined, cavity), 0, 0)
+    == exact.area(exact_cavity.in_blocks(job, cavity), 0, 0) - shared
+  prove shared >= 0
+  proof less_area_takes_fewer_blocks(job, joined, cavity)
+  proof_only(
+    exact_cavity.area(joined, cavity, 0, 0)
+        == exact_cavity.area(job, cavity, 0, 0) - strips - shared
+      and before is some(had)
+      and after is some(has)
+      and has.blocks <= had.blocks
+  )
+}
+
+pub fn height_never_lowers_labor_for_blocks(job: Job, cavity: Cavity, extra: HeightRate) -> Bool {
+  require job.cavity == cavity
+  claim if succeeds { result }
+
+  higher = Cavity { ..cavity, at_height: cavity.at_height + [extra] }
+  raised = Job { ..job, cavity: copy higher }
+  (before, after) = (quote(job).labor, quote(raised).labor)
+  prove every height: Int {
+    exact.paid_bricks(raised, height) == exact.paid_bricks(job, height)
+  }
+
+  prove every level: Int {
+    exact_cavity.strips(raised, higher, level) == exact_cavity.strips(job, cavity, level)
+  }
+
+  prove every height: Int {
+    exact_cavity.paid_blocks(raised, higher, height)
+      == exact_cavity.paid_blocks(job, cavity, height)
+  }
+
+  spec extras = before.at_height.map(line => line.charge.amount.units)
+  prove after.at_height.map(line => line.charge.amount.units) == extras
+  prove after.at_height.sum(line => line.charge.amount.units) == extras.sum()
+  prove (after.blocks?.total.units else 0) >= (before.blocks?.total.units else 0) by {
+    if before.blocks is some(had) and after.blocks is some(has) {
+      spec amounts = had.at_height.map(line => line.charge.amount.units)
+      spec added = has.at_height[amounts.size].charge.amount.units
+      prove has.at_height.map(line => line.charge.amount.units) == amounts + [added]
+      prove has.at_height.sum(line => line.charge.amount.units) == amounts.sum() + added
     }
   }
 
@@ -264,6 +382,32 @@ proof fn less_area_takes_fewer_bricks(job: Job, less: Job) {
   claim if saved >= exact.brick_area(job.masonry) {
     exact.bricks(less, 0, 0) < exact.bricks(job, 0, 0)
   }
+}
+
+proof fn less_area_takes_fewer_blocks(job: Job, less: Job, cavity: Cavity) {
+  require less.masonry == job.masonry
+
+  spec saved = exact_cavity.area(job, cavity, 0, 0) - exact_cavity.area(less, cavity, 0, 0)
+  spec (had, has) =
+    (exact_cavity.blocks(job, cavity, 0, 0), exact_cavity.blocks(less, cavity, 0, 0))
+  claim if saved >= 0 { has <= had }
+  claim if saved >= exact.brick_area(exact_cavity.blockwork(job, cavity)) { has < had }
+}
+
+proof fn corner_adds_strips(job: Job, joined: Job, cavity: Cavity, corner: Corner) {
+  require joined.masonry == job.masonry, identical(joined.walls, job.walls)
+  require joined.corners == job.corners + [corner], cavity.width >= 0
+  claim exact_cavity.strips(joined, cavity, 0) >= exact_cavity.strips(job, cavity, 0)
+
+  prove every name: Text {
+    exact_cavity.shortening(joined, cavity, name) >= exact_cavity.shortening(job, cavity, name)
+  }
+
+  sum_le(
+    job.walls.entry_list(),
+    wall => exact_cavity.strip(job, cavity, wall.key, wall.value.height.units, 0),
+    wall => exact_cavity.strip(joined, cavity, wall.key, wall.value.height.units, 0),
+  )
 }
 
 proof fn opening_covers_its_inside(masonry: Masonry, wall: Wall, opening: Opening) {

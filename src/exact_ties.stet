@@ -97,13 +97,6 @@ proof fn trimming_keeps_jambs(wall: Wall, leaf: Wall, start: Int, end: Int) {
 
   prove every at in 0..wall.openings.size {
     jambs_of(leaf, leaf.openings[at]) == jambs_of(wall, wall.openings[at])
-  } by {
-    prove every other in 0..wall.openings.size {
-      contact(leaf.openings[other], leaf.openings[at])
-          == contact(wall.openings[other], wall.openings[at])
-        and contact(leaf.openings[at], leaf.openings[other])
-          == contact(wall.openings[at], wall.openings[other])
-    }
   }
 }
 
@@ -120,10 +113,6 @@ proof fn nothing_is_negative(masonry: Masonry, wall: Wall) {
   spec shapes = wall.openings.map(opening => shape(opening))
   spec frame = Rectangle { left: 0, right: wall.length.units, bottom: 0, top: wall.height.units }
   packing.fit_in_frame(shapes, frame)
-  prove every opening in wall.openings {
-    packing.area(packing.overlap(shape(opening), frame))
-      == opening.width.units * opening.height.units
-  }
 
   prove every opening in wall.openings { jambs_of(wall, opening) >= 0 } by {
     contacts_fit_sides(masonry, wall, opening)

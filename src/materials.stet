@@ -202,34 +202,5 @@ pub proof fn more_never_costs_less(
 
   prove every at in 0..small.mortar.size {
     small.mortar[at].packs.cost <= large.mortar[at].packs.cost
-  } by {
-    spec name = materials.mortar.ingredients.keys()[at]
-    more_mortar_takes_more_packs(
-      materials.mortar,
-      name,
-      less,
-      more,
-      small.mortar[at],
-      large.mortar[at],
-    )
   }
-
-  prove small.mortar.sum(line => line.packs.cost.units)
-    <= large.mortar.sum(line => line.packs.cost.units)
-}
-
-proof fn more_mortar_takes_more_packs(
-  supply: MortarSupply,
-  name: Text,
-  less: Liters,
-  more: Liters,
-  small: IngredientOrder,
-  large: IngredientOrder,
-) {
-  require is_right_ingredient(supply, name, less, small),
-    is_right_ingredient(supply, name, more, large)
-  require less <= more
-  claim small.packs.cost <= large.packs.cost
-
-  prove small.packs.count <= large.packs.count
 }

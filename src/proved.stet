@@ -318,6 +318,7 @@ proof fn opening_comes_off_wall(
     has = exact.seam_area(masonry, opened, other, level, threshold)
     has >= had and (not is_small or has == had)
   } by {
+    // An old opening gains just the seam that it has with the new one.
     seam_grows(masonry, wall, opened, opening, other, level, threshold)
   }
 
@@ -402,12 +403,6 @@ proof fn corner_adds_strips(job: Job, joined: Job, cavity: Cavity, corner: Corne
   prove every name: Text {
     exact_cavity.shortening(joined, cavity, name) >= exact_cavity.shortening(job, cavity, name)
   }
-
-  sum_le(
-    job.walls.entry_list(),
-    wall => exact_cavity.strip(job, cavity, wall.key, wall.value.height.units, 0),
-    wall => exact_cavity.strip(joined, cavity, wall.key, wall.value.height.units, 0),
-  )
 }
 
 proof fn opening_covers_its_inside(masonry: Masonry, wall: Wall, opening: Opening) {

@@ -50,7 +50,6 @@ pub proof fn leaf_can_be_built(job: Job, cavity: Cavity, leaf: Job) {
   claim sound.can_be_built(leaf)
 
   prove every name, wall in leaf.walls { sound.is_sound_wall(leaf, name, wall) } by {
-    prove job.walls.has(name)
     wall_is_sound(job, cavity, leaf, name, job.walls[name], wall)
   }
 }

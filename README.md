@@ -2,7 +2,8 @@
 
 A library that prices brick walls, with a small command that drives it. Give it your walls,
 openings, brick and joint sizes, bond and rates. It counts the courses, bricks, cuts and mortar,
-adds waste, rounds the materials up to packs, and returns a quote.
+adds waste, rounds the materials up to packs, and returns a quote. For cavity walls, the same quote
+has the inner leaf of blocks, and its ties.
 
 ## The command
 
@@ -54,6 +55,27 @@ prices are in your own currency, with no tax added.
 | a wall's `openings` | Optional. Each has a `width` and a `height`, is `from_start` along the wall, and has its `sill` above the wall's foot, which is 0 if it's left out. For another shape, such as a door with a window beside it, enter rectangles that touch. They are still separate openings for labor, since each has its own frame: each earns `per_opening`, and is compared with the threshold by itself. |
 | `corners` | Optional. Each joins the `end_of` one wall to the `start_of` another. If a wall butts into the side of another, measure it to that face, and list no corner. |
 
+### Cavity walls
+
+A job may have a `cavity`, as [cavity-extension.json](examples/cavity-extension.json) does. That makes
+all its walls cavity walls. The walls that you enter are the outer leaf, and behind each stands one of
+blocks, in stretcher bond. [The quote](examples/cavity-extension.txt) gains a table for the inner
+leaf, and lines for blocks, ties and laying the blocks.
+
+**Every corner is taken to turn toward the inner leaf,** so the inner leaf is shorter at each one. A
+corner that turns the other way, such as the inside angle of an L, can't be entered as such. It's
+priced like any other, which gives too few blocks and ties.
+
+| Field of `cavity` | What it holds |
+|-|-|
+| `width` | The gap between the leaves, from 25 to 300 mm. |
+| `block` | The block's size. It's laid with the same joints as the bricks. |
+| `blocks`, `ties` | The waste in percent, and a pack's size and price. |
+| `ties_per_m2` | The ties for each square meter of inner leaf. It's zero or more, to one decimal place. |
+| `ties_per_jamb_m` | The same for each meter of an opening's upright sides. |
+| `per_thousand_blocks` | Your rate for laying blocks. |
+| `at_height` | Optional. Extras for the courses of blocks, like those in `rates`, which are only for bricks. |
+
 [NOTES.md](NOTES.md) has the finer rules, and any question that's still open.
 
 ## The library
@@ -73,6 +95,10 @@ pub fn summary(source: [u8]) -> Text {
   "{quote.bricks} bricks, {quote.total} in all"
 }
 ```
+
+With a cavity, `quote.inner_leaf` has that leaf's walls, blocks, ties and mortar,
+`quote.materials.cavity` has the orders for blocks and ties, and `quote.labor.blocks` has the charges
+for laying the blocks. Without one, all three are none. `quote.mortar` and the totals cover both leaves.
 
 `wall_estimate.text(quote)` lays a quote out as the command does.
 
@@ -101,20 +127,35 @@ These are **proved** of every quote that the library returns:
 - Labor is never below the minimum day charge, nor topped up past it, and the amounts add up to the
   total.
 
+With a cavity, these are **proved** too:
+
+- The blocks match the measurement in src/exact_cavity.stet, and what's said above of bricks holds for
+  them: their courses, corners, openings, mortar, packs and labor. No inner leaf is smaller than a block.
+- The ties match the count in src/exact_ties.stet, which is never negative, and have the fewest packs
+  that cover them and their waste.
+- Each leaf's mortar is rounded up by itself, and the packs are for their sum.
+- An opening or a corner earns one extra, and there's one minimum, for both leaves.
+- Adding a cavity to a job that's still quoted never changes the number of bricks or their order, and
+  never lowers the total.
+
 It's also **proved** that a job is refused if it has any of these faults, which src/sound.stet
 defines:
 
 - no walls, or a brick that's too wide or too narrow for a bond with headers
-- a wall that's shorter than the brick is wide, or lower than the brick is high
+- a cavity that's under 25 or over 300 mm wide
+- a wall that's shorter than the brick is wide, or lower than the brick is high, and the same for
+  the block
 - a corner that names an unknown wall, joins a wall to itself or is listed twice
 - two corners at one end of a wall, or a wall that's too short for its corners
 - an opening that leaves its wall, overlaps another, is no wider or no higher than a joint, or cuts
   into a corner
 
 The reason given is a fault that the job has, in the wall, opening or corners that it names. It's
-never about a wall or a corner if the brick doesn't suit the bond. Nor is it about the openings of a
-wall that's smaller than a brick, or that wall's room for its corners. A job with none of these
-faults can only be refused as too large. Nothing checks that a ring of walls closes.
+never about the cavity, a wall or a corner if the brick doesn't suit the bond, nor about a wall or a
+corner if the cavity's width is wrong. Nor is it about the openings of a wall that's smaller than a
+brick or a block, or that wall's room for its corners. A wall that's smaller than both gets the reason
+about the brick. A job with none of these faults can only be refused as too large. Nothing checks
+that a ring of walls closes.
 
 The proofs begin at a `Job` and end at a `Quote` or a `Problem`. The rest is **only tested**:
 
@@ -122,8 +163,11 @@ The proofs begin at a `Job` and end at a `Quote` or a `Problem`. The rest is **o
   slow model that draws the walls on a grid and lays each brick, for generated sizes of brick and up
   to four extras for height. Cuts are also compared for six real bricks and blocks, including one of
   440 by 100 mm, as the end of a wall and an opening move along each bond. Those that are too narrow
-  for headers are widened to the limit in the bonds that have them.
-- **That an opening has the same bricks, mortar and cuts whether it's entered whole or in parts.**
+  for headers are widened to the limit in the bonds that have them. The model also draws inner leaves,
+  and counts their ties from the grid.
+- **That an opening has the same bricks, blocks, ties, mortar and cuts whether it's entered whole or
+  in parts.**
+- **Which reason is given for an opening that has several faults.**
 - **That a job of ordinary size isn't refused as too large.**
 - **That no job makes the library panic.** Some of its sums are checked for overflow at run time, and
   the proofs say nothing about a call that such a check stops.

@@ -1,9 +1,10 @@
 # Notes
 
 ## Open questions
-- **Should a height in meters be caught when the bed joints are thin?** An opening is only refused if
-  it's no higher than a bed joint. With joints of 2 mm, or none, one that's 910 by 2.1 is still priced
-  as a slit. A sill that's typed in meters, such as 0.9, is never caught.
+- **May a discount take my labor below the minimum day charge?** The ticket takes it off Labor, and
+  doesn't name the minimum, so rule 6 wins: the discount is shown in full, and the top-up comes after
+  it. With a minimum of 220.00, 10% off 230.00 shows -23.00 and a top-up of 13.00, so the customer
+  saves only 10.00. On a job that's already at the minimum he sees a discount, and saves nothing.
 
 ## Rules that must always hold
 1. I never buy bricks for, or charge for, the same corner twice.
@@ -18,6 +19,9 @@
 10. Adding a cavity to a job that's still quoted never changes its bricks, and never lowers its total.
 11. An opening takes the same blocks and ties whether it's entered whole or in parts.
 12. Every rule above that's about bricks holds for blocks too, and rule 4 holds for ties.
+13. A discount never changes the materials, or any count in the quote.
+14. A larger discount never gives a higher total.
+15. A job with no discount, or one of 0, has nothing taken off and no line for it.
 
 ## Other rules
 - A job has one brick, one bond for it and one pair of joint sizes. All its walls start at one level.
@@ -56,7 +60,11 @@
 - The threshold is an area, an opening's width times its height. An opening that exceeds it comes
   off the labor in full, and one that equals it doesn't come off at all.
 - A corner earns one extra, whatever its height.
-- The minimum day charge is one floor on the whole job's labor. Materials come on top.
+- A discount is a share of the sum of all my charges, for both leaves, and is rounded down to a cent
+  once. The charges keep their lines at my full rates, and the top-up isn't one of them.
+- The discount's line is under the charges, and above any top-up. One that comes to 0.00 has no line.
+- The minimum day charge is one floor on the whole job's labor, after any discount. Materials come
+  on top.
 
 ### With a cavity
 - Each inner leaf is in stretcher bond, with its wall's joints, entered height and openings.

@@ -55,6 +55,10 @@ prices are in your own currency, with no tax added.
 | a wall's `openings` | Optional. Each has a `width` and a `height`, is `from_start` along the wall, and has its `sill` above the wall's foot, which is 0 if it's left out. For another shape, such as a door with a window beside it, enter rectangles that touch. They are still separate openings for labor, since each has its own frame: each earns `per_opening`, and is compared with the threshold by itself. |
 | `corners` | Optional. Each joins the `end_of` one wall to the `start_of` another. If a wall butts into the side of another, measure it to that face, and list no corner. |
 
+**An opening that's typed in meters isn't always caught,** since nothing in the job can tell it from
+one in millimeters. Its height is only refused if it's no more than a bed joint, so with joints of
+2 mm, or none, one that's 910 by 2.1 is priced as a slit. A `sill` of 0.9 is always taken as 0.9 mm.
+
 ### Cavity walls
 
 A job may have a `cavity`, as [cavity-extension.json](examples/cavity-extension.json) does. That makes

@@ -50,6 +50,7 @@ pub type Labor = labor.Labor
 pub type LeafLabor = labor.LeafLabor
 pub type Charge = labor.Charge
 pub type HeightCharge = labor.HeightCharge
+pub type Discount = labor.Discount
 pub type Problem = problem.Problem
 pub type OpeningFault = problem.OpeningFault
 
@@ -69,4 +70,5 @@ pub type PackWeight = materials.PackWeight
 pub type Waste = materials.Waste
 pub type Positive = materials.Positive
 pub type TieRate = cavity.TieRate
+pub type DiscountRate = rates.DiscountRate
 pub type Price = money.Price

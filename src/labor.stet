@@ -7,9 +7,10 @@ import ./exact_cavity
 import ./inner
 import ./job { Job }
 import ./masonry { Distance }
+import ./materials { Percent, hundred_percent }
 import ./measure { Scope }
 import ./money { Money, Price }
-import ./rates { HeightRate }
+import ./rates { DiscountRate, HeightRate }
 import ./setback
 import ./sound
 
@@ -19,6 +20,7 @@ pub data Labor {
   blocks: LeafLabor? = none,  // the same two for the inner leaf, if the job has a cavity
   openings: Charge,
   corners: Charge,
+  discount: Discount = Discount {},
   top_up: Money,  // what the rest falls short of the minimum day charge
   total: Money,
 }
@@ -29,6 +31,9 @@ pub data LeafLabor { laying: Charge, at_height: List<HeightCharge>, total: Money
 pub data Charge { count: Int, rate: Money, amount: Money }
 
 pub data HeightCharge { above: Distance, charge: Charge }
+
+// `charges` is the sum of the charges at their full rates, and `amount` is what comes off that.
+pub data Discount { percent: Percent = 0, charges: Money = 0, amount: Money = 0 }
 
 internal fn price(job: Job) -> Labor {
   proved require sound.can_be_built(job)
@@ -51,14 +56,18 @@ internal fn price(job: Job) -> Labor {
     blocks = leaf
   }
 
-  total = max(earned, job.rates.minimum_day_charge)
+  // The minimum comes last, so that no discount takes the labor below it.
+  discount = discount_on(earned, job.rates.discount_percent)
+  discounted = earned - discount.amount
+  total = max(discounted, job.rates.minimum_day_charge)
   Labor {
     laying: bricks.laying,
     at_height: bricks.at_height,
     blocks,
     openings,
     corners,
-    top_up: total - earned,
+    discount,
+    top_up: total - discounted,
     total,
   }
 }
@@ -125,13 +134,20 @@ fn per_item(count: Int, rate: Price) -> Charge {
   Charge { count, rate, amount: money.times(rate, count) }
 }
 
+fn discount_on(charges: Money, percent: DiscountRate) -> Discount {
+  amount = charges.mul_div(percent.units, hundred_percent, :floor)
+    else panic("a discount is no more than the charges")
+  Discount { percent, charges, amount }
+}
+
 // The total is the sum of the lines. It's never below the minimum, nor topped up past it.
 pub spec fn adds_up(labor: Labor, minimum: Price) -> Bool {
   extras = labor.at_height.sum(line => line.charge.amount.units)
     + (labor.blocks?.total.units else 0)
     + labor.openings.amount.units
     + labor.corners.amount.units
-  labor.total.units == labor.laying.amount.units + extras + labor.top_up.units
+  labor.total.units
+      == labor.laying.amount.units + extras - labor.discount.amount.units + labor.top_up.units
     and labor.total >= minimum
     and (labor.top_up == 0 or (labor.top_up > 0 and labor.total == minimum))
 }

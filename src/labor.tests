@@ -1,4 +1,5 @@
 import ./job { Opening, Wall }
+import ./rates { Rates }
 import ./samples { job_of, joined, opening, with_cavity }
 
 // This is 20 bricks by 32 courses.
@@ -100,4 +101,50 @@ test "one minimum covers both leaves" {
   labor = price(with_cavity(job_of([Wall { length: 2240, height: 900 }])))
   expect labor.top_up == 220 - 72 - 38
   expect labor.total == 220
+}
+
+fn discounted(job: Job, percent: DiscountRate) -> Labor {
+  price(Job { ..job, rates: Rates { ..job.rates, discount_percent: percent } })
+}
+
+test "a discount is a share of every charge, for both leaves" {
+  job = with_cavity(joined([cavity_wall([opening(890, 0, 910, 2100)]), cavity_wall()]))
+  (full, labor) = (price(job), discounted(job, 50))
+  expect labor.discount
+    == Discount { percent: 50, charges: full.total, amount: full.total.div(2, :down) }
+  expect labor.total == full.total - labor.discount.amount
+  expect Labor { ..labor, discount: full.discount, total: full.total } == full
+}
+
+test "a discount is rounded down once, on the sum of the charges" {
+  // Line by line, this would be 0.38 off 384.00, and 0.02 off 24.00 and off 25.00.
+  job = job_of([tall_wall([opening(890, 1200, 1000, 500)])])
+  expect discounted(job, 0.1).discount.amount == 0.43
+  expect discount_on(9.99, 0.1).amount == 0
+  expect discount_on(10, 0.1).amount == 0.01
+}
+
+test "the largest charges can be discounted" {
+  largest = Money.units(Int.max_value())
+  expect discount_on(largest, 100).amount == largest
+  expect discount_on(largest, 0.1).amount == 92_233_720_368_547.75
+}
+
+test "a discount never takes the labor below the minimum day charge" {
+  var job = job_of([tall_wall()])
+  labor = discounted(job, 50)
+  expect (labor.discount.amount, labor.top_up, labor.total) == (204, 16, 220)
+
+  job.rates.minimum_day_charge = 204
+  expect discounted(job, 50).top_up == 0
+  expect discounted(job, 100).total == 204
+
+  job.rates.minimum_day_charge = 0
+  expect discounted(job, 100).total == 0
+}
+
+test "a top-up isn't discounted" {
+  labor = discounted(job_of([Wall { length: 890, height: 750 }]), 10)
+  expect labor.discount == Discount { percent: 10, charges: 24, amount: 2.4 }
+  expect (labor.top_up, labor.total) == (198.4, 220)
 }

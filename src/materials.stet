@@ -38,7 +38,7 @@ pub data BrickOrder { with_waste: Int, pack_size: Int, packs: Packs }
 pub data IngredientOrder { name: Text, with_waste: Kilograms, pack_kg: Kilograms, packs: Packs }
 pub data Packs { count: Int, price: Money, cost: Money }
 
-const hundred_percent = 1000  // in a Percent's units
+internal const hundred_percent = 1000  // in a Percent's units
 const liters_in_cubic_meter = 1000
 
 // Takes the totals of the whole job, so that nothing is rounded up to a pack more than once.

@@ -1,7 +1,7 @@
 // Lays a quote out for a person to read.
 import unicode
 import ./estimate { Quote, WallSummary }
-import ./labor { Charge, HeightCharge, Labor }
+import ./labor { Charge, Discount, HeightCharge, Labor }
 import ./materials { BrickOrder, Order, Packs }
 import ./money { Money }
 
@@ -73,6 +73,7 @@ fn labor_rows(labor: Labor) -> List<Row> {
   if labor.blocks is some(leaf) { rows.append(leaf_rows("block", leaf.laying, leaf.at_height)) }
   if labor.openings.count > 0 { rows.push(items_row("Openings", labor.openings)) }
   if labor.corners.count > 0 { rows.push(items_row("Corners", labor.corners)) }
+  if labor.discount.amount > 0 { rows.push(discount_row(labor.discount)) }
   if labor.top_up > 0 {
     rows.push(["  Top-up", "to the minimum day charge", amount(labor.top_up)])
   }
@@ -99,6 +100,11 @@ fn per_thousand_row(name: Str, noun: Str, charge: Charge) -> Row {
 
 fn items_row(name: Str, charge: Charge) -> Row {
   ["  {name}", "{charge.count.with_commas()} at {amount(charge.rate)}", amount(charge.amount)]
+}
+
+fn discount_row(discount: Discount) -> Row {
+  detail = "{number(discount.percent)}% of {amount(discount.charges)}"
+  ["  Discount", detail, amount(-discount.amount)]
 }
 
 fn number<D: Decimal>(value: D) -> Text { value.text().without_trailing_zeros().with_commas() }

@@ -4,7 +4,7 @@ import ./job { Opening, Wall }
 import ./labor { LeafLabor }
 import ./masonry { Millimeters }
 import ./materials { CavityOrder, IngredientOrder }
-import ./rates { HeightRate }
+import ./rates { DiscountRate, HeightRate }
 import ./samples { job_of, joined, opening, standard_cavity }
 
 // Its lines, without the padding between columns or the empty lines between parts.
@@ -53,6 +53,7 @@ fn distinct_figures() -> Quote {
       ],
       openings: Charge { count: 7001, rate: 7002, amount: 7003 },
       corners: Charge { count: 8001, rate: 8002, amount: 8003 },
+      discount: Discount { percent: 12.5, charges: 8501, amount: 8502.5 },
       top_up: 0.01,
       total: 9001,
     },
@@ -75,6 +76,7 @@ test "every figure is printed in its own place, with all its digits" {
     "Above 600 mm 6,004 bricks at 6,005.00 per 1,000 6,006.00",
     "Openings 7,001 at 7,002.00 7,003.00",
     "Corners 8,001 at 8,002.00 8,003.00",
+    "Discount 12.5% of 8,501.00 -8,502.50",
     "Top-up to the minimum day charge 0.01",
     "Labor 9,001.00",
     "Total 1,234,567.89",
@@ -141,11 +143,13 @@ test "the amounts that are printed add up to the totals that are printed" (
   has_cavity: Bool,
   extras: List<Extra>,
   minimum_cents: u16,
+  discount: DiscountRate,
 ) {
   openings: List<Opening> = if has_opening { [opening(440, 0, 460, 75)] } else { [] }
   walls = List.filled(2, Wall { length: 1790, height: Millimeters(75 * courses), openings })
   var job = if has_corner { joined(walls) } else { job_of(walls) }
   job.rates.minimum_day_charge = Money.units(minimum_cents)
+  job.rates.discount_percent = discount
   job.rates.at_height = extras.map(extra => HeightRate {
     above: Millimeters(75 * extra.course),
     extra_per_thousand: Money.units(extra.cents_per_thousand),

@@ -338,3 +338,127 @@ test "an opening may be exactly a whole thickness from a corner, and no nearer" 
     expect run_job(job) == refusal(`opening 4 of wall "front" cuts into a corner`)
   })
 }
+
+// Adds a discount, as it would be typed, to a job's rates.
+fn run_discounted(source: Str, percent: Str) -> CommandResult {
+  rate = `"per_corner":`
+  run_command("", input: source.replace(rate, "\"discount_percent\": {percent}, {rate}"))
+}
+
+test "a discount has a line under the charges, and one of 0 changes nothing" with scenarios {
+  with_tool(() => {
+    quote = """
+      Wall    Courses  Built height  Cuts
+      street       24      1,800 mm    62
+      side         14      1,050 mm    14
+
+      The walls take 1,664 bricks and 635.1 liters of mortar.
+
+        Bricks          1,748 with waste: 5 packs of 400 at 310.00       1,550.00
+        Cement          209.6 kg with waste: 9 packs of 25 kg at 6.50       58.50
+        Sand            1,048 kg with waste: 2 packs of 850 kg at 55.00    110.00
+      Materials                                                          1,718.50
+
+        Laying          1,668 bricks at 600.00 per 1,000                 1,000.80
+        Above 1,500 mm  208 bricks at 100.00 per 1,000                      20.80
+        Openings        2 at 25.00                                          50.00
+        Corners         1 at 30.00                                          30.00
+        Discount        10% of 1,101.60                                   -110.16
+      Labor                                                                991.44
+
+      Total                                                              2,709.94
+
+      """
+    expect run_discounted(garden_wall, each("10", "10.0")) == CommandResult { stdout: quote }
+    expect run_discounted(garden_wall, "0") == CommandResult { stdout: garden_wall_quote }
+  })
+}
+
+test "a discount covers the labor on both leaves" with scenarios {
+  with_tool(() => {
+    quote = """
+      Wall   Courses  Built height  Cuts
+      left        36      2,700 mm    26
+      back        36      2,700 mm    42
+      right       36      2,700 mm    18
+
+      Inner leaf  Courses  Built height  Cuts
+      left             12      2,700 mm    23
+      back             12      2,700 mm    56
+      right            12      2,700 mm    18
+
+      The walls take 1,454 bricks, 221 blocks, 83 ties and 579.3 liters of mortar.
+
+        Bricks          1,564 with waste: 4 packs of 500 at 425.00        1,700.00
+        Blocks          233 with waste: 4 packs of 72 at 130.00             520.00
+        Ties            92 with waste: 2 packs of 50 at 14.50                29.00
+        Ready mix       1,251.3 kg with waste: 63 packs of 20 kg at 5.25    330.75
+      Materials                                                           2,579.75
+
+        Laying          1,470 bricks at 650.00 per 1,000                    955.50
+        Above 1,500 mm  680 bricks at 90.00 per 1,000                        61.20
+        Above 2,400 mm  196 bricks at 120.00 per 1,000                       23.52
+        Laying          224 blocks at 1,900.00 per 1,000                    425.60
+        Above 1,500 mm  115 blocks at 300.00 per 1,000                       34.50
+        Openings        3 at 40.00                                          120.00
+        Corners         2 at 45.00                                           90.00
+        Discount        2.5% of 1,710.32                                    -42.75
+      Labor                                                               1,667.57
+
+      Total                                                               4,247.32
+
+      """
+    expect run_discounted(extension, "2.5") == CommandResult { stdout: quote }
+  })
+}
+
+test "a discount is rounded down to a cent" with scenarios {
+  with_tool(() => {
+    var job = Job.from_json(garden_wall)
+    job.walls = Map.of_pairs([("boundary", Wall { length: 12140, height: 1200 })])
+    job.corners = []
+    job.rates.discount_percent = 33.3
+    quote = """
+      Wall      Courses  Built height  Cuts
+      boundary       16      1,200 mm    24
+
+      The walls take 1,728 bricks and 659.5 liters of mortar.
+
+        Bricks    1,815 with waste: 5 packs of 400 at 310.00         1,550.00
+        Cement    217.7 kg with waste: 9 packs of 25 kg at 6.50         58.50
+        Sand      1,088.2 kg with waste: 2 packs of 850 kg at 55.00    110.00
+      Materials                                                      1,718.50
+
+        Laying    1,728 bricks at 600.00 per 1,000                   1,036.80
+        Discount  33.3% of 1,036.80                                   -345.25
+      Labor                                                            691.55
+
+      Total                                                          2,410.05
+
+      """
+    expect run_job(job) == CommandResult { stdout: quote }
+  })
+}
+
+test "a discount that comes to less than a cent has no line" with scenarios {
+  with_tool(() => {
+    var job = Job.from_json(garden_wall)
+    job.walls = Map.of_pairs([("pier", Wall { length: 890, height: 150 })])
+    job.corners = []
+    full = run_job(job)
+    expect full.stdout.contains(" 9.60\n")
+
+    job.rates.discount_percent = 0.1
+    expect run_job(job) == full
+  })
+}
+
+test "a discount is from 0 to 100, to one decimal place" with scenarios {
+  with_tool(() => {
+    expect run_discounted(garden_wall, "100").stdout.contains("100% of 1,101.60")
+    expect run_discounted(garden_wall, each("100.1", "-5", "-0.1"))
+      == refusal("rates.discount_percent: must be 0 to 100")
+    expect run_discounted(garden_wall, "7.25")
+      == refusal("rates.discount_percent: must have at most 1 digits after the point")
+  })
+}

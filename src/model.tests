@@ -6,6 +6,7 @@ import ./estimate { WallSummary }
 import ./job { Job, Opening, Wall }
 import ./labor { HeightCharge }
 import ./masonry { Area, Brick, Distance, Joints, Masonry, Millimeters }
+import ./materials { Percent }
 import ./money { Money }
 import ./problem { Problem }
 import ./rates { HeightRate }
@@ -19,6 +20,9 @@ type Extent = Int where 1 <= it <= 24
 type Height = Int where 1 <= it <= 29
 type Thickness = Int where 1 <= it <= 6
 type Joint = Int where 0 <= it <= 3
+
+// A discount is in tenths of a percent.
+type PerMille = Int where 0 <= it <= 1000
 
 data Gap { x: Place, y: Rise, width: Extent, height: Rise }
 data Side { height: Height, gaps: List<Gap> }
@@ -48,6 +52,7 @@ data Plan {
   others: [Side?; 3],
   extras: Extras,
   threshold: Place,
+  discount: PerMille,
 }
 
 // A cavity and the blocks behind it. It's only drawn in centimeters, since the narrowest would be
@@ -505,6 +510,13 @@ fn compare_with_model(plan: Plan, lining: Lining? = none) {
   expect quote.mortar.units == deciliters
   expect quote.materials.total.units == materials
   expect quote.total.units == materials + max(labor, 10_000)
+
+  // The same job is quoted again, since a large discount would hide a mistake in the charges.
+  job.rates.discount_percent = Percent.units(plan.discount)
+  discounted = estimate.quote(job)
+  off = labor * plan.discount / 1000
+  expect discounted.labor.discount.amount.units == off
+  expect discounted.total.units == materials + max(labor - off, 10_000)
 }
 
 test "a quote agrees with the model, for any size of brick" (plan: Plan) {

@@ -9,7 +9,7 @@ stet add "$library" trade/wall_estimate
 cp "$library/examples/garden-wall.json" "$library/examples/cavity-extension.json" src/
 
 cat > src/main.stet <<'END'
-import trade/wall_estimate { Cavity, InnerLeaf, Job, Opening, Problem, Wall }
+import trade/wall_estimate { Cavity, Discount, InnerLeaf, Job, Opening, Problem, Wall }
 
 const garden_wall: Str = embed "garden-wall.json"
 const extension: Str = embed "cavity-extension.json"
@@ -39,6 +39,10 @@ fn main() {
   if quote.materials.cavity is some(order) and quote.labor.blocks is some(labor) {
     Console.print("{order.blocks.packs.cost} to buy, and {labor.total} to lay")
   }
+
+  job.rates.discount_percent = 2.5
+  discount: Discount = wall_estimate.quote(job).labor.discount
+  Console.print("{discount.amount} off {discount.charges}")
 }
 END
 
@@ -50,4 +54,5 @@ wall "shed" is smaller than a brick: lengths are in millimeters
 the brick is too narrow for a bond with headers: its length can be at most 30 mm over twice its width
 221 blocks and 58 ties
 520.00 to buy, and 460.10 to lay
+42.75 off 1710.32
 END

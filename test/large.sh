@@ -52,3 +52,9 @@ expect_line ' Laying 1,185,185,896,297 bricks at 600.00 per 1,000 711,111,537,77
   cavity
 } | "$PROGRAM" > out
 expect_line ' Ties 27,500,000,000 with waste: 550,000,000 packs of 50 at 14.50 7,975,000,000.00'
+
+{
+  settings | sed 's/"per_corner"/"discount_percent": 99.9, &/'
+  echo '"walls": {"great": {"length": 100000000, "height": 100000000}}}'
+} | "$PROGRAM" > out
+expect_line ' Discount 99.9% of 829,628,349,629.90 -828,798,721,280.27'

@@ -69,6 +69,12 @@ pub fn quote(job: Job) -> Quote {
   claim if succeeds { has_right_cavity(job, result) }
   claim if succeeds { exact.is_right_labor(job, result.labor) }
   claim if succeeds { labor.has_right_blocks(job, result.labor) }
+  claim if succeeds { exact.is_right_discount(job, result.labor) }
+
+  // A discount never adds to the price, and never takes off more than the work was charged at.
+  claim if succeeds {
+    0 <= result.labor.discount.amount <= result.labor.discount.charges
+  }
 
   // Height never lowers the price of a course, and never earns on bricks that aren't there.
   claim if succeeds { result.labor.at_height.all(line => line.charge.amount >= 0) }

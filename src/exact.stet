@@ -173,13 +173,25 @@ pub spec fn is_right_laying(job: Job, laying: Charge, at_height: [HeightCharge])
     and every at, rate in job.rates.at_height { is_right_extra(job, rate, at_height[at]) }
 }
 
-// This covers every line but those for blocks.
+// This covers every line but those for blocks and the discount.
 pub spec fn is_right_labor(job: Job, labor: Labor) -> Bool {
   rates = job.rates
   openings = job.walls.values().sum(wall => wall.openings.size)
   is_right_laying(job, labor.laying, labor.at_height)
     and is_per_item(labor.openings, openings, rates.per_opening)
     and is_per_item(labor.corners, job.corners.size, rates.per_corner)
+}
+
+// The discount is the job's share of all the charges, rounded down to a cent once.
+pub spec fn is_right_discount(job: Job, labor: Labor) -> Bool {
+  charges = labor.laying.amount.units
+    + labor.at_height.sum(line => line.charge.amount.units)
+    + (labor.blocks?.total.units else 0)
+    + labor.openings.amount.units
+    + labor.corners.amount.units
+  labor.discount.percent == job.rates.discount_percent
+    and labor.discount.charges.units == charges
+    and labor.discount.amount.units == (charges * job.rates.discount_percent.units).floor_div(1000)
 }
 
 pub proof fn measured_quantities_fill_walls(job: Job) {

@@ -42,6 +42,8 @@ internal fn price(job: Job) -> Labor {
   claim if succeeds { result.at_height.all(line => line.charge.amount >= 0) }
   claim if succeeds { has_nested_extras(result.laying, result.at_height) }
   claim if succeeds { has_right_blocks(job, result) }
+  claim if succeeds { exact.is_right_discount(job, result) }
+  claim if succeeds { 0 <= result.discount.amount <= result.discount.charges }
   claim if succeeds { adds_up(result, job.rates.minimum_day_charge) }
 
   bricks = price_leaf(job)

@@ -5,10 +5,10 @@ import ./estimate { quote }
 import ./exact
 import ./exact_cavity
 import ./job { Corner, Job, Opening, Wall }
-import ./labor { Labor }
+import ./labor { Discount, Labor }
 import ./masonry { Masonry }
 import ./materials
-import ./rates { HeightRate }
+import ./rates { HeightRate, Rates }
 
 // Any opening leaves less brickwork, and never takes more bricks. One that has room for a brick and
 // the joints around it takes fewer.
@@ -83,6 +83,8 @@ pub fn small_opening_keeps_labor(job: Job, name: Text, opening: Opening) -> Bool
   }
 
   prove after.openings.amount >= before.openings.amount
+  prove after.discount.charges >= before.discount.charges
+  proof higher_charges_leave_no_less(job.rates, before.discount, after.discount)
   after.laying.amount == before.laying.amount and after.total >= before.total
 }
 
@@ -123,6 +125,8 @@ pub fn height_never_lowers_labor(job: Job, extra: HeightRate) -> Bool {
     }
   }
 
+  prove after.discount.charges >= before.discount.charges
+  proof higher_charges_leave_no_less(job.rates, before.discount, after.discount)
   after.total >= before.total
 }
 
@@ -240,6 +244,8 @@ pub fn height_never_lowers_labor_for_blocks(job: Job, cavity: Cavity, extra: Hei
     }
   }
 
+  prove after.discount.charges >= before.discount.charges
+  proof higher_charges_leave_no_less(job.rates, before.discount, after.discount)
   after.total >= before.total
 }
 
@@ -373,6 +379,14 @@ proof fn same_blocks_earn_the_same(
     prove has.at_height.sum(line => line.charge.amount.units)
       == had.at_height.sum(line => line.charge.amount.units)
   }
+}
+
+// The discount grows with the charges, but never by more than they do.
+proof fn higher_charges_leave_no_less(rates: Rates, low: Discount, high: Discount) {
+  require low.amount.units == (low.charges.units * rates.discount_percent.units).floor_div(1000)
+  require high.amount.units == (high.charges.units * rates.discount_percent.units).floor_div(1000)
+  require low.charges <= high.charges
+  claim low.charges.units - low.amount.units <= high.charges.units - high.amount.units
 }
 
 proof fn less_area_takes_fewer_bricks(job: Job, less: Job) {

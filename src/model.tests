@@ -2,7 +2,7 @@
 // lays each course out brick by brick. It calls none of the library's arithmetic.
 import ./bond { Bond }
 import ./cavity { Cavity, TieRate }
-import ./estimate { WallSummary }
+import ./estimate { Quote, WallSummary }
 import ./job { Job, Opening, Wall }
 import ./labor { HeightCharge }
 import ./masonry { Area, Brick, Distance, Joints, Masonry, Millimeters }
@@ -517,6 +517,7 @@ fn compare_with_model(plan: Plan, lining: Lining? = none) {
   off = labor * plan.discount / 1000
   expect discounted.labor.discount.amount.units == off
   expect discounted.total.units == materials + max(labor - off, 10_000)
+  expect Quote { ..discounted, labor: quote.labor, total: quote.total } == quote
 }
 
 test "a quote agrees with the model, for any size of brick" (plan: Plan) {

@@ -8,7 +8,7 @@ import ./job { Corner, Job, Opening, Wall }
 import ./labor { Discount, Labor }
 import ./masonry { Masonry }
 import ./materials
-import ./rates { HeightRate, Rates }
+import ./rates { DiscountRate, HeightRate, Rates }
 
 // Any opening leaves less brickwork, and never takes more bricks. One that has room for a brick and
 // the joints around it takes fewer.
@@ -159,6 +159,54 @@ pub fn cavity_only_adds(job: Job, cavity: Cavity) -> Bool {
     and after.materials.bricks == before.materials.bricks
     and after.labor.laying == before.labor.laying
     and after.total >= before.total
+}
+
+// A larger discount never gives a higher total. It leaves the materials, the charges and the counts
+// as they were, though this says nothing about the cuts.
+pub fn discount_only_lowers_labor(job: Job, larger: DiscountRate) -> Bool {
+  require larger >= job.rates.discount_percent
+  claim if succeeds { result }
+
+  cheaper = Job { ..job, rates: Rates { ..job.rates, discount_percent: larger } }
+  (before, after) = (quote(job), quote(cheaper))
+  prove every level: Int, threshold: Int {
+    exact.area(cheaper, level, threshold) == exact.area(job, level, threshold)
+  }
+
+  prove every height: Int {
+    exact.paid_bricks(cheaper, height) == exact.paid_bricks(job, height)
+  }
+
+  prove after.bricks == before.bricks
+  prove after.inner_leaf?.blocks == before.inner_leaf?.blocks
+  prove after.inner_leaf?.ties == before.inner_leaf?.ties
+  prove after.mortar == before.mortar
+  prove after.materials.cavity == before.materials.cavity
+  prove after.materials.mortar == before.materials.mortar
+  prove after.materials == before.materials
+  prove after.labor.at_height == before.labor.at_height
+  prove after.labor.blocks == before.labor.blocks by {
+    if job.cavity is some(cavity) {
+      same_blocks_earn_the_same(job, cheaper, cavity, before.labor, after.labor)
+    }
+  }
+
+  prove after.labor.discount.charges == before.labor.discount.charges
+  proof mul_monotonic(
+    job.rates.discount_percent.units, larger.units, before.labor.discount.charges.units,
+  )
+  prove after.labor.discount.amount >= before.labor.discount.amount
+  after.bricks == before.bricks
+    and after.inner_leaf?.blocks == before.inner_leaf?.blocks
+    and after.inner_leaf?.ties == before.inner_leaf?.ties
+    and after.mortar == before.mortar
+    and after.materials == before.materials
+    and after.labor.laying == before.labor.laying
+    and after.labor.at_height == before.labor.at_height
+    and after.labor.blocks == before.labor.blocks
+    and after.labor.openings == before.labor.openings
+    and after.labor.corners == before.labor.corners
+    and after.total <= before.total
 }
 
 // The next three say of blocks what's said above of bricks. `small_opening_keeps_labor` covers
@@ -367,15 +415,14 @@ proof fn same_blocks_earn_the_same(
       == exact_cavity.area(job, cavity, level, threshold)
   }
 
-  claim after.blocks?.total == before.blocks?.total
+  claim after.blocks == before.blocks
 
   prove every height: Int {
     exact_cavity.paid_blocks(other, cavity, height) == exact_cavity.paid_blocks(job, cavity, height)
   }
 
   if before.blocks is some(had) and after.blocks is some(has) {
-    prove has.at_height.map(line => line.charge.amount.units)
-      == had.at_height.map(line => line.charge.amount.units)
+    prove has.at_height == had.at_height
     prove has.at_height.sum(line => line.charge.amount.units)
       == had.at_height.sum(line => line.charge.amount.units)
   }

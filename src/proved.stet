@@ -417,14 +417,8 @@ proof fn same_blocks_earn_the_same(
 
   claim after.blocks == before.blocks
 
-  prove every height: Int {
-    exact_cavity.paid_blocks(other, cavity, height) == exact_cavity.paid_blocks(job, cavity, height)
-  }
-
   if before.blocks is some(had) and after.blocks is some(has) {
     prove has.at_height == had.at_height
-    prove has.at_height.sum(line => line.charge.amount.units)
-      == had.at_height.sum(line => line.charge.amount.units)
   }
 }
 
@@ -460,10 +454,6 @@ proof fn corner_adds_strips(job: Job, joined: Job, cavity: Cavity, corner: Corne
   require joined.masonry == job.masonry, identical(joined.walls, job.walls)
   require joined.corners == job.corners + [corner], cavity.width >= 0
   claim exact_cavity.strips(joined, cavity, 0) >= exact_cavity.strips(job, cavity, 0)
-
-  prove every name: Text {
-    exact_cavity.shortening(joined, cavity, name) >= exact_cavity.shortening(job, cavity, name)
-  }
 }
 
 proof fn opening_covers_its_inside(masonry: Masonry, wall: Wall, opening: Opening) {

@@ -50,7 +50,8 @@ prices are in your own currency, with no tax added.
 | `rates.at_height` | Optional. Each extra is charged on every course whose top is higher than its `above`. Extras add up, so a course that's above two of them earns both. |
 | `rates.per_opening`, `rates.per_corner` | An extra for each one. |
 | `rates.opening_threshold_m2` | Every opening comes off the bricks, but only one with more square meters than this comes off the labor. |
-| `rates.minimum_day_charge` | The least that the job's labor comes to. |
+| `rates.minimum_day_charge` | The least that the job's labor comes to, even with a discount. |
+| `rates.discount_percent` | Optional. From 0 to 100, to one decimal place. That share of your charges for laying, height, openings and corners is rounded down to a cent, and comes off the labor, on a line of its own. Nothing comes off the materials. If what's left is under your minimum day charge, it's topped up to that. |
 | `walls` | Each wall by name. Measure its `length` along the outside, to the outside of any corner. Its `height` is rounded up to a whole course. A wall that's shorter than the brick is wide, or lower than the brick is high, is refused, as one that's typed in meters nearly always is. |
 | a wall's `openings` | Optional. Each has a `width` and a `height`, is `from_start` along the wall, and has its `sill` above the wall's foot, which is 0 if it's left out. For another shape, such as a door with a window beside it, enter rectangles that touch. They are still separate openings for labor, since each has its own frame: each earns `per_opening`, and is compared with the threshold by itself. |
 | `corners` | Optional. Each joins the `end_of` one wall to the `start_of` another. If a wall butts into the side of another, measure it to that face, and list no corner. |
@@ -104,6 +105,9 @@ With a cavity, `quote.inner_leaf` has that leaf's walls, blocks, ties and mortar
 `quote.materials.cavity` has the orders for blocks and ties, and `quote.labor.blocks` has the charges
 for laying the blocks. Without one, all three are none. `quote.mortar` and the totals cover both leaves.
 
+`quote.labor.discount` has the discount's `amount`, its `percent`, and the sum of the `charges` that
+it's a share of. The amount is 0 if there's no discount, and is already off both totals.
+
 `wall_estimate.text(quote)` lays a quote out as the command does.
 
 ## What's proved, and what's tested
@@ -128,8 +132,12 @@ These are **proved** of every quote that the library returns:
 - An opening that doesn't exceed the threshold never lowers the labor.
 - Adding an extra for height never lowers the labor. An extra is never charged on more bricks than
   the laying is, or than an extra that begins lower down.
-- Labor is never below the minimum day charge, nor topped up past it, and the amounts add up to the
-  total.
+- The discount is your percentage of the sum of the charges, for both leaves, rounded down to a cent.
+  It's never negative, nor more than that sum.
+- A larger discount never gives a higher total. It never changes the materials, the charges, or how
+  many bricks, blocks, ties and liters of mortar the walls take.
+- Labor is never below the minimum day charge, whatever the discount, nor topped up past it. The
+  amounts, less the discount, add up to the total.
 
 With a cavity, these are **proved** too:
 
@@ -171,6 +179,7 @@ The proofs begin at a `Job` and end at a `Quote` or a `Problem`. The rest is **o
   and counts their ties from the grid.
 - **That an opening has the same bricks, blocks, ties, mortar and cuts whether it's entered whole or
   in parts.**
+- **That a discount leaves the cuts as they were.**
 - **Which reason is given for an opening that has several faults.**
 - **That a job of ordinary size isn't refused as too large.**
 - **That no job makes the library panic.** Some of its sums are checked for overflow at run time, and

@@ -112,43 +112,50 @@ it's a share of. The amount is 0 if there's no discount, and is already off both
 
 ## What's proved, and what's tested
 
+The proofs go by **the measurement**: formulas for the area of the walls, less their openings and the
+corners that you list, and for the ties. They're in src/exact.stet, src/exact_cavity.stet and
+src/exact_ties.stet. That those formulas fit a real wall is only tested. They count as if every offcut
+were used, so your waste has to cover those that aren't.
+
 These are **proved** of every quote that the library returns:
 
 - No wall is shorter than the brick is wide or lower than the brick is high, and none has a joint of
   more than 30 mm down its middle.
 - Each wall is listed with the fewest courses that reach its height, and their built height.
-- The bricks match the measurement that src/exact.stet writes out, and no measured area is negative.
-  It goes by area, as if every offcut were used, so your waste has to cover those that aren't.
-- A corner comes off the brickwork once and earns one extra.
-- Adding an opening always leaves less brickwork, and never takes more bricks. If it has room for a
-  brick and the joints around it, it takes fewer.
+- The number of bricks matches the measurement, and is never negative.
+- Each corner that you list comes off the brickwork once, and earns one extra.
+- Adding an opening always leaves less brickwork, and never raises the number of bricks. It lowers that
+  number if the opening has room for a brick and the joints around it.
 - The liters of mortar are the volume of the bricks' joints, rounded up to 0.1 liter. Between them,
   the bricks and the mortar fill the measured walls.
 - Each material that you list has the fewest packs that cover the whole job's quantity and its waste.
   Its line has that quantity with waste, the pack's size and price as you entered them, and what the
   packs cost, which is never negative.
-- Each labor charge has the count from the measurement, your own rate, and the amount that the two
-  come to. An extra for height has the height that you entered for it.
-- An opening that doesn't exceed the threshold never lowers the labor.
-- Adding an extra for height never lowers the labor. An extra is never charged on more bricks than
-  the laying is, or than an extra that begins lower down.
-- The discount is your percentage of the sum of the charges, for both leaves, rounded down to a cent.
-  It's never negative, nor more than that sum.
+- Each labor charge is the measured count at your own rate, rounded up to a cent. An extra for height
+  has the height that you entered for it.
+- Adding an opening that doesn't exceed the threshold never lowers the labor.
+- Adding an extra for height never lowers the labor. No extra is charged on more bricks than the
+  laying is, or on more than an extra that begins lower down.
+- The discount is your percentage of the sum of your charges, rounded down to a cent. It's never
+  negative, nor more than that sum.
 - A larger discount never gives a higher total. It never changes the materials, the charges, or how
   many bricks, blocks, ties and liters of mortar the walls take.
-- Labor is never below the minimum day charge, whatever the discount, nor topped up past it. The
-  amounts, less the discount, add up to the total.
+- Labor is never below the minimum day charge, nor topped up past it. So a top-up can take back some
+  or all of a discount.
+- The materials, the charges and any top-up, less the discount, add up to the total.
 
 With a cavity, these are **proved** too:
 
-- The blocks match the measurement in src/exact_cavity.stet, and what's said above of bricks holds for
-  them: their courses, corners, openings, mortar, packs and labor. No inner leaf is smaller than a block.
-- The ties match the count in src/exact_ties.stet, which is never negative, and have the fewest packs
-  that cover them and their waste.
+- The rules above hold for blocks as they do for bricks: their courses, number, corners, openings,
+  mortar, packs and labor. The measurement takes every corner to turn toward the inner leaf.
+- No inner leaf is shorter than the block is wide, or lower than the block is high.
+- The number of ties matches the measurement, and is never negative. They have the fewest packs that
+  cover them and their waste.
 - Each leaf's mortar is rounded up by itself, and the packs are for their sum.
-- An opening or a corner earns one extra, and there's one minimum, for both leaves.
-- Adding a cavity to a job that's still quoted never changes the number of bricks or their order, and
-  never lowers the total.
+- An opening or a corner earns just one extra for the two leaves. One discount and one minimum cover
+  both.
+- Adding a cavity never changes how many bricks the walls take or how many you buy, and never lowers
+  the total. It may get the job refused, though.
 
 It's also **proved** that a job is refused if it has any of these faults, which src/sound.stet
 defines:
@@ -162,12 +169,16 @@ defines:
 - an opening that leaves its wall, overlaps another, is no wider or no higher than a joint, or cuts
   into a corner
 
-The reason given is a fault that the job has, in the wall, opening or corners that it names. It's
-never about the cavity, a wall or a corner if the brick doesn't suit the bond, nor about a wall or a
-corner if the cavity's width is wrong. Nor is it about the openings of a wall that's smaller than a
-brick or a block, or that wall's room for its corners. A wall that's smaller than both gets the reason
-about the brick. A job with none of these faults can only be refused as too large. Nothing checks
-that a ring of walls closes.
+A job with none of these faults is quoted, unless it's refused as too large. Nothing checks that a
+ring of walls closes.
+
+The reason given is **proved** to be a fault that the job has, in the wall, opening or corners that it
+names. If there are several:
+
+- A brick that doesn't suit the bond comes ahead of the cavity's width, and both come ahead of any
+  fault in a wall or a corner.
+- Within one wall, being smaller than a brick comes first, and then being smaller than a block. Its
+  openings and its room for corners come after those.
 
 The proofs begin at a `Job` and end at a `Quote` or a `Problem`. The rest is **only tested**:
 

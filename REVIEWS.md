@@ -52,3 +52,55 @@ examples/garden-wall.json in stretcher bond, or of examples/cavity-extension.jso
 - **Size:** a ring of 20,000 cavity walls, a wall with 6,400 openings, and one of 100 by 100 km each take
   about a second or less.
 - The owner's 23 cases give exactly their output.
+
+## 2027-01-07, a second look at the same code (6334128)
+
+This looked where the review above didn't, mostly at the cuts. Again I found no wrong price, wrong
+order or panic. The bug above reaches further than it says, and there's one very small new one.
+
+### Bug: a sliver beside an opening is counted as a cut too
+It's the same rule as above, and changes no price. Here the sliver is where the bricks start again.
+
+- **Input:** examples/extension.json with no corners, and `"walls": {"a": {"length": 2690,
+  "height": 2100, "openings": [{"from_start": 890, "width": 895, "height": 2100}]}}`.
+- **Right answer:** 56 cuts, as with a width of 900 or 910. In 14 courses the piece after the opening
+  is 5 mm long, which by NOTES.md is made up in the joints.
+- **What it did:** 70 cuts. Slivers aren't rare: at a wall's end or an opening, they raised the cuts in
+  1,059 of 4,191 generated quotes.
+
+### Bug: `--help` exits with 101 if it can't be written
+- **Input:** `tmp/main --help > /dev/full`.
+- **Right answer:** exit code 3, which README.md gives for output that can't be written. A quote gets it.
+- **What it did:** printed "The program couldn't write its standard output.", and exited with 101.
+
+### For the owner to decide
+These are besides those above, and use the same settings.
+
+- **A tall cavity wall that meets a low one gets too few blocks.** NOTES.md shortens its inner leaf for
+  its whole height, even above the corner, and README.md doesn't warn of it. Walls of 3,000 by 5,400
+  and 3,000 by 450 get 162 blocks, or 171 with waste. If the leaf runs to the wall's end above the low
+  one, they need 172.
+- **The inner leaf is priced up to a whole course of blocks, even past the top of the bricks.** A wall
+  of 10,000 by 2,100 gets an inner leaf of 2,250, as its table shows. That's 223 blocks to buy and lay,
+  where 2,100 has the area of 208. There's no way to enter a cut top course.
+- **Centimeters aren't caught.** A Flemish wall of 674 by 180 is quoted at 19 bricks and 591.50, where
+  6,740 by 1,800 takes 1,440 and 2,290.00.
+- **`"ingredients": []` is refused,** with "must be an object". NOTES.md speaks of "an empty list" and
+  README.md says "List none", but only `{}` works, and neither shows it.
+
+### What I tried
+- **The cuts, in 5,000 generated jobs,** against a model of mine that lays each piece by NOTES.md, in
+  the program's patterns. They had all five bonds, eight bricks, joints from 0 to 12 mm, corners,
+  cavities and touching openings. In the 4,191 that were quoted, slivers are the only difference. At
+  first 15 more differed, where a run ends inside a joint. NOTES.md doesn't say whether the piece
+  beside it takes up that room. The program lets it, which is fair, so I made my model do the same.
+- **2,000 jobs entered from the other end, and in another order.** Reversing every wall and corner
+  changed no quantity or price. Reordering walls, openings, corners and extras changed only the order
+  of the lines.
+- **1,532 files with one field left out or in another form,** such as null, a string, a list, a negative
+  number or an exponent. Each was quoted or refused with a reason. A number in quotes gives the same
+  quote, or is refused.
+- **The command:** a link, a loop of links, a slow pipe, closed input and output, odd file names, wrong
+  arguments, Windows line ends, Latin-1, commas in numbers and a million open brackets.
+- **Size:** 100 million courses take 3 seconds. A honeycomb wall with 16,000 openings takes 1 second,
+  or 26 with 40 extras for height and a threshold of 0, which no real job has.

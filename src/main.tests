@@ -5,6 +5,7 @@ import ./bond { Bond }
 import ./cavity { Cavity }
 import ./job { Opening, Wall }
 import ./masonry { Brick, Length }
+import ./rates { HeightRate }
 import ./samples { corner, opening, standard_cavity }
 
 const garden_wall: Str = embed "../examples/garden-wall.json"
@@ -460,5 +461,68 @@ test "a discount is from 0 to 100, to one decimal place" with scenarios {
       == refusal("rates.discount_percent: must be 0 to 100")
     expect run_discounted(garden_wall, "7.25")
       == refusal("rates.discount_percent: must have at most 1 digits after the point")
+  })
+}
+
+fn extra_too_low(unit: Str) -> CommandResult {
+  refusal("an extra for height begins lower than a {unit}: lengths are in millimeters")
+}
+
+test "an extra for height that's entered in meters is refused" with scenarios {
+  with_tool(() => {
+    expect run_changed(`"above": 1500`, `"above": 1.5`) == extra_too_low("brick")
+  })
+}
+
+test "an extra for blocks that begins lower than a block is refused" with scenarios {
+  with_tool(() => {
+    extra = `"extra_per_thousand": 300 }`
+    expect run_extension(extra, extra + `, { "above": 214.9, "extra_per_thousand": 50 }`)
+      == extra_too_low("block")
+  })
+}
+
+test "an extra for height may begin at 0, or at the height of its brick or block" with scenarios {
+  with_tool(() => {
+    var job = Job.from_json(extension)
+    job.walls = Map.of_pairs([("infill", Wall { length: 2690, height: 900 })])
+    job.corners = []
+    job.rates.at_height = [
+      HeightRate { above: 0, extra_per_thousand: 20 },
+      HeightRate { above: 65, extra_per_thousand: 30 },
+    ]
+
+    job.cavity = Cavity {
+      ..standard_cavity(),
+      at_height: [HeightRate { above: 215, extra_per_thousand: 300 }],
+    }
+
+    quote = """
+      Wall    Courses  Built height  Cuts
+      infill       12        900 mm    12
+
+      Inner leaf  Courses  Built height  Cuts
+      infill            4        900 mm     4
+
+      The walls take 144 bricks, 24 blocks, 7 ties and 58.9 liters of mortar.
+
+        Bricks        155 with waste: 1 pack of 500 at 425.00        425.00
+        Blocks        26 with waste: 1 pack of 72 at 130.00          130.00
+        Ties          8 with waste: 1 pack of 50 at 14.50             14.50
+        Ready mix     127.3 kg with waste: 7 packs of 20 kg at 5.25   36.75
+      Materials                                                      606.25
+
+        Laying        144 bricks at 650.00 per 1,000                  93.60
+        Above 0 mm    144 bricks at 20.00 per 1,000                    2.88
+        Above 65 mm   144 bricks at 30.00 per 1,000                    4.32
+        Laying        24 blocks at 1,900.00 per 1,000                 45.60
+        Above 215 mm  24 blocks at 300.00 per 1,000                    7.20
+        Top-up        to the minimum day charge                       66.40
+      Labor                                                          220.00
+
+      Total                                                          826.25
+
+      """
+    expect run_job(job) == CommandResult { stdout: quote }
   })
 }

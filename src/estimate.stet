@@ -56,6 +56,17 @@ pub fn quote(job: Job) -> Quote {
 
   claim if succeeds { 0 <= exact.middle_joint(job.masonry) <= 300 }
 
+  // Nor does any extra begin partway up the first brick or block, as one in meters would.
+  claim if succeeds {
+    every line in result.labor.at_height {
+      line.above == 0 or line.above >= job.masonry.brick.height
+    }
+  }
+
+  claim if succeeds and job.cavity is some(cavity) and result.labor.blocks is some(blocks) {
+    every line in blocks.at_height { line.above == 0 or line.above >= cavity.block.height }
+  }
+
   claim if succeeds { are_right_summaries(job, result.walls) }
   claim if succeeds { result.bricks == exact.bricks(job, 0, 0) }
   claim if succeeds {

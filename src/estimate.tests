@@ -3,8 +3,8 @@ import ./job { Opening, Wall }
 import ./masonry { Brick, Length, Masonry, Millimeters }
 import ./materials { Materials }
 import ./problem { Problem }
-import ./rates { Rates }
-import ./samples { corner, job_of, joined, opening }
+import ./rates { HeightRate, Rates }
+import ./samples { corner, job_of, joined, opening, standard_cavity }
 
 test "a wall is built up to the next whole course" {
   walls = [Wall { length: 890, height: 900 }, Wall { length: 890, height: 900.1 }]
@@ -81,6 +81,34 @@ test "a slip into meters is pointed out, in any wall of a job that's otherwise q
   if slip is :height | :both { job.walls[name].height = in_meters(sketches[at].height) }
   expect quote(job) fails problem
     and "{problem}" == "wall \"{name}\" is smaller than a brick: lengths are in millimeters"
+}
+
+test "a slip into meters is pointed out, in any extra for height, whatever its price" (
+  heights: [Decimeters; 3],
+  prices: [u16; 3],
+  bond: Bond,
+) {
+  extras = List.filled_by(3, at => HeightRate {
+    above: in_millimeters(heights[at]),
+    extra_per_thousand: Money.units(prices[at]),
+  })
+
+  var job = job_of([Wall { length: 4490, height: 2400 }], bond)
+  job.rates.at_height = extras
+  job.cavity = Cavity { ..standard_cavity(), at_height: extras }
+  expect quote(job) succeeds
+
+  (at, unit) = (each(0..3), each("brick", "block"))
+  var slipped = extras
+  slipped[at].above = in_meters(heights[at])
+  if unit == "brick" {
+    job.rates.at_height = slipped
+  } else {
+    job.cavity = Cavity { ..standard_cavity(), at_height: slipped }
+  }
+
+  expect quote(job) fails problem
+    and "{problem}" == "an extra for height begins lower than a {unit}: lengths are in millimeters"
 }
 
 test "a job whose area overflows is refused" {

@@ -22,6 +22,7 @@
 13. A discount never changes the materials, or any count in the quote.
 14. A larger discount never gives a higher total.
 15. A job with no discount, or one of 0, has nothing taken off and no line for it.
+16. No quote has an extra that begins above 0 and lower than its brick or block is high.
 
 ## Other rules
 - A job has one brick, one bond for it and one pair of joint sizes. All its walls start at one level.
@@ -60,6 +61,7 @@
 - The threshold is an area, an opening's width times its height. An opening that exceeds it comes
   off the labor in full, and one that equals it doesn't come off at all.
 - A corner earns one extra, whatever its height.
+- A job whose totals are too large is refused for that, even if an extra for height begins too low.
 - A discount is a share of the sum of all my charges, for both leaves, and is rounded down to a cent
   once. The charges keep their lines at my full rates, and the top-up isn't one of them.
 - The discount's line is under the charges, and above any top-up. One that comes to 0.00 has no line.

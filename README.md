@@ -47,7 +47,7 @@ prices are in your own currency, with no tax added.
 | `materials.bricks` | The waste in percent, and a pack's size and price. |
 | `materials.mortar` | The waste in percent. For each ingredient, the kilograms in a cubic meter of mortar, and a pack's weight and price. List none if someone else supplies the mortar. |
 | `rates.per_thousand_bricks` | Your rate for laying. |
-| `rates.at_height` | Optional. Each extra is charged on every course whose top is higher than its `above`. Extras add up, so a course that's above two of them earns both. |
+| `rates.at_height` | Optional. Each extra is charged on every course whose top is higher than its `above`. Extras add up, so a course that's above two of them earns both. An `above` that's more than 0 and less than the brick's height is refused, whatever its price, as one that's typed in meters nearly always is. Any other fault in the job is given first. |
 | `rates.per_opening`, `rates.per_corner` | An extra for each one. |
 | `rates.opening_threshold_m2` | Every opening comes off the bricks, but only one with more square meters than this comes off the labor. |
 | `rates.minimum_day_charge` | The least that the job's labor comes to, even with a discount. |
@@ -79,7 +79,7 @@ priced like any other, which gives too few blocks and ties.
 | `ties_per_m2` | The ties for each square meter of inner leaf. It's zero or more, to one decimal place. |
 | `ties_per_jamb_m` | The same for each meter of an opening's upright sides. |
 | `per_thousand_blocks` | Your rate for laying blocks. |
-| `at_height` | Optional. Extras for the courses of blocks, like those in `rates`, which are only for bricks. |
+| `at_height` | Optional. Extras for the courses of blocks, like those in `rates`, which are only for bricks. An `above` that's more than 0 and less than the block's height is refused. |
 
 [NOTES.md](NOTES.md) has the finer rules, and any question that's still open.
 
@@ -134,6 +134,7 @@ These are **proved** of every quote that the library returns:
 - Each labor charge is the measured count at your own rate, rounded up to a cent. An extra for height
   has the height that you entered for it.
 - Adding an opening that doesn't exceed the threshold never lowers the labor.
+- No extra for height begins above 0 and lower than the brick is high.
 - Adding an extra for height never lowers the labor. No extra is charged on more bricks than the
   laying is, or on more than an extra that begins lower down.
 - The discount is your percentage of the sum of your charges, rounded down to a cent. It's never
@@ -149,6 +150,7 @@ With a cavity, these are **proved** too:
 - The rules above hold for blocks as they do for bricks: their courses, number, corners, openings,
   mortar, packs and labor. The measurement takes every corner to turn toward the inner leaf.
 - No inner leaf is shorter than the block is wide, or lower than the block is high.
+- No extra for blocks begins above 0 and lower than the block is high.
 - The number of ties matches the measurement, and is never negative. They have the fewest packs that
   cover them and their waste.
 - Each leaf's mortar is rounded up by itself, and the packs are for their sum.
@@ -168,17 +170,20 @@ defines:
 - two corners at one end of a wall, or a wall that's too short for its corners
 - an opening that leaves its wall, overlaps another, is no wider or no higher than a joint, or cuts
   into a corner
+- an extra for height that begins above 0 and lower than its brick or block is high
 
 A job with none of these faults is quoted, unless it's refused as too large. Nothing checks that a
 ring of walls closes.
 
 The reason given is **proved** to be a fault that the job has, in the wall, opening or corners that it
-names. If there are several:
+names, unless it's that the job is too large. If there are several:
 
 - A brick that doesn't suit the bond comes ahead of the cavity's width, and both come ahead of any
   fault in a wall or a corner.
 - Within one wall, being smaller than a brick comes first, and then being smaller than a block. Its
   openings and its room for corners come after those.
+- An extra for height comes after all the other faults in that list, and one for bricks comes ahead of
+  one for blocks.
 
 The proofs begin at a `Job` and end at a `Quote` or a `Problem`. The rest is **only tested**:
 
@@ -192,7 +197,8 @@ The proofs begin at a `Job` and end at a `Quote` or a `Problem`. The rest is **o
   in parts.**
 - **That a discount leaves the cuts as they were.**
 - **Which reason is given for an opening that has several faults.**
-- **That a job of ordinary size isn't refused as too large.**
+- **That a job of ordinary size isn't refused as too large,** and that being too large comes ahead of
+  an extra that begins too low.
 - **That no job makes the library panic.** Some of its sums are checked for overflow at run time, and
   the proofs say nothing about a call that such a check stops.
 - **Reading the file, printing the quote and the wording of a refusal.**

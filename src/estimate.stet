@@ -35,9 +35,13 @@ pub data WallSummary { name: Text, courses: Int, built_height: Millimeters, cuts
 
 pub fn quote(job: Job) -> Quote {
   // A job that can't be built is refused, for a fault that it has. Any other is priced, unless its
-  // totals are too large.
+  // totals are too large or an extra for height begins too low.
   claim if not sound.can_be_built(job) { fails problem and sound.has_fault(job, problem) }
-  claim if sound.can_be_built(job) { succeeds or fails :too_large }
+  claim if sound.can_be_built(job) and sound.has_sound_extras(job) { succeeds or fails :too_large }
+  claim if sound.can_be_built(job) and not sound.has_sound_extras(job) {
+    fails :too_large or (fails problem and sound.has_fault(job, problem))
+  }
+
   claim if fails problem { not sound.misleads(job, problem) }
 
   // Whatever the checks are, no quote has a wall that's smaller than a brick, or one with a joint
@@ -120,6 +124,7 @@ pub fn quote(job: Job) -> Quote {
   order = job.materials.order(bricks, mortar, for_cavity)
   work = labor.price(job)
   total = money.plus(order.total, work.total)
+  buildable.check_extras(job)
   walls = summarize_walls(job)
   Quote { walls, bricks, inner_leaf, mortar, materials: order, labor: work, total }
 }

@@ -1,6 +1,6 @@
 import ./bond { Bond }
 import ./job { Opening, Wall }
-import ./masonry { Brick, Length, Masonry, Millimeters }
+import ./masonry { Brick, Distance, Length, Masonry, Millimeters }
 import ./materials { Materials }
 import ./problem { Problem }
 import ./rates { HeightRate, Rates }
@@ -111,6 +111,29 @@ test "a slip into meters is pointed out, in any extra for height, whatever its p
     and "{problem}" == "an extra for height begins lower than a {unit}: lengths are in millimeters"
 }
 
+// A cavity wall with two extras for each leaf, of which the second is free.
+fn with_extras(for_bricks: Distance, for_blocks: Distance) -> Job {
+  var job = job_of([Wall { length: 4490, height: 2400 }]), cavity = standard_cavity()
+  job.rates.at_height.push(HeightRate { above: for_bricks, extra_per_thousand: 0 })
+  cavity.at_height.push(HeightRate { above: for_blocks, extra_per_thousand: 0 })
+  Job { ..job, cavity }
+}
+
+test "an extra begins at 0, or no lower than its own brick or block is high" {
+  expect quote(with_extras(each(0, 65), each(0, 215))) succeeds
+  expect quote(with_extras(each(0.1, 64.9), 215)) fails Problem.extra_lower_than_brick
+  expect quote(with_extras(65, each(0.1, 65, 214.9))) fails Problem.extra_lower_than_block
+}
+
+test "an extra that's too low comes after any other reason, and bricks come ahead of blocks" {
+  var job = with_extras(1.5, 1.5)
+  expect quote(job) fails Problem.extra_lower_than_brick
+  job.materials.bricks.pack_price = 90_000_000_000_000_000
+  expect quote(job) fails Problem.too_large
+  job.walls["a"].openings = [opening(4000, 0, 900, 2100)]
+  expect quote(job) fails Problem.bad_opening("a", 1, :outside_wall)
+}
+
 test "a job whose area overflows is refused" {
   var job = job_of(List.filled(10, Wall { length: 100_000_000, height: 100_000_000 }))
   expect quote(job) fails Problem.too_large
@@ -204,6 +227,11 @@ test "materials come on top of the minimum day charge" {
   expect quote(job_of([Wall { length: 890, height: 750 }])).total == 300 + 6 + 55 + 220
 }
 
+// Many generated extras are refused, so they're also tried no lower than their brick.
+fn raised(extras: [HeightRate], brick: Brick) -> List<HeightRate> {
+  extras.map(extra => HeightRate { ..extra, above: max(extra.above, brick.height) })
+}
+
 test "any sizes and prices are either quoted or refused, without a panic" (
   masonry: Masonry,
   supplies: Materials,
@@ -227,8 +255,11 @@ test "any sizes and prices are either quoted or refused, without a panic" (
   header = Brick { ..masonry.brick, length: Length.of(masonry.brick.width * 2) else 100_000_000 }
   laid = Masonry { ..masonry, brick: each(masonry.brick, header) }
 
+  charged = Rates { ..rates, at_height: each(rates.at_height, raised(rates.at_height, laid.brick)) }
+
   for shape in [joined(walls), job_of(walls), joined(solid), job_of(solid)] {
-    priced = quote(Job { ..shape, masonry: laid, materials: supplies, rates }) catch _ { continue }
+    job = Job { ..shape, masonry: laid, materials: supplies, rates: charged }
+    priced = quote(job) catch _ { continue }
     expect priced.bricks >= 0 and priced.mortar >= 0 and priced.total >= rates.minimum_day_charge
   }
 }
@@ -239,7 +270,8 @@ test "any cavity is either quoted or refused, without a panic" (
   height: Length,
 ) {
   // Most generated widths and walls are refused, so this also tries ones that leave room.
-  cavity = Cavity { ..drawn, width: each(drawn.width, 25, 300) }
+  at_height = each(drawn.at_height, raised(drawn.at_height, drawn.block))
+  cavity = Cavity { ..drawn, width: each(drawn.width, 25, 300), at_height }
   roomy = Length.of(cavity.block.width * 2 + 2000) else 100_000_000
   gap = Opening { from_start: roomy - 1200, width: 100, height: 20 }
   plain = Wall { length, height: min(height, min(cavity.block.height, 65) * 1000) }

@@ -464,12 +464,44 @@ fn Drawing.compare_extras(self, extras: [Extra], threshold: Int, lines: [HeightC
   total
 }
 
+// Raises the extras that begin above the ground and lower than `height`, to begin there.
+fn raise_extras(extras: [Extra], height: Int) -> Extras {
+  extras.map(extra => Extra {
+    ..extra,
+    above: if extra.above == 0 { 0 } else { max(extra.above, height) },
+  })
+}
+
+// Expects the library to refuse an extra that begins lower than a brick, and then one that begins
+// lower than a block. It raises both kinds, and returns those for bricks.
+fn Drawing.raise_low_extras(edit self, extras: [Extra]) -> Extras {
+  var job = @job()
+  job.rates.at_height = @rates(extras)
+  for_bricks = raise_extras(extras, @brick.height)
+  if for_bricks != extras {
+    expect estimate.quote(job) fails Problem.extra_lower_than_brick
+  }
+
+  job.rates.at_height = @rates(for_bricks)
+  if edit @lining is some(lining) {
+    for_blocks = raise_extras(lining.extras, lining.block_height)
+    if for_blocks != lining.extras {
+      expect estimate.quote(job) fails Problem.extra_lower_than_block
+    }
+
+    lining.extras = for_blocks
+  }
+
+  for_bricks
+}
+
 fn compare_with_model(plan: Plan, lining: Lining? = none) {
-  drawing = draw(plan, lining)
+  var drawing = draw(plan, lining)
+  extras = drawing.raise_low_extras(plan.extras)
   cell = drawing.cell_tenths
   var job = drawing.job()
   job.materials.bricks.pack_size = 10
-  job.rates.at_height = drawing.rates(plan.extras)
+  job.rates.at_height = drawing.rates(extras)
   job.rates.opening_threshold_m2 = Area.units(plan.threshold * cell * cell)
   job.rates.minimum_day_charge = 100
 
@@ -487,10 +519,10 @@ fn compare_with_model(plan: Plan, lining: Lining? = none) {
   // These are in cents, at the prices in samples.tests.
   var materials = packs_for(bricks, 5, 10) * 30_000
   var labor = laid * 60 + openings * 2500 + corners * 3000
-  labor += drawing.compare_extras(plan.extras, plan.threshold, quote.labor.at_height)
+  labor += drawing.compare_extras(extras, plan.threshold, quote.labor.at_height)
 
   var deciliters = drawing.deciliters(bricks)
-  if lining is some(cavity) {
+  if drawing.lining is some(cavity) {
     leaf = drawing.inner_leaf(cavity)
     (some(measured), some(work)) =
       (quote.inner_leaf, quote.labor.blocks) else panic("the quote has no inner leaf")
@@ -602,14 +634,15 @@ fn compare_whole_with_parts(plan: Plan, panes: Panes, to_end: Margin, lining: Li
   width = 3 * plan.perpend + panes.columns.sum()
   whole = Hole { x: panes.x, y: panes.y, width, height: 3 * plan.bed + panes.tiers.sum() }
   wall = Elevation { length: panes.x + width + to_end, height: panes.wall_height(plan.bed) }
-  drawing = draw(plan, lining)
+  var drawing = draw(plan, lining)
+  extras = drawing.raise_low_extras([Extra { above: wall.height / 2, cents_per_thousand: 10_000 }])
 
   quotes = [[whole], parts].map(holes => {
     var alone = Drawing { ..drawing, sides: [Elevation { ..wall, holes }] }
     alone.enlarge_small_walls()
     var job = alone.job()
     job.rates.opening_threshold_m2 = 0
-    job.rates.at_height[0].above = drawing.mm(wall.height / 2)
+    job.rates.at_height = drawing.rates(extras)
     estimate.quote(job)
   })
 

@@ -15,6 +15,8 @@ pub type Problem =
   | corners_clash(earlier: Int, later: Int)
   | too_short_for_corners(wall: Text)
   | too_large
+  | extra_lower_than_brick
+  | extra_lower_than_block
 
 pub type OpeningFault = outside_wall | too_narrow | too_low | in_corner | overlaps(number: Int)
 
@@ -37,6 +39,10 @@ pub Problem is Shown {
         "corners {earlier} and {later} join the same two walls, or the same end of one"
       :too_short_for_corners(wall) => "wall \"{wall}\" is too short to hold its corners"
       :too_large => "the job's totals are too large to work out"
+      :extra_lower_than_brick =>
+        "an extra for height begins lower than a brick: lengths are in millimeters"
+      :extra_lower_than_block =>
+        "an extra for height begins lower than a block: lengths are in millimeters"
     }
   }
 }

@@ -156,8 +156,10 @@ test "the amounts that are printed add up to the totals that are printed" (
   })
 
   if has_cavity {
-    job.cavity = Cavity { ..standard_cavity(), at_height: job.rates.at_height.reversed() }
-    for name in job.walls.keys() { job.walls[name].height += 150 }  // to hold a block
+    // The walls and their extras are raised, so that none is lower than a block.
+    raised = job.rates.at_height.map(extra => HeightRate { ..extra, above: extra.above + 150 })
+    job.cavity = Cavity { ..standard_cavity(), at_height: raised.reversed() }
+    for name in job.walls.keys() { job.walls[name].height += 150 }
   }
 
   var part = 0, parts = 0

@@ -113,6 +113,24 @@ pub spec fn cuts_into_corner(job: Job, name: Str, wall: Wall, opening: Opening) 
   }
 }
 
+// Every extra for height begins at the foot of the walls, or at least a brick or a block up.
+pub spec fn has_sound_extras(job: Job) -> Bool {
+  has_sound_brick_extras(job) and has_sound_block_extras(job)
+}
+
+spec fn has_sound_brick_extras(job: Job) -> Bool {
+  every extra in job.rates.at_height {
+    extra.above.units == 0 or extra.above.units >= job.masonry.brick.height.units
+  }
+}
+
+spec fn has_sound_block_extras(job: Job) -> Bool {
+  cavity = job.cavity else return true
+  every extra in cavity.at_height {
+    extra.above.units == 0 or extra.above.units >= cavity.block.height.units
+  }
+}
+
 // The job really has this fault, in the wall, the opening or the corners that it names.
 pub spec fn has_fault(job: Job, problem: Problem) -> Bool {
   match problem {
@@ -127,13 +145,16 @@ pub spec fn has_fault(job: Job, problem: Problem) -> Bool {
       job.walls.get(name) is some(wall) and has_wall_fault(job, name, wall, problem)
     :too_short_for_corners(name) | :bad_opening(name, _, _) =>
       job.walls.get(name) is some(wall) and has_wall_fault(job, name, wall, problem)
+    :extra_lower_than_brick => not has_sound_brick_extras(job)
+    :extra_lower_than_block => not has_sound_block_extras(job)
     :malformed(_, _) | :too_large => false
   }
 }
 
 // The reason may be true, but the job has a fault that has to be given first. The brick comes ahead
 // of the cavity, and that ahead of any wall. In a wall, the order is its size against a brick, its
-// size against a block, and then its corners and openings.
+// size against a block, and then its corners and openings. The extras for height come last, with
+// those for bricks ahead of those for blocks.
 pub spec fn misleads(job: Job, problem: Problem) -> Bool {
   is_ahead_of_walls = not suits_bond(job.masonry) or not has_sound_cavity(job)
   match problem {
@@ -144,6 +165,8 @@ pub spec fn misleads(job: Job, problem: Problem) -> Bool {
     :too_short_for_corners(name) | :bad_opening(name, _, _) => is_ahead_of_walls
       or (job.walls.get(name) is some(wall)
         and not (holds_a_brick(job.masonry, wall) and holds_a_block(job, wall)))
+    :extra_lower_than_brick => not can_be_built(job)
+    :extra_lower_than_block => not can_be_built(job) or not has_sound_brick_extras(job)
     else => is_ahead_of_walls
   }
 }

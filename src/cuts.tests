@@ -14,8 +14,8 @@ test "stretcher bond needs two half bricks in every other course" {
 }
 
 test "joints make up a small difference in length, and a larger one is cut" {
-  expect cuts_in(each(880, 900)) == 4
-  expect cuts_in(each(879.9, 900.1)) == 6
+  expect cuts_in(each(880, 900, 900.1, 910)) == 4
+  expect cuts_in(each(879.9, 910.1)) == 6
 }
 
 test "a bond with headers needs a closer at each end of the courses that are offset" {

@@ -306,7 +306,7 @@ test "an opening may be exactly a whole thickness from a corner, and no nearer" 
     job.cavity = Cavity { ..standard_cavity(), width: 75 }
     quote = """
       Wall   Courses  Built height  Cuts
-      front       32      2,400 mm   149
+      front       32      2,400 mm   137
       side        14      1,050 mm    28
 
       Inner leaf  Courses  Built height  Cuts
@@ -524,5 +524,105 @@ test "an extra for height may begin at 0, or at the height of its brick or block
 
       """
     expect run_job(job) == CommandResult { stdout: quote }
+  })
+}
+
+// Runs an example with these walls in place of its own, and no corners or cavity.
+fn run_walls(source: Str, walls: [(Text, Wall)], bond: Bond = :stretcher) -> CommandResult {
+  var job = Job { ..Job.from_json(source), walls: Map.of_pairs(walls), corners: [], cavity: none }
+  job.masonry.bond = bond
+  run_job(job)
+}
+
+test "a sliver at the end of a wall isn't a cut" with scenarios {
+  with_tool(() => {
+    walls: List<(Text, Wall)> = [
+      ("a", Wall { length: 4500.1, height: 1800 }),
+      ("b", Wall { length: 4505, height: 1800 }),
+      ("c", Wall { length: 4510, height: 1800 }),
+      ("d", Wall { length: 4510.1, height: 1800 }),
+    ]
+
+    quote = """
+      Wall  Courses  Built height  Cuts
+      a          24      1,800 mm    24
+      b          24      1,800 mm    24
+      c          24      1,800 mm    24
+      d          24      1,800 mm    36
+
+      The walls take 1,927 bricks and 572.9 liters of mortar.
+
+        Bricks          2,072 with waste: 5 packs of 500 at 425.00        2,125.00
+        Ready mix       1,237.5 kg with waste: 62 packs of 20 kg at 5.25    325.50
+      Materials                                                           2,450.50
+
+        Laying          1,927 bricks at 650.00 per 1,000                  1,252.55
+        Above 1,500 mm  322 bricks at 90.00 per 1,000                        28.98
+      Labor                                                               1,281.53
+
+      Total                                                               3,732.03
+
+      """
+    expect run_walls(extension, walls) == CommandResult { stdout: quote }
+  })
+}
+
+fn gated_wall(gate_width: Length) -> Wall {
+  Wall { length: 2690, height: 2100, openings: [opening(890, 0, gate_width, 2100)] }
+}
+
+test "a sliver beside an opening isn't a cut" with scenarios {
+  with_tool(() => {
+    walls: List<(Text, Wall)> = [
+      ("a", gated_wall(895)),
+      ("b", gated_wall(890)),
+      ("c", gated_wall(889.9)),
+    ]
+    quote = """
+      Wall  Courses  Built height  Cuts
+      a          28      2,100 mm    56
+      b          28      2,100 mm    56
+      c          28      2,100 mm    70
+
+      The walls take 679 bricks and 201.9 liters of mortar.
+
+        Bricks          730 with waste: 2 packs of 500 at 425.00          850.00
+        Ready mix       436.2 kg with waste: 22 packs of 20 kg at 5.25    115.50
+      Materials                                                           965.50
+
+        Laying          679 bricks at 650.00 per 1,000                    441.35
+        Above 1,500 mm  194 bricks at 90.00 per 1,000                      17.46
+        Openings        3 at 40.00                                        120.00
+      Labor                                                               578.81
+
+      Total                                                             1,544.31
+
+      """
+    expect run_walls(extension, walls) == CommandResult { stdout: quote }
+  })
+}
+
+test "a sliver in a bond with headers isn't a cut" with scenarios {
+  with_tool(() => {
+    pier = Wall { length: 905, height: 300 }
+    quote = """
+      Wall  Courses  Built height  Cuts
+      pier        4        300 mm     4
+
+      The walls take 33 bricks and 12.6 liters of mortar.
+
+        Bricks   35 with waste: 1 pack of 400 at 310.00         310.00
+        Cement   4.2 kg with waste: 1 pack of 25 kg at 6.50       6.50
+        Sand     20.8 kg with waste: 1 pack of 850 kg at 55.00   55.00
+      Materials                                                 371.50
+
+        Laying   33 bricks at 600.00 per 1,000                   19.80
+        Top-up   to the minimum day charge                      200.20
+      Labor                                                     220.00
+
+      Total                                                     591.50
+
+      """
+    expect run_walls(garden_wall, [("pier", pier)], :english) == CommandResult { stdout: quote }
   })
 }

@@ -1,6 +1,6 @@
 import ./bond { Bond }
 import ./job { Opening }
-import ./masonry { Brick, Length }
+import ./masonry { Brick, Length, Millimeters }
 import ./samples { opening, standard }
 
 // Counts the cuts in a wall of four courses that has no corners.
@@ -16,6 +16,42 @@ test "stretcher bond needs two half bricks in every other course" {
 test "joints make up a small difference in length, and a larger one is cut" {
   expect cuts_in(each(880, 900, 900.1, 910)) == 4
   expect cuts_in(each(879.9, 910.1)) == 6
+}
+
+// These are in tenths of a millimeter.
+type Quarter = Int where 300 <= it <= 1200
+type Perpend = Int where 1 <= it <= 300
+
+type Few = Int where 0 <= it <= 20
+
+test "a run of whole bricks has no cuts, with or without a sliver at each end" (
+  bond: Bond,
+  number: Few,
+  quarter: Quarter,
+  perpend: Perpend,
+  width: Length,
+  from: Few,
+  span: Few,
+  pieces: [Perpend; 2],
+  is_corner: [Bool; 2],
+) {
+  var masonry = standard(bond)
+  masonry.brick = Brick { length: Millimeters.units(4 * quarter - perpend), width, height: 65 }
+  masonry.joints.perpend = Millimeters.units(perpend)
+  row = Row { masonry, course: bond.course(number) }
+
+  // The whole bricks begin far enough along the wall to leave room for a sliver.
+  left = row.course.face_at(8 + from).from * quarter
+  right = row.course.face_at(8 + from + span).to * quarter - perpend
+  slivers = pieces.map(piece => min(piece, perpend))
+  start = Edge { at: each(left, left - perpend - slivers[0]), is_corner: is_corner[0] }
+  end = Edge { at: each(right, right + perpend + slivers[1]), is_corner: is_corner[1] }
+  expect row.cuts_in_run(start, end) == 0
+}
+
+test "a sliver that a sill passes through is cut with the rest of its course" {
+  // The sill passes through two bricks and the sliver. Two other courses are cut at both ends.
+  expect cuts_in(905, openings: [opening(450, 180, 455, 120)]) == 3 + 2 * 2
 }
 
 test "a bond with headers needs a closer at each end of the courses that are offset" {

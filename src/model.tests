@@ -246,6 +246,10 @@ fn Drawing.cuts_in_run(self, side: Int, course: Int, start: Int, end: Int) -> In
   for at, slot in laid {
     left = if at == 0 { start } else { slot.from }
     right = if at == laid.size - 1 { end } else { slot.to }
+
+    // What's laid here is the slot less its joint, and the joints make up a piece that's no longer.
+    if right - left - joint <= joint { continue }
+
     is_at_corner = (left == 0 and @meets(side, -1, y)) or (right == wall_end and @meets(side, 1, y))
     is_header = (right - left - header).abs() <= joint and (@leaves() == 2 or is_at_corner)
     if right - left >= slot.to - slot.from - joint or is_header { continue }

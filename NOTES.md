@@ -23,6 +23,8 @@
 14. A larger discount never gives a higher total.
 15. A job with no discount, or one of 0, has nothing taken off and no line for it.
 16. No quote has an extra that begins above 0 and lower than its brick or block is high.
+17. A sliver at the end of a run is never a cut. That's a piece that's no longer than a perpend is
+    wide, not counting its joint.
 
 ## Other rules
 - A job has one brick, one bond for it and one pair of joint sizes. All its walls start at one level.
@@ -50,10 +52,13 @@
 - Every corner is priced as a right angle, and a ring of walls isn't checked.
 - An end of a wall has at most one corner, and two walls share at most one.
 - Cuts are counted with each wall set out from its own start, and no broken bond in the middle.
-- A piece within one perpend's width of a whole brick, or of nothing, is made up in the joints and
+- A piece within one perpend's width of a whole brick is made up in the joints, as a sliver is, and
   isn't a cut. Nor is one that a header can fill, in a thick wall or at a corner.
+- Where a run ends inside a joint, the piece beside that joint takes up the room. The piece beside a
+  sliver doesn't, and is counted at its own length.
 - In a thick wall, a cut stretcher is two cuts, unless the piece is narrower than a header.
 - A brick that a sill or a head passes through is a cut, once for each unbroken stretch of them.
+  That's so however short the brick is, even if it's a sliver.
 - Cuts aren't charged.
 - Before waste, the job's bricks are rounded up to a whole brick, and its mortar to 0.1 liter.
 - A charge by the thousand is for whole bricks, rounded up, and is itself rounded up to a cent.

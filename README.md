@@ -193,6 +193,8 @@ The proofs begin at a `Job` and end at a `Quote` or a `Problem`. The rest is **o
   440 by 100 mm, as the end of a wall and an opening move along each bond. Those that are too narrow
   for headers are widened to the limit in the bonds that have them. The model also draws inner leaves,
   and counts their ties from the grid.
+- **That a sliver at the end of a run isn't a cut.** That's a piece that's no longer than a perpend
+  is wide. A brick that a sill or a head passes through is a cut, however short it is.
 - **That an opening has the same bricks, blocks, ties, mortar and cuts whether it's entered whole or
   in parts.**
 - **That a discount leaves the cuts as they were.**

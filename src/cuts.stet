@@ -92,12 +92,15 @@ fn Row.bricks_between(self, left: Int, right: Int) -> Int {
   @masonry.bond.bricks_behind(Face { from: first.from, to: last.to })
 }
 
-// Only the first and the last brick of a run can be cut. A bricklayer makes up a difference of one
-// joint's width by opening or tightening the joints, so a sliver of that size is never laid.
+// A bricklayer makes up a difference of one joint's width by opening or tightening the joints, so a
+// piece of that size is never laid. `room` is for the piece and its own joint.
+fn Row.is_sliver(self, room: Int) -> Bool { room - @joint() <= @joint() }
+
+// Only the first and the last brick of a run can be cut.
 fn Row.cuts_in_run(self, start: Edge, end: Edge) -> Int {
   from = fortieths(start.at)
   to = fortieths(end.at) + @joint()
-  if to - from <= 2 * @joint() { return 0 }
+  if @is_sliver(to - from) { return 0 }
 
   first = @face_at(from + @joint())
   last = @face_at(to - @joint() - 1)
@@ -111,6 +114,7 @@ fn Row.cuts_in_run(self, start: Edge, end: Edge) -> Int {
 
 // Counts the cuts where the pattern wants `face`, and there's `room` for it and its joint.
 fn Row.cuts_to_fit(self, face: Face, room: Int, is_corner: Bool) -> Int {
+  if @is_sliver(room) { return 0 }
   if room >= (face.to - face.from) * @quarter() - @joint() { return 0 }
 
   // A brick can be turned to show its end if the wall is thick enough, or goes around a corner.

@@ -33,6 +33,18 @@ test "a job is read from a file or from standard input" with scenarios {
   })
 }
 
+test "help is printed in place of a quote" with scenarios {
+  with_tool(() => {
+    help = """
+      usage: wall-estimate [JOB]
+      Prices the brick walls that a JSON file describes.
+        -h, --help
+
+      """
+    expect run_command(each("--help", "-h", "job.json --help")) == CommandResult { stdout: help }
+  })
+}
+
 test "a file that can't be read ends the tool with 2" with scenarios {
   with_tool(() => {
     expect run_command("x")

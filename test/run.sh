@@ -38,4 +38,9 @@ expect_exit 2 "$PROGRAM" --no-such-option
 if [ -w /dev/full ]; then
   expect_exit 3 sh -c '"$0" "$1" > /dev/full' "$PROGRAM" "$examples/extension.json"
   expect_text err 'the output is incomplete'
+
+  for flag in --help -h; do
+    expect_exit 3 sh -c '"$0" "$1" > /dev/full' "$PROGRAM" "$flag"
+    expect_text err 'the output is incomplete'
+  done
 fi

@@ -43,4 +43,20 @@ if [ -w /dev/full ]; then
     expect_exit 3 sh -c '"$0" "$1" > /dev/full' "$PROGRAM" "$flag"
     expect_text err 'the output is incomplete'
   done
+
+  # Whatever the command line is, losing its output ends with 3. One that prints nothing keeps its
+  # code. An empty word stands for no argument.
+  cp "$examples/extension.json" job.json
+  for first in '' job.json broken.json missing --help -h --version --; do
+    for second in '' job.json --help -h; do
+      usual_code=0
+      "$PROGRAM" $first $second < job.json > usual 2> err || usual_code=$?
+      if [ -s usual ]; then
+        expect_exit 3 sh -c '"$0" "$@" < job.json > /dev/full' "$PROGRAM" $first $second
+        expect_text err 'the output is incomplete'
+      else
+        expect_exit "$usual_code" sh -c '"$0" "$@" < job.json > /dev/full' "$PROGRAM" $first $second
+      fi
+    done
+  done
 fi

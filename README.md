@@ -32,7 +32,8 @@ That prints:
     Total                                                              2,820.10
 
 With no file, it reads standard input. It exits with 1 if it refuses the job, and says why, with 2
-if the command line is wrong or the file can't be read, and with 3 if the output can't be written.
+if the command line is wrong or the file can't be read, and with 3 if a quote or the help can't be
+written.
 
 ## The job
 

@@ -20,7 +20,10 @@ fn run(options: Options) {
   }
 
   quote = wall_estimate.quote(Job.from_json(source)) catch e { fail Failure.refused("{e}") }
-  output = wall_estimate.text(quote)
+  print(wall_estimate.text(quote))
+}
+
+fn print(output: Str) {
   io.with_stdout(printer => printer(output)) catch e {
     fail Failure.write_failed("the output is incomplete: {e}")
   }
@@ -31,15 +34,22 @@ fn report_error(exit_code: u8, message: Str) -> u8 {
   io.report(exit_code, "wall-estimate: {system.unquoted_line(message)}")
 }
 
+fn report(failure: Failure) -> u8 {
+  match failure {
+    :refused(message) => report_error(1, message)
+    :read_failed(message) => report_error(2, message)
+    :write_failed(message) => report_error(3, message)
+  }
+}
+
 fn main() -> u8 {
-  options = cli.read<Options>("wall-estimate") catch e { return cli.report(e) }
-  run(options) catch failure {
-    return match failure {
-      :refused(message) => report_error(1, message)
-      :read_failed(message) => report_error(2, message)
-      :write_failed(message) => report_error(3, message)
-    }
+  // The help is printed here, since cli would end with 101 if it couldn't be written.
+  options = cli.read<Options>("wall-estimate", prints_help: false) catch e {
+    if e.reason is not :help { return cli.report(e) }
+    print(e.help.map(line => "{line}\n").join("")) catch failure { return report(failure) }
+    return 0
   }
 
+  run(options) catch failure { return report(failure) }
   0
 }

@@ -72,6 +72,18 @@ leaf, and lines for blocks, ties and laying the blocks.
 corner that turns the other way, such as the inside angle of an L, can't be entered as such. It's
 priced like any other, which gives too few blocks and ties.
 
+**A tall wall that meets a low one may be short of blocks.** Its inner leaf is shorter at that corner
+for its whole height, even above the low wall, since the job can't say how you'll close that end. If
+you'll run the inner leaf to the wall's end above the low one, add these blocks for each such corner:
+
+1. Add the outer leaf's thickness to the cavity's width. That's the length that's missing.
+2. Multiply by the difference between the two walls' built heights, in the quote's Inner leaf table.
+3. Divide by a block's face with its joints: (length + perpend) × (height + bed). Round up.
+
+With the settings of cavity-extension.json, walls of 3,000 by 5,400 and 3,000 by 450 that share a
+corner get 162 blocks, or 171 with waste. (102.5 + 100) × (5,400 − 450) ÷ (450 × 225) is 9.9, so add
+10, which makes 172 before waste. The quote has no waste, ties, mortar or labor for those you add.
+
 | Field of `cavity` | What it holds |
 |-|-|
 | `width` | The gap between the leaves, from 25 to 300 mm. |

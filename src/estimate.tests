@@ -4,7 +4,7 @@ import ./masonry { Brick, Distance, Length, Masonry, Millimeters }
 import ./materials { Materials }
 import ./problem { Problem }
 import ./rates { HeightRate, Rates }
-import ./samples { corner, job_of, joined, opening, standard_cavity }
+import ./samples { corner, job_of, joined, opening, standard_cavity, with_cavity }
 
 test "a wall is built up to the next whole course" {
   walls = [Wall { length: 890, height: 900 }, Wall { length: 890, height: 900.1 }]
@@ -191,6 +191,14 @@ test "a corner is only shared up to the top of the lower wall" {
   low = Wall { length: 890, height: 290 }
   high = Wall { length: 890, height: 750 }
   expect quote(joined(each([low, high], [high, low]))).bricks == 4 * 4 + 4 * 10 - 2
+}
+
+// README.md works through this job, to show how many blocks to add.
+test "a tall wall's inner leaf stops short of its corner even above a low wall" {
+  (tall, low) = (Wall { length: 3000, height: 5400 }, Wall { length: 3000, height: 450 })
+  priced = quote(with_cavity(joined(each([tall, low], [low, tall]))))
+  expect priced.inner_leaf?.blocks == 162
+  expect priced.materials.cavity?.blocks.with_waste == 171
 }
 
 test "a room that's set out in whole and half bricks needs no cuts" {

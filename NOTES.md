@@ -32,8 +32,8 @@
   those that aren't.
 - An opening that's smaller than a brick may leave the count of bricks where it was.
 - Bricks are taken to be solid. The mortar's waste has to cover frogs and holes.
-- An empty list of mortar ingredients means that someone else supplies the mortar. The quote gives
-  the liters, and has no cost for them.
+- `"ingredients": {}` means that someone else supplies the mortar. The quote gives the liters, and has
+  no cost for them.
 - A bond with headers is refused unless the brick's length is from twice its width to 30 mm over
   that, whatever the joints. That reason comes ahead of any about a wall or a corner.
 - A header is set out at half a stretcher, and mortar makes up the rest, as it does between leaves.

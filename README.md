@@ -46,7 +46,7 @@ prices are in your own currency, with no tax added.
 | `masonry.brick`, `masonry.joints` | The brick's size, the `bed` joint under it and the `perpend` joint beside it. |
 | `masonry.bond` | `stretcher`, for a wall as thick as a brick is wide. `english`, `flemish`, `english_garden_wall` or `flemish_garden_wall`, for one as thick as a brick is long. Those four have headers, so the brick's length has to be from twice its width to 30 mm over that. Stretcher bond takes any brick or block. |
 | `materials.bricks` | The waste in percent, and a pack's size and price. |
-| `materials.mortar` | The waste in percent. For each ingredient, the kilograms in a cubic meter of mortar, and a pack's weight and price. List none if someone else supplies the mortar. |
+| `materials.mortar` | The waste in percent. For each ingredient, the kilograms in a cubic meter of mortar, and a pack's weight and price. If someone else supplies the mortar, type `"ingredients": {}`, with braces and not square brackets. |
 | `rates.per_thousand_bricks` | Your rate for laying. |
 | `rates.at_height` | Optional. Each extra is charged on every course whose top is higher than its `above`. Extras add up, so a course that's above two of them earns both. An `above` that's more than 0 and less than the brick's height is refused, whatever its price, as one that's typed in meters nearly always is. Any other fault in the job is given first. |
 | `rates.per_opening`, `rates.per_corner` | An extra for each one. |

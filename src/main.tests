@@ -638,3 +638,35 @@ test "a sliver in a bond with headers isn't a cut" with scenarios {
     expect run_walls(garden_wall, [("pier", pier)], :english) == CommandResult { stdout: quote }
   })
 }
+
+test "no ingredients are typed as empty braces, and not as brackets" with scenarios {
+  with_tool(() => {
+    var job = Job.from_json(garden_wall)
+    job.materials.mortar.ingredients = Map()
+    source = json.encode(job)
+    expect source.contains(`"ingredients":{}`)
+
+    quote = """
+      Wall    Courses  Built height  Cuts
+      street       24      1,800 mm    62
+      side         14      1,050 mm    14
+
+      The walls take 1,664 bricks and 635.1 liters of mortar.
+
+        Bricks          1,748 with waste: 5 packs of 400 at 310.00  1,550.00
+      Materials                                                     1,550.00
+
+        Laying          1,668 bricks at 600.00 per 1,000            1,000.80
+        Above 1,500 mm  208 bricks at 100.00 per 1,000                 20.80
+        Openings        2 at 25.00                                     50.00
+        Corners         1 at 30.00                                     30.00
+      Labor                                                         1,101.60
+
+      Total                                                         2,651.60
+
+      """
+    expect run_command("", input: source) == CommandResult { stdout: quote }
+    expect run_command("", input: source.replace(`"ingredients":{}`, `"ingredients":[]`))
+      == refusal("materials.mortar.ingredients: must be an object")
+  })
+}

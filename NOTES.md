@@ -1,10 +1,9 @@
 # Notes
 
 ## Open questions
-- **May a discount take my labor below the minimum day charge?** The ticket takes it off Labor, and
-  doesn't name the minimum, so rule 6 wins: the discount is shown in full, and the top-up comes after
-  it. With a minimum of 220.00, 10% off 230.00 shows -23.00 and a top-up of 13.00, so the customer
-  saves only 10.00. On a job that's already at the minimum he sees a discount, and saves nothing.
+- **Is a sliver a cut if a sill or a head passes through it?** Rule 17 says that a sliver never is, but
+  the ticket also keeps the count of what a sill or a head passes through, so for now it's a cut. In
+  a wall of 905 mm, a sill from 450 mm to the end makes 3 cuts in its course, and one is 5 mm long.
 
 ## Rules that must always hold
 1. I never buy bricks for, or charge for, the same corner twice.
@@ -23,8 +22,8 @@
 14. A larger discount never gives a higher total.
 15. A job with no discount, or one of 0, has nothing taken off and no line for it.
 16. No quote has an extra that begins above 0 and lower than its brick or block is high.
-17. A sliver at the end of a run is never a cut. That's a piece that's no longer than a perpend is
-    wide, not counting its joint.
+17. A sliver at the end of a run is never a cut. That's a piece of brick or block that's no longer
+    than a perpend is wide, not counting its joint.
 
 ## Other rules
 - A job has one brick, one bond for it and one pair of joint sizes. All its walls start at one level.
@@ -70,6 +69,8 @@
 - A discount is a share of the sum of all my charges, for both leaves, and is rounded down to a cent
   once. The charges keep their lines at my full rates, and the top-up isn't one of them.
 - The discount's line is under the charges, and above any top-up. One that comes to 0.00 has no line.
+- A discount is shown in full even where the top-up takes it back, which shows why the customer saves
+  less.
 - The minimum day charge is one floor on the whole job's labor, after any discount. Materials come
   on top.
 

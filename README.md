@@ -52,7 +52,7 @@ prices are in your own currency, with no tax added.
 | `rates.per_opening`, `rates.per_corner` | An extra for each one. |
 | `rates.opening_threshold_m2` | Every opening comes off the bricks, but only one with more square meters than this comes off the labor. |
 | `rates.minimum_day_charge` | The least that the job's labor comes to, even with a discount. |
-| `rates.discount_percent` | Optional. From 0 to 100, to one decimal place. That share of your charges for laying, height, openings and corners is rounded down to a cent, and comes off the labor, on a line of its own. Nothing comes off the materials. If what's left is under your minimum day charge, it's topped up to that. |
+| `rates.discount_percent` | Optional. From 0 to 100, to one decimal place. That share of your charges for laying, height, openings and corners is rounded down to a cent, and comes off the labor, on a line of its own. Nothing comes off the materials. If what's left is under your minimum day charge, it's topped up to that, so a job that's already at the minimum saves nothing. |
 | `walls` | Each wall by name. Measure its `length` along the outside, to the outside of any corner. Its `height` is rounded up to a whole course. A wall that's shorter than the brick is wide, or lower than the brick is high, is refused, as one that's typed in meters nearly always is. |
 | a wall's `openings` | Optional. Each has a `width` and a `height`, is `from_start` along the wall, and has its `sill` above the wall's foot, which is 0 if it's left out. For another shape, such as a door with a window beside it, enter rectangles that touch. They are still separate openings for labor, since each has its own frame: each earns `per_opening`, and is compared with the threshold by itself. |
 | `corners` | Optional. Each joins the `end_of` one wall to the `start_of` another. If a wall butts into the side of another, measure it to that face, and list no corner. |

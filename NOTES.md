@@ -1,10 +1,5 @@
 # Notes
 
-## Open questions
-- **Is a sliver a cut if a sill or a head passes through it?** Rule 17 says that a sliver never is, but
-  the ticket also keeps the count of what a sill or a head passes through, so for now it's a cut. In
-  a wall of 905 mm, a sill from 450 mm to the end makes 3 cuts in its course, and one is 5 mm long.
-
 ## Rules that must always hold
 1. I never buy bricks for, or charge for, the same corner twice.
 2. Every opening takes brickwork off the job, and never adds to the bricks that I need.
@@ -22,8 +17,8 @@
 14. A larger discount never gives a higher total.
 15. A job with no discount, or one of 0, has nothing taken off and no line for it.
 16. No quote has an extra that begins above 0 and lower than its brick or block is high.
-17. A sliver at the end of a run is never a cut. That's a piece of brick or block that's no longer
-    than a perpend is wide, not counting its joint.
+17. A sliver at the end of a run isn't a cut, unless a sill or a head passes through it. A sliver is a
+    piece of brick or block that's no longer than a perpend is wide, not counting its joint.
 
 ## Other rules
 - A job has one brick, one bond for it and one pair of joint sizes. All its walls start at one level.
@@ -57,7 +52,6 @@
   sliver doesn't, and is counted at its own length.
 - In a thick wall, a cut stretcher is two cuts, unless the piece is narrower than a header.
 - A brick that a sill or a head passes through is a cut, once for each unbroken stretch of them.
-  That's so however short the brick is, even if it's a sliver.
 - Cuts aren't charged.
 - Before waste, the job's bricks are rounded up to a whole brick, and its mortar to 0.1 liter.
 - A charge by the thousand is for whole bricks, rounded up, and is itself rounded up to a cent.

@@ -10,26 +10,69 @@ import ./samples { corner, opening, standard_cavity }
 
 const garden_wall: Str = embed "../examples/garden-wall.json"
 const garden_wall_quote: Str = embed "../examples/garden-wall.txt"
-const extension: Str = embed "../examples/cavity-extension.json"
-const extension_quote: Str = embed "../examples/cavity-extension.txt"
+const extension: Str = embed "../examples/extension.json"
+const cavity_extension: Str = embed "../examples/cavity-extension.json"
+const cavity_extension_quote: Str = embed "../examples/cavity-extension.txt"
 
 fn with_tool(scene: fn()) {
   scenarios.run(main, autostart: false, files: [("job.json", garden_wall)], scene)
 }
 
-// Runs the example with one piece of its text replaced.
-fn run_changed(from: Str, to: Str) -> CommandResult {
-  run_command("", input: garden_wall.replace(from, to))
+// Gives the job to the command on standard input.
+fn run_text(source: Str) -> CommandResult { run_command("", input: source) }
+fn run_job(job: Job) -> CommandResult { run_text(json.encode(job)) }
+
+// Runs an example with one piece of its text replaced.
+fn run_edited(example: Str, from: Str, to: Str) -> CommandResult {
+  run_text(example.replace(from, to))
+}
+
+// An example with a discount, as it would be typed.
+fn discounted(example: Str, percent: Str) -> Text {
+  rate = `"per_corner":`
+  example.replace(rate, "\"discount_percent\": {percent}, {rate}")
+}
+
+// An example with these walls in place of its own, and no corners.
+fn with_walls(example: Str, walls: [(Text, Wall)]) -> Job {
+  Job { ..Job.from_json(example), walls: Map.of_pairs(walls), corners: [] }
+}
+
+// One wall named "pier", in this brick and bond, at the garden wall's prices.
+fn pier(brick: Brick, bond: Bond, length: Length, height: Length) -> Job {
+  var job = with_walls(garden_wall, [("pier", Wall { length, height })])
+  job.masonry.brick = brick
+  job.masonry.bond = bond
+  job
+}
+
+fn gated_wall(gate_width: Length) -> Wall {
+  Wall { length: 2690, height: 2100, openings: [opening(890, 0, gate_width, 2100)] }
 }
 
 fn refusal(message: Str) -> CommandResult {
   CommandResult { exit_code: 1, stderr: "wall-estimate: {message}\n" }
 }
 
+fn smaller_than_brick(wall: Str) -> CommandResult {
+  refusal("wall \"{wall}\" is smaller than a brick: lengths are in millimeters")
+}
+
+fn too_narrow() -> CommandResult {
+  refusal(
+    "the brick is too narrow for a bond with headers: "
+      + "its length can be at most 30 mm over twice its width"
+  )
+}
+
+fn extra_too_low(unit: Str) -> CommandResult {
+  refusal("an extra for height begins lower than a {unit}: lengths are in millimeters")
+}
+
 test "a job is read from a file or from standard input" with scenarios {
   with_tool(() => {
     expect run_command("job.json") == CommandResult { stdout: garden_wall_quote }
-    expect run_command("", input: garden_wall) == CommandResult { stdout: garden_wall_quote }
+    expect run_text(garden_wall) == CommandResult { stdout: garden_wall_quote }
   })
 }
 
@@ -54,82 +97,78 @@ test "a file that can't be read ends the tool with 2" with scenarios {
 
 test "a mistake in the file is refused, with its place" with scenarios {
   with_tool(() => {
-    expect run_changed("6740", "0")
+    expect run_edited(garden_wall, "6740", "0")
       == refusal("walls.street.length: must be more than 0 and at most 100000000")
-    expect run_changed("102.5", "102.55")
+    expect run_edited(garden_wall, "102.5", "102.55")
       == refusal("masonry.brick.width: must have at most 1 digits after the point")
-    expect run_changed("perpend", "perp").stderr.contains("Did you mean perpend?")
-    expect run_changed(`"side": `, `"street": `) == refusal("walls.street: appears twice")
-    expect run_command("", input: "[]") == refusal("the job: must be an object")
+    expect run_edited(garden_wall, "perpend", "perp").stderr.contains("Did you mean perpend?")
+    expect run_edited(garden_wall, `"side": `, `"street": `)
+      == refusal("walls.street: appears twice")
+    expect run_text("[]") == refusal("the job: must be an object")
   })
 }
 
 test "a top-up is shown, and an extra that doesn't apply isn't" with scenarios {
   with_tool(() => {
-    lines = run_changed("220", "2000").stdout.lines().map(line => line.words().list().join(" "))
+    lines = run_edited(garden_wall, "220", "2000").stdout
+      .lines()
+      .map(line => line.words().list().join(" "))
     expect lines.has("Top-up to the minimum day charge 898.40")
     expect lines.has("Labor 2,000.00")
-    expect not run_changed(`"above": 1500`, `"above": 1800`).stdout.contains("Above")
+    expect not run_edited(garden_wall, `"above": 1500`, `"above": 1800`).stdout.contains("Above")
   })
 }
 
 test "a job that can't be built is refused, with the reason" with scenarios {
   with_tool(() => {
-    expect run_changed("4490", "6600")
+    expect run_edited(garden_wall, "4490", "6600")
       == refusal(`opening 2 of wall "street" reaches outside the wall`)
-    expect run_changed("4490", "2000") == refusal(`opening 2 of wall "street" overlaps opening 1`)
-    expect run_changed("910", "0.9")
+    expect run_edited(garden_wall, "4490", "2000")
+      == refusal(`opening 2 of wall "street" overlaps opening 1`)
+    expect run_edited(garden_wall, "910", "0.9")
       == refusal(`opening 1 of wall "street" is no wider than a joint`)
-    expect run_changed("4490", "6400") == refusal(`opening 2 of wall "street" cuts into a corner`)
-    expect run_changed(`"side": `, `"back": `)
+    expect run_edited(garden_wall, "4490", "6400")
+      == refusal(`opening 2 of wall "street" cuts into a corner`)
+    expect run_edited(garden_wall, `"side": `, `"back": `)
       == refusal(`a corner names "side", which isn't a wall`)
   })
 }
 
 test "a fault in the corners, the brick or the totals is explained" with scenarios {
   with_tool(() => {
-    expect run_changed(`"start_of": "side"`, `"start_of": "street"`)
+    expect run_edited(garden_wall, `"start_of": "side"`, `"start_of": "street"`)
       == refusal(`wall "street" can't make a corner with itself`)
-    expect run_changed(`"corners": [`, `"corners": [{ "end_of": "side", "start_of": "street" }, `)
-      == refusal("corners 1 and 2 join the same two walls, or the same end of one")
-    expect run_changed("3590", "200") == refusal(`wall "side" is too short to hold its corners`)
-    expect run_changed("102.5", "110")
+    expect run_edited(
+      garden_wall,
+      `"corners": [`,
+      `"corners": [{ "end_of": "side", "start_of": "street" }, `,
+    ) == refusal("corners 1 and 2 join the same two walls, or the same end of one")
+    expect run_edited(garden_wall, "3590", "200")
+      == refusal(`wall "side" is too short to hold its corners`)
+    expect run_edited(garden_wall, "102.5", "110")
       == refusal("a bond with headers needs a brick at least twice as long as it is wide")
-    expect run_changed("310", "90000000000000000")
+    expect run_edited(garden_wall, "310", "90000000000000000")
       == refusal("the job's totals are too large to work out")
   })
 }
 
-// Runs the example with another brick and bond, and one wall named "pier" in place of its own.
-fn run_pier(brick: Brick, bond: Bond, length: Length, height: Length) -> CommandResult {
-  var job = Job.from_json(garden_wall)
-  job.masonry.brick = brick
-  job.masonry.bond = bond
-  job.walls = Map.of_pairs([("pier", Wall { length, height })])
-  job.corners = []
-  run_command("", input: json.encode(job))
-}
-
-fn smaller_than_brick(wall: Str) -> CommandResult {
-  refusal("wall \"{wall}\" is smaller than a brick: lengths are in millimeters")
-}
-
 test "a wall that's entered in meters is refused" with scenarios {
   with_tool(() => {
-    expect run_changed("1000 }", `1000 }, "back": { "length": 6.7, "height": 1.8 }`)
+    expect run_edited(garden_wall, "1000 }", `1000 }, "back": { "length": 6.7, "height": 1.8 }`)
       == smaller_than_brick("back")
 
     // This also leaves the wall's openings outside it.
-    expect run_changed(`"height": 1800,`, `"height": 1.8,`) == smaller_than_brick("street")
+    expect run_edited(garden_wall, `"height": 1800,`, `"height": 1.8,`)
+      == smaller_than_brick("street")
 
     // And this leaves it no room for its corner.
-    expect run_changed("3590", "3.5") == smaller_than_brick("side")
+    expect run_edited(garden_wall, "3590", "3.5") == smaller_than_brick("side")
   })
 }
 
 test "an opening whose height is entered in meters is refused" with scenarios {
   with_tool(() => {
-    expect run_changed(`910, "height": 1800`, `910, "height": 1.8`)
+    expect run_edited(garden_wall, `910, "height": 1800`, `910, "height": 1.8`)
       == refusal(`opening 1 of wall "street" is no higher than a joint: lengths are in millimeters`)
   })
 }
@@ -155,17 +194,10 @@ test "a wall the size of a brick's end is quoted, and a smaller one isn't" with 
       Total                                                    591.50
 
       """
-    expect run_pier(brick, :stretcher, 102.5, 65) == CommandResult { stdout: quote }
-    expect run_pier(brick, :stretcher, 102.4, 1800) == smaller_than_brick("pier")
-    expect run_pier(brick, :stretcher, 1800, 64.9) == smaller_than_brick("pier")
+    expect run_job(pier(brick, :stretcher, 102.5, 65)) == CommandResult { stdout: quote }
+    expect run_job(pier(brick, :stretcher, 102.4, 1800)) == smaller_than_brick("pier")
+    expect run_job(pier(brick, :stretcher, 1800, 64.9)) == smaller_than_brick("pier")
   })
-}
-
-fn too_narrow() -> CommandResult {
-  refusal(
-    "the brick is too narrow for a bond with headers: "
-      + "its length can be at most 30 mm over twice its width"
-  )
 }
 
 test "a narrow block is refused in English bond, and quoted in stretcher bond" with scenarios {
@@ -174,7 +206,7 @@ test "a narrow block is refused in English bond, and quoted in stretcher bond" w
     var job = Job.from_json(garden_wall)
     job.masonry.brick = block
     job.masonry.bond = :english
-    expect run_command("", input: json.encode(job)) == too_narrow()
+    expect run_job(job) == too_narrow()
 
     quote = """
       Wall  Courses  Built height  Cuts
@@ -194,7 +226,7 @@ test "a narrow block is refused in English bond, and quoted in stretcher bond" w
       Total                                                  591.50
 
       """
-    expect run_pier(block, :stretcher, 1790, 450) == CommandResult { stdout: quote }
+    expect run_job(pier(block, :stretcher, 1790, 450)) == CommandResult { stdout: quote }
   })
 }
 
@@ -219,54 +251,52 @@ test "a brick for headers may be 30 mm over twice its width, and no more" with s
       Total                                                     591.50
 
       """
-    expect run_pier(brick, :english, 890, 150) == CommandResult { stdout: quote }
-    expect run_pier(Brick { ..brick, width: 92.4 }, :flemish_garden_wall, 890, 150) == too_narrow()
+    expect run_job(pier(brick, :english, 890, 150)) == CommandResult { stdout: quote }
+    expect run_job(pier(Brick { ..brick, width: 92.4 }, :flemish_garden_wall, 890, 150))
+      == too_narrow()
   })
-}
-
-fn run_job(job: Job) -> CommandResult { run_command("", input: json.encode(job)) }
-
-fn run_extension(from: Str, to: Str) -> CommandResult {
-  run_command("", input: extension.replace(from, to))
 }
 
 test "an extension is quoted with its inner leaf and ties" with scenarios {
   with_tool(() => {
-    expect run_command("", input: extension) == CommandResult { stdout: extension_quote }
+    expect run_text(cavity_extension) == CommandResult { stdout: cavity_extension_quote }
   })
 }
 
 test "a cavity that can't be built is refused, with the reason" with scenarios {
   with_tool(() => {
-    var job = Job.from_json(extension)
+    var job = Job.from_json(cavity_extension)
     job.walls["back"] = Wall { length: 604.9, height: 2700 }
     expect run_job(job) == refusal(`wall "back" is too short to hold its corners`)
 
     width = each("0.1", "0", "-100", "300.1", "200000000")
-    expect run_extension(`  "width": 100`, "\"width\": {width}")
+    expect run_edited(cavity_extension, `  "width": 100`, "\"width\": {width}")
       == refusal("the cavity has to be from 25 to 300 mm wide")
   })
 }
 
 test "a mistake in the cavity is refused, and only its extras are optional" with scenarios {
   with_tool(() => {
-    expect run_extension("3.4", "-0.1") == refusal("cavity.ties_per_jamb_m: must be at least 0")
-    expect run_extension(": 2.5", ": 2.55")
+    expect run_edited(cavity_extension, "3.4", "-0.1")
+      == refusal("cavity.ties_per_jamb_m: must be at least 0")
+    expect run_edited(cavity_extension, ": 2.5", ": 2.55")
       == refusal("cavity.ties_per_m2: must have at most 1 digits after the point")
-    expect run_extension(`"ties_per_m2": 2.5,`, "") == refusal("cavity.ties_per_m2: is needed")
+    expect run_edited(cavity_extension, `"ties_per_m2": 2.5,`, "")
+      == refusal("cavity.ties_per_m2: is needed")
 
-    lower =
-      run_extension(",\n    \"at_height\": [\{ \"above\": 1500, \"extra_per_thousand\": 300 }]", "")
+    lower = run_edited(
+      cavity_extension,
+      ",\n    \"at_height\": [\{ \"above\": 1500, \"extra_per_thousand\": 300 }]",
+      "",
+    )
     expect lower.stdout.ends_with(" 4,255.57\n")
   })
 }
 
 test "a small cavity wall has one minimum, and has to be as high as a block" with scenarios {
   with_tool(() => {
-    var job = Job.from_json(garden_wall)
+    var job = with_walls(garden_wall, [("infill", Wall { length: 890, height: 225 })])
     job.masonry.bond = :stretcher
-    job.walls = Map.of_pairs([("infill", Wall { length: 890, height: 225 })])
-    job.corners = []
     job.cavity = Cavity { ..standard_cavity(), width: 25, at_height: [] }
     quote = """
       Wall    Courses  Built height  Cuts
@@ -308,8 +338,7 @@ test "an opening may be exactly a whole thickness from a corner, and no nearer" 
       opening(4110, 1350, 500, 1000),
     ]
 
-    var job = Job.from_json(garden_wall)
-    job.walls = Map.of_pairs([
+    var job = with_walls(garden_wall, [
       ("front", Wall { length: 5000, height: 2400, openings }),
       ("side", Wall { length: 2000, height: 1000 }),
     ])
@@ -352,12 +381,6 @@ test "an opening may be exactly a whole thickness from a corner, and no nearer" 
   })
 }
 
-// Adds a discount, as it would be typed, to a job's rates.
-fn run_discounted(source: Str, percent: Str) -> CommandResult {
-  rate = `"per_corner":`
-  run_command("", input: source.replace(rate, "\"discount_percent\": {percent}, {rate}"))
-}
-
 test "a discount has a line under the charges, and one of 0 changes nothing" with scenarios {
   with_tool(() => {
     quote = """
@@ -382,8 +405,8 @@ test "a discount has a line under the charges, and one of 0 changes nothing" wit
       Total                                                              2,709.94
 
       """
-    expect run_discounted(garden_wall, each("10", "10.0")) == CommandResult { stdout: quote }
-    expect run_discounted(garden_wall, "0") == CommandResult { stdout: garden_wall_quote }
+    expect run_text(discounted(garden_wall, each("10", "10.0"))) == CommandResult { stdout: quote }
+    expect run_text(discounted(garden_wall, "0")) == CommandResult { stdout: garden_wall_quote }
   })
 }
 
@@ -421,15 +444,13 @@ test "a discount covers the labor on both leaves" with scenarios {
       Total                                                               4,247.32
 
       """
-    expect run_discounted(extension, "2.5") == CommandResult { stdout: quote }
+    expect run_text(discounted(cavity_extension, "2.5")) == CommandResult { stdout: quote }
   })
 }
 
 test "a discount is rounded down to a cent" with scenarios {
   with_tool(() => {
-    var job = Job.from_json(garden_wall)
-    job.walls = Map.of_pairs([("boundary", Wall { length: 12140, height: 1200 })])
-    job.corners = []
+    var job = with_walls(garden_wall, [("boundary", Wall { length: 12140, height: 1200 })])
     job.rates.discount_percent = 33.3
     quote = """
       Wall      Courses  Built height  Cuts
@@ -455,9 +476,7 @@ test "a discount is rounded down to a cent" with scenarios {
 
 test "a discount that comes to less than a cent has no line" with scenarios {
   with_tool(() => {
-    var job = Job.from_json(garden_wall)
-    job.walls = Map.of_pairs([("pier", Wall { length: 890, height: 150 })])
-    job.corners = []
+    var job = with_walls(garden_wall, [("pier", Wall { length: 890, height: 150 })])
     full = run_job(job)
     expect full.stdout.contains(" 9.60\n")
 
@@ -468,37 +487,34 @@ test "a discount that comes to less than a cent has no line" with scenarios {
 
 test "a discount is from 0 to 100, to one decimal place" with scenarios {
   with_tool(() => {
-    expect run_discounted(garden_wall, "100").stdout.contains("100% of 1,101.60")
-    expect run_discounted(garden_wall, each("100.1", "-5", "-0.1"))
+    expect run_text(discounted(garden_wall, "100")).stdout.contains("100% of 1,101.60")
+    expect run_text(discounted(garden_wall, each("100.1", "-5", "-0.1")))
       == refusal("rates.discount_percent: must be 0 to 100")
-    expect run_discounted(garden_wall, "7.25")
+    expect run_text(discounted(garden_wall, "7.25"))
       == refusal("rates.discount_percent: must have at most 1 digits after the point")
   })
 }
 
-fn extra_too_low(unit: Str) -> CommandResult {
-  refusal("an extra for height begins lower than a {unit}: lengths are in millimeters")
-}
-
 test "an extra for height that's entered in meters is refused" with scenarios {
   with_tool(() => {
-    expect run_changed(`"above": 1500`, `"above": 1.5`) == extra_too_low("brick")
+    expect run_edited(garden_wall, `"above": 1500`, `"above": 1.5`) == extra_too_low("brick")
   })
 }
 
 test "an extra for blocks that begins lower than a block is refused" with scenarios {
   with_tool(() => {
     extra = `"extra_per_thousand": 300 }`
-    expect run_extension(extra, extra + `, { "above": 214.9, "extra_per_thousand": 50 }`)
-      == extra_too_low("block")
+    expect run_edited(
+      cavity_extension,
+      extra,
+      extra + `, { "above": 214.9, "extra_per_thousand": 50 }`,
+    ) == extra_too_low("block")
   })
 }
 
 test "an extra for height may begin at 0, or at the height of its brick or block" with scenarios {
   with_tool(() => {
-    var job = Job.from_json(extension)
-    job.walls = Map.of_pairs([("infill", Wall { length: 2690, height: 900 })])
-    job.corners = []
+    var job = with_walls(extension, [("infill", Wall { length: 2690, height: 900 })])
     job.rates.at_height = [
       HeightRate { above: 0, extra_per_thousand: 20 },
       HeightRate { above: 65, extra_per_thousand: 30 },
@@ -539,13 +555,6 @@ test "an extra for height may begin at 0, or at the height of its brick or block
   })
 }
 
-// Runs an example with these walls in place of its own, and no corners or cavity.
-fn run_walls(source: Str, walls: [(Text, Wall)], bond: Bond = :stretcher) -> CommandResult {
-  var job = Job { ..Job.from_json(source), walls: Map.of_pairs(walls), corners: [], cavity: none }
-  job.masonry.bond = bond
-  run_job(job)
-}
-
 test "a sliver at the end of a wall isn't a cut" with scenarios {
   with_tool(() => {
     walls: List<(Text, Wall)> = [
@@ -575,12 +584,8 @@ test "a sliver at the end of a wall isn't a cut" with scenarios {
       Total                                                               3,732.03
 
       """
-    expect run_walls(extension, walls) == CommandResult { stdout: quote }
+    expect run_job(with_walls(extension, walls)) == CommandResult { stdout: quote }
   })
-}
-
-fn gated_wall(gate_width: Length) -> Wall {
-  Wall { length: 2690, height: 2100, openings: [opening(890, 0, gate_width, 2100)] }
 }
 
 test "a sliver beside an opening isn't a cut" with scenarios {
@@ -610,13 +615,14 @@ test "a sliver beside an opening isn't a cut" with scenarios {
       Total                                                             1,544.31
 
       """
-    expect run_walls(extension, walls) == CommandResult { stdout: quote }
+    expect run_job(with_walls(extension, walls)) == CommandResult { stdout: quote }
   })
 }
 
 test "a sliver in a bond with headers isn't a cut" with scenarios {
   with_tool(() => {
-    pier = Wall { length: 905, height: 300 }
+    var job = with_walls(garden_wall, [("pier", Wall { length: 905, height: 300 })])
+    job.masonry.bond = :english
     quote = """
       Wall  Courses  Built height  Cuts
       pier        4        300 mm     4
@@ -635,7 +641,7 @@ test "a sliver in a bond with headers isn't a cut" with scenarios {
       Total                                                     591.50
 
       """
-    expect run_walls(garden_wall, [("pier", pier)], :english) == CommandResult { stdout: quote }
+    expect run_job(job) == CommandResult { stdout: quote }
   })
 }
 
@@ -665,8 +671,8 @@ test "no ingredients are typed as empty braces, and not as brackets" with scenar
       Total                                                         2,651.60
 
       """
-    expect run_command("", input: source) == CommandResult { stdout: quote }
-    expect run_command("", input: source.replace(`"ingredients":{}`, `"ingredients":[]`))
+    expect run_text(source) == CommandResult { stdout: quote }
+    expect run_text(source.replace(`"ingredients":{}`, `"ingredients":[]`))
       == refusal("materials.mortar.ingredients: must be an object")
   })
 }

@@ -69,6 +69,8 @@ fn extra_too_low(unit: Str) -> CommandResult {
   refusal("an extra for height begins lower than a {unit}: lengths are in millimeters")
 }
 
+// --- The command line ---
+
 test "a job is read from a file or from standard input" with scenarios {
   with_tool(() => {
     expect run_command("job.json") == CommandResult { stdout: garden_wall_quote }
@@ -95,6 +97,268 @@ test "a file that can't be read ends the tool with 2" with scenarios {
   })
 }
 
+// --- Quotes ---
+
+test "a top-up is shown, and an extra that doesn't apply isn't" with scenarios {
+  with_tool(() => {
+    lines = run_edited(garden_wall, "220", "2000").stdout
+      .lines()
+      .map(line => line.words().list().join(" "))
+    expect lines.has("Top-up to the minimum day charge 898.40")
+    expect lines.has("Labor 2,000.00")
+    expect not run_edited(garden_wall, `"above": 1500`, `"above": 1800`).stdout.contains("Above")
+  })
+}
+
+test "an extension is quoted with its inner leaf and ties" with scenarios {
+  with_tool(() => {
+    expect run_text(cavity_extension) == CommandResult { stdout: cavity_extension_quote }
+  })
+}
+
+test "an extra for height may begin at 0, or at the height of its brick or block" with scenarios {
+  with_tool(() => {
+    var job = with_walls(extension, [("infill", Wall { length: 2690, height: 900 })])
+    job.rates.at_height = [
+      HeightRate { above: 0, extra_per_thousand: 20 },
+      HeightRate { above: 65, extra_per_thousand: 30 },
+    ]
+
+    job.cavity = Cavity {
+      ..standard_cavity(),
+      at_height: [HeightRate { above: 215, extra_per_thousand: 300 }],
+    }
+
+    quote = """
+      Wall    Courses  Built height  Cuts
+      infill       12        900 mm    12
+
+      Inner leaf  Courses  Built height  Cuts
+      infill            4        900 mm     4
+
+      The walls take 144 bricks, 24 blocks, 7 ties and 58.9 liters of mortar.
+
+        Bricks        155 with waste: 1 pack of 500 at 425.00        425.00
+        Blocks        26 with waste: 1 pack of 72 at 130.00          130.00
+        Ties          8 with waste: 1 pack of 50 at 14.50             14.50
+        Ready mix     127.3 kg with waste: 7 packs of 20 kg at 5.25   36.75
+      Materials                                                      606.25
+
+        Laying        144 bricks at 650.00 per 1,000                  93.60
+        Above 0 mm    144 bricks at 20.00 per 1,000                    2.88
+        Above 65 mm   144 bricks at 30.00 per 1,000                    4.32
+        Laying        24 blocks at 1,900.00 per 1,000                 45.60
+        Above 215 mm  24 blocks at 300.00 per 1,000                    7.20
+        Top-up        to the minimum day charge                       66.40
+      Labor                                                          220.00
+
+      Total                                                          826.25
+
+      """
+    expect run_job(job) == CommandResult { stdout: quote }
+  })
+}
+
+// --- Quotes with slivers ---
+
+test "a sliver at the end of a wall isn't a cut" with scenarios {
+  with_tool(() => {
+    walls: List<(Text, Wall)> = [
+      ("a", Wall { length: 4500.1, height: 1800 }),
+      ("b", Wall { length: 4505, height: 1800 }),
+      ("c", Wall { length: 4510, height: 1800 }),
+      ("d", Wall { length: 4510.1, height: 1800 }),
+    ]
+
+    quote = """
+      Wall  Courses  Built height  Cuts
+      a          24      1,800 mm    24
+      b          24      1,800 mm    24
+      c          24      1,800 mm    24
+      d          24      1,800 mm    36
+
+      The walls take 1,927 bricks and 572.9 liters of mortar.
+
+        Bricks          2,072 with waste: 5 packs of 500 at 425.00        2,125.00
+        Ready mix       1,237.5 kg with waste: 62 packs of 20 kg at 5.25    325.50
+      Materials                                                           2,450.50
+
+        Laying          1,927 bricks at 650.00 per 1,000                  1,252.55
+        Above 1,500 mm  322 bricks at 90.00 per 1,000                        28.98
+      Labor                                                               1,281.53
+
+      Total                                                               3,732.03
+
+      """
+    expect run_job(with_walls(extension, walls)) == CommandResult { stdout: quote }
+  })
+}
+
+test "a sliver beside an opening isn't a cut" with scenarios {
+  with_tool(() => {
+    walls: List<(Text, Wall)> = [
+      ("a", gated_wall(895)),
+      ("b", gated_wall(890)),
+      ("c", gated_wall(889.9)),
+    ]
+    quote = """
+      Wall  Courses  Built height  Cuts
+      a          28      2,100 mm    56
+      b          28      2,100 mm    56
+      c          28      2,100 mm    70
+
+      The walls take 679 bricks and 201.9 liters of mortar.
+
+        Bricks          730 with waste: 2 packs of 500 at 425.00          850.00
+        Ready mix       436.2 kg with waste: 22 packs of 20 kg at 5.25    115.50
+      Materials                                                           965.50
+
+        Laying          679 bricks at 650.00 per 1,000                    441.35
+        Above 1,500 mm  194 bricks at 90.00 per 1,000                      17.46
+        Openings        3 at 40.00                                        120.00
+      Labor                                                               578.81
+
+      Total                                                             1,544.31
+
+      """
+    expect run_job(with_walls(extension, walls)) == CommandResult { stdout: quote }
+  })
+}
+
+test "a sliver in a bond with headers isn't a cut" with scenarios {
+  with_tool(() => {
+    var job = with_walls(garden_wall, [("pier", Wall { length: 905, height: 300 })])
+    job.masonry.bond = :english
+    quote = """
+      Wall  Courses  Built height  Cuts
+      pier        4        300 mm     4
+
+      The walls take 33 bricks and 12.6 liters of mortar.
+
+        Bricks   35 with waste: 1 pack of 400 at 310.00         310.00
+        Cement   4.2 kg with waste: 1 pack of 25 kg at 6.50       6.50
+        Sand     20.8 kg with waste: 1 pack of 850 kg at 55.00   55.00
+      Materials                                                 371.50
+
+        Laying   33 bricks at 600.00 per 1,000                   19.80
+        Top-up   to the minimum day charge                      200.20
+      Labor                                                     220.00
+
+      Total                                                     591.50
+
+      """
+    expect run_job(job) == CommandResult { stdout: quote }
+  })
+}
+
+// --- Quotes with a discount ---
+
+test "a discount has a line under the charges, and one of 0 changes nothing" with scenarios {
+  with_tool(() => {
+    quote = """
+      Wall    Courses  Built height  Cuts
+      street       24      1,800 mm    62
+      side         14      1,050 mm    14
+
+      The walls take 1,664 bricks and 635.1 liters of mortar.
+
+        Bricks          1,748 with waste: 5 packs of 400 at 310.00       1,550.00
+        Cement          209.6 kg with waste: 9 packs of 25 kg at 6.50       58.50
+        Sand            1,048 kg with waste: 2 packs of 850 kg at 55.00    110.00
+      Materials                                                          1,718.50
+
+        Laying          1,668 bricks at 600.00 per 1,000                 1,000.80
+        Above 1,500 mm  208 bricks at 100.00 per 1,000                      20.80
+        Openings        2 at 25.00                                          50.00
+        Corners         1 at 30.00                                          30.00
+        Discount        10% of 1,101.60                                   -110.16
+      Labor                                                                991.44
+
+      Total                                                              2,709.94
+
+      """
+    expect run_text(discounted(garden_wall, each("10", "10.0"))) == CommandResult { stdout: quote }
+    expect run_text(discounted(garden_wall, "0")) == CommandResult { stdout: garden_wall_quote }
+  })
+}
+
+test "a discount covers the labor on both leaves" with scenarios {
+  with_tool(() => {
+    quote = """
+      Wall   Courses  Built height  Cuts
+      left        36      2,700 mm    26
+      back        36      2,700 mm    42
+      right       36      2,700 mm    18
+
+      Inner leaf  Courses  Built height  Cuts
+      left             12      2,700 mm    23
+      back             12      2,700 mm    56
+      right            12      2,700 mm    18
+
+      The walls take 1,454 bricks, 221 blocks, 83 ties and 579.3 liters of mortar.
+
+        Bricks          1,564 with waste: 4 packs of 500 at 425.00        1,700.00
+        Blocks          233 with waste: 4 packs of 72 at 130.00             520.00
+        Ties            92 with waste: 2 packs of 50 at 14.50                29.00
+        Ready mix       1,251.3 kg with waste: 63 packs of 20 kg at 5.25    330.75
+      Materials                                                           2,579.75
+
+        Laying          1,470 bricks at 650.00 per 1,000                    955.50
+        Above 1,500 mm  680 bricks at 90.00 per 1,000                        61.20
+        Above 2,400 mm  196 bricks at 120.00 per 1,000                       23.52
+        Laying          224 blocks at 1,900.00 per 1,000                    425.60
+        Above 1,500 mm  115 blocks at 300.00 per 1,000                       34.50
+        Openings        3 at 40.00                                          120.00
+        Corners         2 at 45.00                                           90.00
+        Discount        2.5% of 1,710.32                                    -42.75
+      Labor                                                               1,667.57
+
+      Total                                                               4,247.32
+
+      """
+    expect run_text(discounted(cavity_extension, "2.5")) == CommandResult { stdout: quote }
+  })
+}
+
+test "a discount is rounded down to a cent" with scenarios {
+  with_tool(() => {
+    var job = with_walls(garden_wall, [("boundary", Wall { length: 12140, height: 1200 })])
+    job.rates.discount_percent = 33.3
+    quote = """
+      Wall      Courses  Built height  Cuts
+      boundary       16      1,200 mm    24
+
+      The walls take 1,728 bricks and 659.5 liters of mortar.
+
+        Bricks    1,815 with waste: 5 packs of 400 at 310.00         1,550.00
+        Cement    217.7 kg with waste: 9 packs of 25 kg at 6.50         58.50
+        Sand      1,088.2 kg with waste: 2 packs of 850 kg at 55.00    110.00
+      Materials                                                      1,718.50
+
+        Laying    1,728 bricks at 600.00 per 1,000                   1,036.80
+        Discount  33.3% of 1,036.80                                   -345.25
+      Labor                                                            691.55
+
+      Total                                                          2,410.05
+
+      """
+    expect run_job(job) == CommandResult { stdout: quote }
+  })
+}
+
+test "a discount that comes to less than a cent has no line" with scenarios {
+  with_tool(() => {
+    var job = with_walls(garden_wall, [("pier", Wall { length: 890, height: 150 })])
+    full = run_job(job)
+    expect full.stdout.contains(" 9.60\n")
+
+    job.rates.discount_percent = 0.1
+    expect run_job(job) == full
+  })
+}
+
+// --- Refusals ---
+
 test "a mistake in the file is refused, with its place" with scenarios {
   with_tool(() => {
     expect run_edited(garden_wall, "6740", "0")
@@ -105,17 +369,6 @@ test "a mistake in the file is refused, with its place" with scenarios {
     expect run_edited(garden_wall, `"side": `, `"street": `)
       == refusal("walls.street: appears twice")
     expect run_text("[]") == refusal("the job: must be an object")
-  })
-}
-
-test "a top-up is shown, and an extra that doesn't apply isn't" with scenarios {
-  with_tool(() => {
-    lines = run_edited(garden_wall, "220", "2000").stdout
-      .lines()
-      .map(line => line.words().list().join(" "))
-    expect lines.has("Top-up to the minimum day charge 898.40")
-    expect lines.has("Labor 2,000.00")
-    expect not run_edited(garden_wall, `"above": 1500`, `"above": 1800`).stdout.contains("Above")
   })
 }
 
@@ -152,6 +405,18 @@ test "a fault in the corners, the brick or the totals is explained" with scenari
   })
 }
 
+test "a cavity that can't be built is refused, with the reason" with scenarios {
+  with_tool(() => {
+    var job = Job.from_json(cavity_extension)
+    job.walls["back"] = Wall { length: 604.9, height: 2700 }
+    expect run_job(job) == refusal(`wall "back" is too short to hold its corners`)
+
+    width = each("0.1", "0", "-100", "300.1", "200000000")
+    expect run_edited(cavity_extension, `  "width": 100`, "\"width\": {width}")
+      == refusal("the cavity has to be from 25 to 300 mm wide")
+  })
+}
+
 test "a wall that's entered in meters is refused" with scenarios {
   with_tool(() => {
     expect run_edited(garden_wall, "1000 }", `1000 }, "back": { "length": 6.7, "height": 1.8 }`)
@@ -172,6 +437,25 @@ test "an opening whose height is entered in meters is refused" with scenarios {
       == refusal(`opening 1 of wall "street" is no higher than a joint: lengths are in millimeters`)
   })
 }
+
+test "an extra for height that's entered in meters is refused" with scenarios {
+  with_tool(() => {
+    expect run_edited(garden_wall, `"above": 1500`, `"above": 1.5`) == extra_too_low("brick")
+  })
+}
+
+test "an extra for blocks that begins lower than a block is refused" with scenarios {
+  with_tool(() => {
+    extra = `"extra_per_thousand": 300 }`
+    expect run_edited(
+      cavity_extension,
+      extra,
+      extra + `, { "above": 214.9, "extra_per_thousand": 50 }`,
+    ) == extra_too_low("block")
+  })
+}
+
+// --- Limits, each with a job that's quoted and one like it that's refused ---
 
 test "a wall the size of a brick's end is quoted, and a smaller one isn't" with scenarios {
   with_tool(() => {
@@ -257,21 +541,45 @@ test "a brick for headers may be 30 mm over twice its width, and no more" with s
   })
 }
 
-test "an extension is quoted with its inner leaf and ties" with scenarios {
+test "no ingredients are typed as empty braces, and not as brackets" with scenarios {
   with_tool(() => {
-    expect run_text(cavity_extension) == CommandResult { stdout: cavity_extension_quote }
+    var job = Job.from_json(garden_wall)
+    job.materials.mortar.ingredients = Map()
+    source = json.encode(job)
+    expect source.contains(`"ingredients":{}`)
+
+    quote = """
+      Wall    Courses  Built height  Cuts
+      street       24      1,800 mm    62
+      side         14      1,050 mm    14
+
+      The walls take 1,664 bricks and 635.1 liters of mortar.
+
+        Bricks          1,748 with waste: 5 packs of 400 at 310.00  1,550.00
+      Materials                                                     1,550.00
+
+        Laying          1,668 bricks at 600.00 per 1,000            1,000.80
+        Above 1,500 mm  208 bricks at 100.00 per 1,000                 20.80
+        Openings        2 at 25.00                                     50.00
+        Corners         1 at 30.00                                     30.00
+      Labor                                                         1,101.60
+
+      Total                                                         2,651.60
+
+      """
+    expect run_text(source) == CommandResult { stdout: quote }
+    expect run_text(source.replace(`"ingredients":{}`, `"ingredients":[]`))
+      == refusal("materials.mortar.ingredients: must be an object")
   })
 }
 
-test "a cavity that can't be built is refused, with the reason" with scenarios {
+test "a discount is from 0 to 100, to one decimal place" with scenarios {
   with_tool(() => {
-    var job = Job.from_json(cavity_extension)
-    job.walls["back"] = Wall { length: 604.9, height: 2700 }
-    expect run_job(job) == refusal(`wall "back" is too short to hold its corners`)
-
-    width = each("0.1", "0", "-100", "300.1", "200000000")
-    expect run_edited(cavity_extension, `  "width": 100`, "\"width\": {width}")
-      == refusal("the cavity has to be from 25 to 300 mm wide")
+    expect run_text(discounted(garden_wall, "100")).stdout.contains("100% of 1,101.60")
+    expect run_text(discounted(garden_wall, each("100.1", "-5", "-0.1")))
+      == refusal("rates.discount_percent: must be 0 to 100")
+    expect run_text(discounted(garden_wall, "7.25"))
+      == refusal("rates.discount_percent: must have at most 1 digits after the point")
   })
 }
 
@@ -378,301 +686,5 @@ test "an opening may be exactly a whole thickness from a corner, and no nearer" 
 
     job.walls["front"].openings[3].from_start = 4110.1
     expect run_job(job) == refusal(`opening 4 of wall "front" cuts into a corner`)
-  })
-}
-
-test "a discount has a line under the charges, and one of 0 changes nothing" with scenarios {
-  with_tool(() => {
-    quote = """
-      Wall    Courses  Built height  Cuts
-      street       24      1,800 mm    62
-      side         14      1,050 mm    14
-
-      The walls take 1,664 bricks and 635.1 liters of mortar.
-
-        Bricks          1,748 with waste: 5 packs of 400 at 310.00       1,550.00
-        Cement          209.6 kg with waste: 9 packs of 25 kg at 6.50       58.50
-        Sand            1,048 kg with waste: 2 packs of 850 kg at 55.00    110.00
-      Materials                                                          1,718.50
-
-        Laying          1,668 bricks at 600.00 per 1,000                 1,000.80
-        Above 1,500 mm  208 bricks at 100.00 per 1,000                      20.80
-        Openings        2 at 25.00                                          50.00
-        Corners         1 at 30.00                                          30.00
-        Discount        10% of 1,101.60                                   -110.16
-      Labor                                                                991.44
-
-      Total                                                              2,709.94
-
-      """
-    expect run_text(discounted(garden_wall, each("10", "10.0"))) == CommandResult { stdout: quote }
-    expect run_text(discounted(garden_wall, "0")) == CommandResult { stdout: garden_wall_quote }
-  })
-}
-
-test "a discount covers the labor on both leaves" with scenarios {
-  with_tool(() => {
-    quote = """
-      Wall   Courses  Built height  Cuts
-      left        36      2,700 mm    26
-      back        36      2,700 mm    42
-      right       36      2,700 mm    18
-
-      Inner leaf  Courses  Built height  Cuts
-      left             12      2,700 mm    23
-      back             12      2,700 mm    56
-      right            12      2,700 mm    18
-
-      The walls take 1,454 bricks, 221 blocks, 83 ties and 579.3 liters of mortar.
-
-        Bricks          1,564 with waste: 4 packs of 500 at 425.00        1,700.00
-        Blocks          233 with waste: 4 packs of 72 at 130.00             520.00
-        Ties            92 with waste: 2 packs of 50 at 14.50                29.00
-        Ready mix       1,251.3 kg with waste: 63 packs of 20 kg at 5.25    330.75
-      Materials                                                           2,579.75
-
-        Laying          1,470 bricks at 650.00 per 1,000                    955.50
-        Above 1,500 mm  680 bricks at 90.00 per 1,000                        61.20
-        Above 2,400 mm  196 bricks at 120.00 per 1,000                       23.52
-        Laying          224 blocks at 1,900.00 per 1,000                    425.60
-        Above 1,500 mm  115 blocks at 300.00 per 1,000                       34.50
-        Openings        3 at 40.00                                          120.00
-        Corners         2 at 45.00                                           90.00
-        Discount        2.5% of 1,710.32                                    -42.75
-      Labor                                                               1,667.57
-
-      Total                                                               4,247.32
-
-      """
-    expect run_text(discounted(cavity_extension, "2.5")) == CommandResult { stdout: quote }
-  })
-}
-
-test "a discount is rounded down to a cent" with scenarios {
-  with_tool(() => {
-    var job = with_walls(garden_wall, [("boundary", Wall { length: 12140, height: 1200 })])
-    job.rates.discount_percent = 33.3
-    quote = """
-      Wall      Courses  Built height  Cuts
-      boundary       16      1,200 mm    24
-
-      The walls take 1,728 bricks and 659.5 liters of mortar.
-
-        Bricks    1,815 with waste: 5 packs of 400 at 310.00         1,550.00
-        Cement    217.7 kg with waste: 9 packs of 25 kg at 6.50         58.50
-        Sand      1,088.2 kg with waste: 2 packs of 850 kg at 55.00    110.00
-      Materials                                                      1,718.50
-
-        Laying    1,728 bricks at 600.00 per 1,000                   1,036.80
-        Discount  33.3% of 1,036.80                                   -345.25
-      Labor                                                            691.55
-
-      Total                                                          2,410.05
-
-      """
-    expect run_job(job) == CommandResult { stdout: quote }
-  })
-}
-
-test "a discount that comes to less than a cent has no line" with scenarios {
-  with_tool(() => {
-    var job = with_walls(garden_wall, [("pier", Wall { length: 890, height: 150 })])
-    full = run_job(job)
-    expect full.stdout.contains(" 9.60\n")
-
-    job.rates.discount_percent = 0.1
-    expect run_job(job) == full
-  })
-}
-
-test "a discount is from 0 to 100, to one decimal place" with scenarios {
-  with_tool(() => {
-    expect run_text(discounted(garden_wall, "100")).stdout.contains("100% of 1,101.60")
-    expect run_text(discounted(garden_wall, each("100.1", "-5", "-0.1")))
-      == refusal("rates.discount_percent: must be 0 to 100")
-    expect run_text(discounted(garden_wall, "7.25"))
-      == refusal("rates.discount_percent: must have at most 1 digits after the point")
-  })
-}
-
-test "an extra for height that's entered in meters is refused" with scenarios {
-  with_tool(() => {
-    expect run_edited(garden_wall, `"above": 1500`, `"above": 1.5`) == extra_too_low("brick")
-  })
-}
-
-test "an extra for blocks that begins lower than a block is refused" with scenarios {
-  with_tool(() => {
-    extra = `"extra_per_thousand": 300 }`
-    expect run_edited(
-      cavity_extension,
-      extra,
-      extra + `, { "above": 214.9, "extra_per_thousand": 50 }`,
-    ) == extra_too_low("block")
-  })
-}
-
-test "an extra for height may begin at 0, or at the height of its brick or block" with scenarios {
-  with_tool(() => {
-    var job = with_walls(extension, [("infill", Wall { length: 2690, height: 900 })])
-    job.rates.at_height = [
-      HeightRate { above: 0, extra_per_thousand: 20 },
-      HeightRate { above: 65, extra_per_thousand: 30 },
-    ]
-
-    job.cavity = Cavity {
-      ..standard_cavity(),
-      at_height: [HeightRate { above: 215, extra_per_thousand: 300 }],
-    }
-
-    quote = """
-      Wall    Courses  Built height  Cuts
-      infill       12        900 mm    12
-
-      Inner leaf  Courses  Built height  Cuts
-      infill            4        900 mm     4
-
-      The walls take 144 bricks, 24 blocks, 7 ties and 58.9 liters of mortar.
-
-        Bricks        155 with waste: 1 pack of 500 at 425.00        425.00
-        Blocks        26 with waste: 1 pack of 72 at 130.00          130.00
-        Ties          8 with waste: 1 pack of 50 at 14.50             14.50
-        Ready mix     127.3 kg with waste: 7 packs of 20 kg at 5.25   36.75
-      Materials                                                      606.25
-
-        Laying        144 bricks at 650.00 per 1,000                  93.60
-        Above 0 mm    144 bricks at 20.00 per 1,000                    2.88
-        Above 65 mm   144 bricks at 30.00 per 1,000                    4.32
-        Laying        24 blocks at 1,900.00 per 1,000                 45.60
-        Above 215 mm  24 blocks at 300.00 per 1,000                    7.20
-        Top-up        to the minimum day charge                       66.40
-      Labor                                                          220.00
-
-      Total                                                          826.25
-
-      """
-    expect run_job(job) == CommandResult { stdout: quote }
-  })
-}
-
-test "a sliver at the end of a wall isn't a cut" with scenarios {
-  with_tool(() => {
-    walls: List<(Text, Wall)> = [
-      ("a", Wall { length: 4500.1, height: 1800 }),
-      ("b", Wall { length: 4505, height: 1800 }),
-      ("c", Wall { length: 4510, height: 1800 }),
-      ("d", Wall { length: 4510.1, height: 1800 }),
-    ]
-
-    quote = """
-      Wall  Courses  Built height  Cuts
-      a          24      1,800 mm    24
-      b          24      1,800 mm    24
-      c          24      1,800 mm    24
-      d          24      1,800 mm    36
-
-      The walls take 1,927 bricks and 572.9 liters of mortar.
-
-        Bricks          2,072 with waste: 5 packs of 500 at 425.00        2,125.00
-        Ready mix       1,237.5 kg with waste: 62 packs of 20 kg at 5.25    325.50
-      Materials                                                           2,450.50
-
-        Laying          1,927 bricks at 650.00 per 1,000                  1,252.55
-        Above 1,500 mm  322 bricks at 90.00 per 1,000                        28.98
-      Labor                                                               1,281.53
-
-      Total                                                               3,732.03
-
-      """
-    expect run_job(with_walls(extension, walls)) == CommandResult { stdout: quote }
-  })
-}
-
-test "a sliver beside an opening isn't a cut" with scenarios {
-  with_tool(() => {
-    walls: List<(Text, Wall)> = [
-      ("a", gated_wall(895)),
-      ("b", gated_wall(890)),
-      ("c", gated_wall(889.9)),
-    ]
-    quote = """
-      Wall  Courses  Built height  Cuts
-      a          28      2,100 mm    56
-      b          28      2,100 mm    56
-      c          28      2,100 mm    70
-
-      The walls take 679 bricks and 201.9 liters of mortar.
-
-        Bricks          730 with waste: 2 packs of 500 at 425.00          850.00
-        Ready mix       436.2 kg with waste: 22 packs of 20 kg at 5.25    115.50
-      Materials                                                           965.50
-
-        Laying          679 bricks at 650.00 per 1,000                    441.35
-        Above 1,500 mm  194 bricks at 90.00 per 1,000                      17.46
-        Openings        3 at 40.00                                        120.00
-      Labor                                                               578.81
-
-      Total                                                             1,544.31
-
-      """
-    expect run_job(with_walls(extension, walls)) == CommandResult { stdout: quote }
-  })
-}
-
-test "a sliver in a bond with headers isn't a cut" with scenarios {
-  with_tool(() => {
-    var job = with_walls(garden_wall, [("pier", Wall { length: 905, height: 300 })])
-    job.masonry.bond = :english
-    quote = """
-      Wall  Courses  Built height  Cuts
-      pier        4        300 mm     4
-
-      The walls take 33 bricks and 12.6 liters of mortar.
-
-        Bricks   35 with waste: 1 pack of 400 at 310.00         310.00
-        Cement   4.2 kg with waste: 1 pack of 25 kg at 6.50       6.50
-        Sand     20.8 kg with waste: 1 pack of 850 kg at 55.00   55.00
-      Materials                                                 371.50
-
-        Laying   33 bricks at 600.00 per 1,000                   19.80
-        Top-up   to the minimum day charge                      200.20
-      Labor                                                     220.00
-
-      Total                                                     591.50
-
-      """
-    expect run_job(job) == CommandResult { stdout: quote }
-  })
-}
-
-test "no ingredients are typed as empty braces, and not as brackets" with scenarios {
-  with_tool(() => {
-    var job = Job.from_json(garden_wall)
-    job.materials.mortar.ingredients = Map()
-    source = json.encode(job)
-    expect source.contains(`"ingredients":{}`)
-
-    quote = """
-      Wall    Courses  Built height  Cuts
-      street       24      1,800 mm    62
-      side         14      1,050 mm    14
-
-      The walls take 1,664 bricks and 635.1 liters of mortar.
-
-        Bricks          1,748 with waste: 5 packs of 400 at 310.00  1,550.00
-      Materials                                                     1,550.00
-
-        Laying          1,668 bricks at 600.00 per 1,000            1,000.80
-        Above 1,500 mm  208 bricks at 100.00 per 1,000                 20.80
-        Openings        2 at 25.00                                     50.00
-        Corners         1 at 30.00                                     30.00
-      Labor                                                         1,101.60
-
-      Total                                                         2,651.60
-
-      """
-    expect run_text(source) == CommandResult { stdout: quote }
-    expect run_text(source.replace(`"ingredients":{}`, `"ingredients":[]`))
-      == refusal("materials.mortar.ingredients: must be an object")
   })
 }

@@ -1,6 +1,6 @@
 // These tests run the real main on a simulated machine.
 import json
-import server/scenarios { CommandResult, run_command }
+import server/scenarios { CommandResult, run_command, write_file }
 import ./bond { Bond }
 import ./cavity { Cavity }
 import ./job { Opening, Wall }
@@ -107,6 +107,81 @@ test "a top-up is shown, and an extra that doesn't apply isn't" with scenarios {
     expect lines.has("Top-up to the minimum day charge 898.40")
     expect lines.has("Labor 2,000.00")
     expect not run_edited(garden_wall, `"above": 1500`, `"above": 1800`).stdout.contains("Above")
+  })
+}
+
+test "a ring of walls has four corners" with scenarios {
+  with_tool(() => {
+    side = Wall { length: 1790, height: 1650 }
+    var job = with_walls(garden_wall, [
+      ("front", Wall { length: 2690, height: 1650, openings: [opening(890, 0, 910, 1650)] }),
+      ("right", side),
+      ("back", Wall { length: 2690, height: 1650 }),
+      ("left", side),
+    ])
+
+    job.masonry.bond = :english_garden_wall
+    job.corners = [
+      corner("front", "right"),
+      corner("right", "back"),
+      corner("back", "left"),
+      corner("left", "front"),
+    ]
+
+    quote = """
+      Wall   Courses  Built height  Cuts
+      front       22      1,650 mm    20
+      right       22      1,650 mm    10
+      back        22      1,650 mm    10
+      left        22      1,650 mm    10
+
+      The walls take 1,408 bricks and 537.4 liters of mortar.
+
+        Bricks          1,479 with waste: 4 packs of 400 at 310.00       1,240.00
+        Cement          177.4 kg with waste: 8 packs of 25 kg at 6.50       52.00
+        Sand            886.8 kg with waste: 2 packs of 850 kg at 55.00    110.00
+      Materials                                                          1,402.00
+
+        Laying          1,408 bricks at 600.00 per 1,000                   844.80
+        Above 1,500 mm  128 bricks at 100.00 per 1,000                      12.80
+        Openings        1 at 25.00                                          25.00
+        Corners         4 at 30.00                                         120.00
+      Labor                                                              1,002.60
+
+      Total                                                              2,404.60
+
+      """
+    write_file("store.json", json.encode(job))
+    expect run_command("store.json") == CommandResult { stdout: quote }
+  })
+}
+
+test "an opening just over the threshold comes off the labor, and one at it doesn't"
+    with scenarios {
+  with_tool(() => {
+    openings: List<Opening> = [opening(890, 900, 1000, 500), opening(3590, 900, 1000, 500.1)]
+    var job = with_walls(garden_wall, [("boundary", Wall { length: 6290, height: 1800, openings })])
+    job.masonry.bond = :flemish_garden_wall
+    quote = """
+      Wall      Courses  Built height  Cuts
+      boundary       24      1,800 mm    80
+
+      The walls take 1,227 bricks and 468.3 liters of mortar.
+
+        Bricks          1,289 with waste: 4 packs of 400 at 310.00      1,240.00
+        Cement          154.6 kg with waste: 7 packs of 25 kg at 6.50      45.50
+        Sand            772.7 kg with waste: 1 pack of 850 kg at 55.00     55.00
+      Materials                                                         1,340.50
+
+        Laying          1,286 bricks at 600.00 per 1,000                  771.60
+        Above 1,500 mm  224 bricks at 100.00 per 1,000                     22.40
+        Openings        2 at 25.00                                         50.00
+      Labor                                                               844.00
+
+      Total                                                             2,184.50
+
+      """
+    expect run_job(job) == CommandResult { stdout: quote }
   })
 }
 
@@ -251,6 +326,34 @@ test "a sliver in a bond with headers isn't a cut" with scenarios {
   })
 }
 
+test "a sliver that a sill passes through is a cut" with scenarios {
+  with_tool(() => {
+    wall = Wall { length: 905, height: 300, openings: [opening(450, 180, 455, 120)] }
+    var job = with_walls(garden_wall, [("pier", wall)])
+    job.masonry.bond = :stretcher
+    quote = """
+      Wall  Courses  Built height  Cuts
+      pier        4        300 mm     7
+
+      The walls take 14 bricks and 4.2 liters of mortar.
+
+        Bricks    15 with waste: 1 pack of 400 at 310.00      310.00
+        Cement    1.4 kg with waste: 1 pack of 25 kg at 6.50    6.50
+        Sand      7 kg with waste: 1 pack of 850 kg at 55.00   55.00
+      Materials                                               371.50
+
+        Laying    17 bricks at 600.00 per 1,000                10.20
+        Openings  1 at 25.00                                   25.00
+        Top-up    to the minimum day charge                   184.80
+      Labor                                                   220.00
+
+      Total                                                   591.50
+
+      """
+    expect run_job(job) == CommandResult { stdout: quote }
+  })
+}
+
 // --- Quotes with a discount ---
 
 test "a discount has a line under the charges, and one of 0 changes nothing" with scenarios {
@@ -317,6 +420,34 @@ test "a discount covers the labor on both leaves" with scenarios {
 
       """
     expect run_text(discounted(cavity_extension, "2.5")) == CommandResult { stdout: quote }
+  })
+}
+
+test "a discount is shown in full, even where the top-up takes some back" with scenarios {
+  with_tool(() => {
+    var job = with_walls(garden_wall, [("screen", Wall { length: 4490, height: 1500 })])
+    job.masonry.bond = :stretcher
+    job.rates.discount_percent = 50
+    quote = """
+      Wall    Courses  Built height  Cuts
+      screen       20      1,500 mm    20
+
+      The walls take 400 bricks and 118.9 liters of mortar.
+
+        Bricks    420 with waste: 2 packs of 400 at 310.00         620.00
+        Cement    39.3 kg with waste: 2 packs of 25 kg at 6.50      13.00
+        Sand      196.2 kg with waste: 1 pack of 850 kg at 55.00    55.00
+      Materials                                                    688.00
+
+        Laying    400 bricks at 600.00 per 1,000                   240.00
+        Discount  50% of 240.00                                   -120.00
+        Top-up    to the minimum day charge                        100.00
+      Labor                                                        220.00
+
+      Total                                                        908.00
+
+      """
+    expect run_job(job) == CommandResult { stdout: quote }
   })
 }
 
@@ -387,6 +518,14 @@ test "a job that can't be built is refused, with the reason" with scenarios {
   })
 }
 
+test "openings that overlap by a tenth of a millimeter are refused" with scenarios {
+  with_tool(() => {
+    openings: List<Opening> = [opening(1790, 0, 910, 1800), opening(2699.9, 900, 460, 450)]
+    job = with_walls(garden_wall, [("street", Wall { length: 6740, height: 1800, openings })])
+    expect run_job(job) == refusal(`opening 2 of wall "street" overlaps opening 1`)
+  })
+}
+
 test "a fault in the corners, the brick or the totals is explained" with scenarios {
   with_tool(() => {
     expect run_edited(garden_wall, `"start_of": "side"`, `"start_of": "street"`)
@@ -452,6 +591,19 @@ test "an extra for blocks that begins lower than a block is refused" with scenar
       extra,
       extra + `, { "above": 214.9, "extra_per_thousand": 50 }`,
     ) == extra_too_low("block")
+  })
+}
+
+test "an unknown wall is given ahead of an extra that's entered in meters" with scenarios {
+  with_tool(() => {
+    var job = with_walls(cavity_extension, [
+      ("left", Wall { length: 3140, height: 2700 }),
+      ("back", Wall { length: 4940, height: 2700 }),
+    ])
+
+    job.corners = [corner("left", "rear")]
+    job.rates.at_height = [HeightRate { above: 1.5, extra_per_thousand: 90 }]
+    expect run_job(job) == refusal(`a corner names "rear", which isn't a wall`)
   })
 }
 

@@ -16,6 +16,7 @@ import ./samples { corner, joined, standard_cavity }
 type Span = Int where 0 <= it <= 70
 type Place = Int where 0 <= it <= 50
 type Rise = Int where 0 <= it <= 18
+type GapHeight = Int where 1 <= it <= 19
 type Extent = Int where 1 <= it <= 24
 type Height = Int where 1 <= it <= 29
 type Thickness = Int where 1 <= it <= 6
@@ -24,12 +25,12 @@ type Joint = Int where 0 <= it <= 3
 // A discount is in tenths of a percent.
 type PerMille = Int where 0 <= it <= 1000
 
-data Gap { x: Place, y: Rise, width: Extent, height: Rise }
+data Gap { x: Place, y: Rise, width: Extent, height: GapHeight }
 data Side { height: Height, gaps: List<Gap> }
 
 // Extras for height come in any order, and may begin at the same height, or above every wall.
-data Extra { above: Place, cents_per_thousand: u16 }
-type Extras = List<Extra> where it.size <= 4
+data ExtraPlan { above: Place, cents_per_thousand: u16 }
+type Extras = List<ExtraPlan> where it.size <= 4
 
 // The side of a cell. On the finer grid, a quarter of a brick can fall between two tenths.
 table Grid   | tenths: Int {
@@ -59,7 +60,7 @@ data Plan {
 // 250 cells on the finer grid. The rates for ties are in tenths.
 type CavityWidth = Int where 3 <= it <= 30
 
-data Lining {
+data LiningPlan {
   width: CavityWidth,
   block_length: Extent,
   block_width: Extent,
@@ -73,12 +74,17 @@ data Lining {
 data Unit { length: Int, width: Int, height: Int, perpend: Int, bed: Int }
 data Hole { x: Int, y: Int, width: Int, height: Int }
 data Elevation { length: Int, height: Int, holes: List<Hole> = [] }
+data Extra { above: Int, cents_per_thousand: Int }
+
+// A cavity and the blocks behind it. The rates for ties are in tenths.
+data Lining { width: Int, block: Unit, ties_per_m2: Int, ties_per_jamb_m: Int, extras: List<Extra> }
 
 data Drawing {
   cell_tenths: Int,
   bond: Bond,
   brick: Unit,
   sides: List<Elevation> = [],
+  extras: List<Extra> = [],
   lining: Lining? = none,
 }
 
@@ -91,7 +97,7 @@ fn Drawing.thickness(self) -> Int {
 }
 
 fn Drawing.whole_thickness(self) -> Int {
-  @thickness() + (@lining.map(lining => lining.width + lining.block_width) else 0)
+  @thickness() + (@lining.map(lining => lining.width + lining.block.width) else 0)
 }
 
 fn Drawing.pitch(self) -> Int { @brick.length + @brick.perpend }
@@ -262,14 +268,13 @@ fn Drawing.cuts_in_run(self, side: Int, course: Int, start: Int, end: Int) -> In
 // Keeps the columns of each wall that are clear of the outer leaf and the cavity around its
 // corners.
 fn Drawing.inner_leaf(self, lining: Lining) -> Drawing {
-  block = Unit {
-    ..@brick,
-    length: lining.block_length,
-    width: lining.block_width,
-    height: lining.block_height,
+  var leaf = Drawing {
+    cell_tenths: @cell_tenths,
+    bond: :stretcher,
+    brick: lining.block,
+    extras: lining.extras,
   }
 
-  var leaf = Drawing { cell_tenths: @cell_tenths, bond: :stretcher, brick: block }
   for side, wall in @sides {
     var columns = List<Int>()
     for x in 0..wall.length {
@@ -313,6 +318,10 @@ fn Drawing.rates(self, extras: [Extra]) -> List<HeightRate> {
 
 fn Drawing.mm(self, cells: Int) -> Millimeters { Millimeters.units(cells * @cell_tenths) }
 
+fn Drawing.brick_of(self, unit: Unit) -> Brick {
+  Brick { length: @mm(unit.length), width: @mm(unit.width), height: @mm(unit.height) }
+}
+
 fn Drawing.job(self) -> Job {
   var walls = List<Wall>()
   for wall in @sides {
@@ -329,23 +338,16 @@ fn Drawing.job(self) -> Job {
   var job = joined(walls)
   if walls.size == 4 { job.corners.push(corner("d", "a")) }
   job.masonry = Masonry {
-    brick: Brick {
-      length: @mm(@brick.length),
-      width: @mm(@brick.width),
-      height: @mm(@brick.height),
-    },
+    brick: @brick_of(@brick),
     joints: Joints { bed: @mm(@brick.bed), perpend: @mm(@brick.perpend) },
     bond: @bond,
   }
 
+  job.rates.at_height = @rates(@extras)
   job.cavity = @lining.map(lining => Cavity {
     ..standard_cavity(),
     width: @mm(lining.width),
-    block: Brick {
-      length: @mm(lining.block_length),
-      width: @mm(lining.block_width),
-      height: @mm(lining.block_height),
-    },
+    block: @brick_of(lining.block),
     ties_per_m2: TieRate.units(lining.ties_per_m2),
     ties_per_jamb_m: TieRate.units(lining.ties_per_jamb_m),
     at_height: @rates(lining.extras),
@@ -371,7 +373,7 @@ fn Drawing.enlarge_small_walls(edit self) {
     name = @job().walls.keys()[side]
     @enlarge(side, @brick.width, @brick.height, :smaller_than_brick(name))
     if @lining is some(lining) {
-      @enlarge(side, lining.block_width, lining.block_height, :smaller_than_block(name))
+      @enlarge(side, lining.block.width, lining.block.height, :smaller_than_block(name))
     }
   }
 }
@@ -383,9 +385,29 @@ fn Drawing.enlarge(edit self, side: Int, length: Int, height: Int, reason: Probl
   @sides[side].height = max(@sides[side].height, height)
 }
 
+fn draw_extras(extras: [ExtraPlan]) -> List<Extra> {
+  extras.map(extra => Extra { above: extra.above, cents_per_thousand: extra.cents_per_thousand })
+}
+
+// The blocks are laid with the same joints as `brick`.
+fn draw_lining(plan: LiningPlan, brick: Unit) -> Lining {
+  Lining {
+    width: plan.width,
+    block: Unit {
+      ..brick,
+      length: plan.block_length,
+      width: plan.block_width,
+      height: plan.block_height,
+    },
+    ties_per_m2: plan.ties_per_m2,
+    ties_per_jamb_m: plan.ties_per_jamb_m,
+    extras: draw_extras(plan.extras),
+  }
+}
+
 // Keeps the bond, the brick, the walls and the gaps if they can be built, and expects the library
 // to refuse the others.
-fn draw(plan: Plan, lining: Lining?) -> Drawing {
+fn draw(plan: Plan, lining: LiningPlan?) -> Drawing {
   brick = Unit {
     length: plan.brick_length,
     width: plan.brick_width,
@@ -395,7 +417,9 @@ fn draw(plan: Plan, lining: Lining?) -> Drawing {
   }
 
   grid = if lining is none { plan.grid } else { Grid.centimeter }
-  var drawing = Drawing { cell_tenths: grid.tenths, bond: plan.bond, brick, lining }
+  var drawing = Drawing { cell_tenths: grid.tenths, bond: plan.bond, brick }
+  drawing.extras = draw_extras(plan.extras)
+  drawing.lining = lining.map(planned => draw_lining(planned, brick))
   if drawing.leaves() == 2 and brick.width + brick.width > brick.length {
     one_wall = Drawing { ..drawing, sides: [Elevation { length: 50, height: 10 }] }
     expect estimate.quote(one_wall.job()) fails Problem.brick_too_wide
@@ -416,7 +440,7 @@ fn draw(plan: Plan, lining: Lining?) -> Drawing {
     is_moved = lining is not none and drawing.meets(side, -1, 0)
     shift = if is_moved { drawing.whole_thickness() - 1 } else { 0 }
     for gap in wall.gaps {
-      hole = Hole { x: shift + gap.x, y: gap.y, width: gap.width, height: gap.height + 1 }
+      hole = Hole { x: shift + gap.x, y: gap.y, width: gap.width, height: gap.height }
       fits = drawing.fits(side, hole)
       drawing.sides[side].holes.push(hole)
       if not fits {
@@ -426,6 +450,7 @@ fn draw(plan: Plan, lining: Lining?) -> Drawing {
     }
   }
 
+  drawing.raise_low_extras()
   drawing
 }
 
@@ -453,10 +478,10 @@ fn Drawing.deciliters(self, bricks: Int) -> Int {
 }
 
 // Returns the cents that the extras come to.
-fn Drawing.compare_extras(self, extras: [Extra], threshold: Int, lines: [HeightCharge]) -> Int {
-  expect lines.size == extras.size
+fn Drawing.compare_extras(self, threshold: Int, lines: [HeightCharge]) -> Int {
+  expect lines.size == @extras.size
   var total = 0
-  for at, extra in extras {
+  for at, extra in @extras {
     line = lines[at]
     higher = @bricks(extra.above, threshold)
     cents = (higher * extra.cents_per_thousand).ceil_div(1000)
@@ -469,7 +494,7 @@ fn Drawing.compare_extras(self, extras: [Extra], threshold: Int, lines: [HeightC
 }
 
 // Raises the extras that begin above the ground and lower than `height`, to begin there.
-fn raise_extras(extras: [Extra], height: Int) -> Extras {
+fn raise_extras(extras: [Extra], height: Int) -> List<Extra> {
   extras.map(extra => Extra {
     ..extra,
     above: if extra.above == 0 { 0 } else { max(extra.above, height) },
@@ -477,35 +502,29 @@ fn raise_extras(extras: [Extra], height: Int) -> Extras {
 }
 
 // Expects the library to refuse an extra that begins lower than a brick, and then one that begins
-// lower than a block. It raises both kinds, and returns those for bricks.
-fn Drawing.raise_low_extras(edit self, extras: [Extra]) -> Extras {
-  var job = @job()
-  job.rates.at_height = @rates(extras)
-  for_bricks = raise_extras(extras, @brick.height)
-  if for_bricks != extras {
-    expect estimate.quote(job) fails Problem.extra_lower_than_brick
+// lower than a block. It raises both kinds.
+fn Drawing.raise_low_extras(edit self) {
+  for_bricks = raise_extras(@extras, @brick.height)
+  if for_bricks != @extras {
+    expect estimate.quote(@job()) fails Problem.extra_lower_than_brick
   }
 
-  job.rates.at_height = @rates(for_bricks)
-  if edit @lining is some(lining) {
-    for_blocks = raise_extras(lining.extras, lining.block_height)
-    if for_blocks != lining.extras {
-      expect estimate.quote(job) fails Problem.extra_lower_than_block
-    }
+  @extras = for_bricks
 
-    lining.extras = for_blocks
+  lining = @lining else return
+  for_blocks = raise_extras(lining.extras, lining.block.height)
+  if for_blocks != lining.extras {
+    expect estimate.quote(@job()) fails Problem.extra_lower_than_block
   }
 
-  for_bricks
+  @lining = Lining { ..lining, extras: for_blocks }
 }
 
-fn compare_with_model(plan: Plan, lining: Lining? = none) {
-  var drawing = draw(plan, lining)
-  extras = drawing.raise_low_extras(plan.extras)
+fn compare_with_model(plan: Plan, lining: LiningPlan? = none) {
+  drawing = draw(plan, lining)
   cell = drawing.cell_tenths
   var job = drawing.job()
   job.materials.bricks.pack_size = 10
-  job.rates.at_height = drawing.rates(extras)
   job.rates.opening_threshold_m2 = Area.units(plan.threshold * cell * cell)
   job.rates.minimum_day_charge = 100
 
@@ -523,7 +542,7 @@ fn compare_with_model(plan: Plan, lining: Lining? = none) {
   // These are in cents, at the prices in samples.tests.
   var materials = packs_for(bricks, 5, 10) * 30_000
   var labor = laid * 60 + openings * 2500 + corners * 3000
-  labor += drawing.compare_extras(extras, plan.threshold, quote.labor.at_height)
+  labor += drawing.compare_extras(plan.threshold, quote.labor.at_height)
 
   var deciliters = drawing.deciliters(bricks)
   if drawing.lining is some(cavity) {
@@ -537,7 +556,7 @@ fn compare_with_model(plan: Plan, lining: Lining? = none) {
     deciliters += leaf.deciliters(blocks)
     materials += packs_for(blocks, 5, 72) * 13_000 + packs_for(ties, 10, 50) * 1450
     labor += leaf.bricks(0, plan.threshold) * 190
-    labor += leaf.compare_extras(cavity.extras, plan.threshold, work.at_height)
+    labor += leaf.compare_extras(plan.threshold, work.at_height)
   }
 
   // A deciliter takes 30 g of cement.
@@ -560,7 +579,7 @@ test "a quote agrees with the model, for any size of brick" (plan: Plan) {
   compare_with_model(plan)
 }
 
-test "a cavity wall's quote agrees with the model" (plan: Plan, lining: Lining) {
+test "a cavity wall's quote agrees with the model" (plan: Plan, lining: LiningPlan) {
   compare_with_model(plan, lining)
 }
 
@@ -607,7 +626,7 @@ fn with_panes(plan: Plan, panes: Panes, is_solid: [Bool; 9]) -> Plan {
   var gaps = List<Gap>()
   for at, hole in panes.holes(plan.perpend, plan.bed) {
     if not is_solid[at] {
-      gaps.push(Gap { x: hole.x, y: hole.y, width: hole.width, height: hole.height - 1 })
+      gaps.push(Gap { x: hole.x, y: hole.y, width: hole.width, height: hole.height })
     }
   }
 
@@ -627,26 +646,25 @@ test "a cavity wall's quote agrees with the model, where openings touch" (
   plan: Plan,
   panes: Panes,
   is_solid: [Bool; 9],
-  lining: Lining,
+  lining: LiningPlan,
 ) {
   compare_with_model(with_panes(plan, panes, is_solid), lining)
 }
 
 // This doesn't rely on the model's measurement, so it holds the model to account too.
-fn compare_whole_with_parts(plan: Plan, panes: Panes, to_end: Margin, lining: Lining? = none) {
+fn compare_whole_with_parts(plan: Plan, panes: Panes, to_end: Margin, lining: LiningPlan? = none) {
   parts = panes.holes(plan.perpend, plan.bed)
   width = 3 * plan.perpend + panes.columns.sum()
   whole = Hole { x: panes.x, y: panes.y, width, height: 3 * plan.bed + panes.tiers.sum() }
   wall = Elevation { length: panes.x + width + to_end, height: panes.wall_height(plan.bed) }
-  var drawing = draw(plan, lining)
-  extras = drawing.raise_low_extras([Extra { above: wall.height / 2, cents_per_thousand: 10_000 }])
+  halfway = ExtraPlan { above: wall.height / 2, cents_per_thousand: 10_000 }
+  drawing = draw(Plan { ..plan, extras: [halfway] }, lining)
 
   quotes = [[whole], parts].map(holes => {
     var alone = Drawing { ..drawing, sides: [Elevation { ..wall, holes }] }
     alone.enlarge_small_walls()
     var job = alone.job()
     job.rates.opening_threshold_m2 = 0
-    job.rates.at_height = drawing.rates(extras)
     estimate.quote(job)
   })
 
@@ -672,7 +690,7 @@ test "an opening has the same blocks and ties, whether it's entered whole or in 
   plan: Plan,
   panes: Panes,
   to_end: Margin,
-  lining: Lining,
+  lining: LiningPlan,
 ) {
   compare_whole_with_parts(plan, panes, to_end, lining)
 }

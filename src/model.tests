@@ -121,6 +121,21 @@ fn Drawing.is_open(self, side: Int, hole: Hole, x: Int, y: Int) -> Bool {
   hole.x <= x < hole.x + hole.width and hole.y <= row < hole.y + hole.height
 }
 
+// Headers need a brick whose length is from twice its width to 30 mm over that.
+fn Drawing.is_brick_too_wide(self) -> Bool {
+  @leaves() == 2 and @brick.width + @brick.width > @brick.length
+}
+
+fn Drawing.is_brick_too_narrow(self) -> Bool {
+  @leaves() == 2 and @mm(@brick.length - @brick.width - @brick.width) > 30
+}
+
+fn Elevation.is_smaller_than(self, unit: Unit) -> Bool {
+  @length < unit.width or @height < unit.height
+}
+
+fn Extra.is_too_low(self, unit: Unit) -> Bool { 0 < @above < unit.height }
+
 fn Drawing.fits(self, side: Int, hole: Hole) -> Bool {
   wall = @sides[side]
   for x in hole.x..hole.x + hole.width {
@@ -356,35 +371,6 @@ fn Drawing.job(self) -> Job {
   job
 }
 
-// Expects the library to refuse headers that are more than 30 mm longer than two bricks are wide,
-// and widens the brick until they aren't.
-fn Drawing.widen_narrow_brick(edit self) {
-  while @leaves() == 2 and @mm(@brick.length - @brick.width - @brick.width) > 30 {
-    one_wall = Drawing { ..self, sides: [Elevation { length: 50, height: 10 }] }
-    expect estimate.quote(one_wall.job()) fails Problem.brick_too_narrow
-    @brick.width += 1
-  }
-}
-
-// Expects the library to refuse each wall that's smaller than a brick's end or a block's, and then
-// enlarges it.
-fn Drawing.enlarge_small_walls(edit self) {
-  for side in 0..@sides.size {
-    name = @job().walls.keys()[side]
-    @enlarge(side, @brick.width, @brick.height, :smaller_than_brick(name))
-    if @lining is some(lining) {
-      @enlarge(side, lining.block.width, lining.block.height, :smaller_than_block(name))
-    }
-  }
-}
-
-fn Drawing.enlarge(edit self, side: Int, length: Int, height: Int, reason: Problem) {
-  if @sides[side].length >= length and @sides[side].height >= height { return }
-  expect estimate.quote(@job()) fails problem and problem == reason
-  @sides[side].length = max(@sides[side].length, length)
-  @sides[side].height = max(@sides[side].height, height)
-}
-
 fn draw_extras(extras: [ExtraPlan]) -> List<Extra> {
   extras.map(extra => Extra { above: extra.above, cents_per_thousand: extra.cents_per_thousand })
 }
@@ -405,9 +391,24 @@ fn draw_lining(plan: LiningPlan, brick: Unit) -> Lining {
   }
 }
 
-// Keeps the bond, the brick, the walls and the gaps if they can be built, and expects the library
-// to refuse the others.
-fn draw(plan: Plan, lining: LiningPlan?) -> Drawing {
+// A drawing on its way to one that can be quoted. Each time that the model finds a fault in it, a
+// copy is set aside as a reject, and then the fault is mended.
+data Draft { drawing: Drawing, rejects: List<Reject> = [] }
+
+// A drawing that the library has to refuse, and the reason that it has to give.
+data Reject { drawing: Drawing, reason: Reason }
+
+// The model knows that an opening doesn't fit, but not which of its faults comes first.
+type Reason = exactly(Problem) | bad_opening(wall: Text, number: Int)
+
+fn Draft.set_aside(edit self, take reason: Reason) {
+  @rejects.push(Reject { drawing: @drawing, reason })
+}
+
+fn wall_name(side: Int) -> Text { ["a", "b", "c", "d"][side] }
+
+// Each step depends on those before it, such as a wall's length on the bond's thickness.
+fn draw(plan: Plan, lining: LiningPlan?) -> Draft {
   brick = Unit {
     length: plan.brick_length,
     width: plan.brick_width,
@@ -417,41 +418,96 @@ fn draw(plan: Plan, lining: LiningPlan?) -> Drawing {
   }
 
   grid = if lining is none { plan.grid } else { Grid.centimeter }
-  var drawing = Drawing { cell_tenths: grid.tenths, bond: plan.bond, brick }
-  drawing.extras = draw_extras(plan.extras)
-  drawing.lining = lining.map(planned => draw_lining(planned, brick))
-  if drawing.leaves() == 2 and brick.width + brick.width > brick.length {
-    one_wall = Drawing { ..drawing, sides: [Elevation { length: 50, height: 10 }] }
-    expect estimate.quote(one_wall.job()) fails Problem.brick_too_wide
-    drawing.bond = :stretcher
-  }
+  var draft = start_draft(grid.tenths, plan.bond, brick)
+  draft.drawing.extras = draw_extras(plan.extras)
+  draft.drawing.lining = lining.map(planned => draw_lining(planned, brick))
+  draft.mend_brick()
 
-  drawing.widen_narrow_brick()
   sides = [plan.first] + plan.others.filter_map(side => side)
-  for side, wall in sides {
+  draft.drawing.sides = List.filled_by(sides.size, side => {
     inside = if side % 2 == 0 { plan.width } else { plan.depth }
-    length = 2 * drawing.whole_thickness() + plan.perpend + inside
-    drawing.sides.push(Elevation { length, height: wall.height })
-  }
+    length = 2 * draft.drawing.whole_thickness() + plan.perpend + inside
+    Elevation { length, height: sides[side].height }
+  })
 
-  drawing.enlarge_small_walls()
+  draft.mend_walls()
   for side, wall in sides {
-    // Few gaps would clear the corner of a cavity wall, so they're moved up to just short of that.
-    is_moved = lining is not none and drawing.meets(side, -1, 0)
-    shift = if is_moved { drawing.whole_thickness() - 1 } else { 0 }
-    for gap in wall.gaps {
-      hole = Hole { x: shift + gap.x, y: gap.y, width: gap.width, height: gap.height }
-      fits = drawing.fits(side, hole)
-      drawing.sides[side].holes.push(hole)
-      if not fits {
-        expect estimate.quote(drawing.job()) fails Problem.bad_opening(_, _, _)
-        _ = drawing.sides[side].holes.pop()
-      }
-    }
+    for gap in wall.gaps { draft.try_gap(side, gap) }
   }
 
-  drawing.raise_low_extras()
-  drawing
+  draft.mend_extras()
+  draft
+}
+
+// It has one wall to begin with, since a job with none is refused for that, whatever its brick.
+fn start_draft(cell_tenths: Int, bond: Bond, brick: Unit) -> Draft {
+  sides: List<Elevation> = [Elevation { length: 50, height: 10 }]
+  Draft { drawing: Drawing { cell_tenths, bond, brick, sides } }
+}
+
+// Lays a brick that's too wide for headers in stretcher bond, and widens one that's too narrow.
+fn Draft.mend_brick(edit self) {
+  if @drawing.is_brick_too_wide() {
+    @set_aside(:exactly(:brick_too_wide))
+    @drawing.bond = :stretcher
+  }
+
+  while @drawing.is_brick_too_narrow() {
+    @set_aside(:exactly(:brick_too_narrow))
+    @drawing.brick.width += 1
+  }
+}
+
+// Enlarges each wall that's smaller than a brick's end, or a block's.
+fn Draft.mend_walls(edit self) {
+  (brick, block) = (@drawing.brick, @drawing.lining?.block)
+  for side in 0..@drawing.sides.size {
+    @mend_wall(side, brick, :smaller_than_brick(wall_name(side)))
+    if block is some(unit) { @mend_wall(side, unit, :smaller_than_block(wall_name(side))) }
+  }
+}
+
+fn Draft.mend_wall(edit self, side: Int, unit: Unit, problem: Problem) {
+  if not @drawing.sides[side].is_smaller_than(unit) { return }
+  @set_aside(:exactly(problem))
+  edit wall = @drawing.sides[side]
+  wall.length = max(wall.length, unit.width)
+  wall.height = max(wall.height, unit.height)
+}
+
+// Makes a hole for the gap, and takes it out again if it doesn't fit.
+fn Draft.try_gap(edit self, side: Int, gap: Gap) {
+  // Few gaps would clear the corner of a cavity wall, so they're moved up to just short of that.
+  is_moved = @drawing.lining is not none and @drawing.meets(side, -1, 0)
+  shift = if is_moved { @drawing.whole_thickness() - 1 } else { 0 }
+  hole = Hole { x: shift + gap.x, y: gap.y, width: gap.width, height: gap.height }
+  fits = @drawing.fits(side, hole)
+  @drawing.sides[side].holes.push(hole)
+  if not fits {
+    @set_aside(:bad_opening(wall_name(side), @drawing.sides[side].holes.size))
+    _ = @drawing.sides[side].holes.pop()
+  }
+}
+
+// Raises the extras that begin too low for the brick, and then those for the block.
+fn Draft.mend_extras(edit self) {
+  if @drawing.extras.any(extra => extra.is_too_low(@drawing.brick)) {
+    @set_aside(:exactly(:extra_lower_than_brick))
+    @drawing.extras = raised(@drawing.extras, @drawing.brick)
+  }
+
+  lining = @drawing.lining else return
+  if lining.extras.any(extra => extra.is_too_low(lining.block)) {
+    @set_aside(:exactly(:extra_lower_than_block))
+    @drawing.lining = Lining { ..lining, extras: raised(lining.extras, lining.block) }
+  }
+}
+
+fn raised(extras: [Extra], unit: Unit) -> List<Extra> {
+  extras.map(extra => Extra {
+    ..extra,
+    above: if extra.is_too_low(unit) { unit.height } else { extra.above },
+  })
 }
 
 // Buys one pack at a time, until there's enough with the waste.
@@ -459,6 +515,21 @@ fn packs_for(amount: Int, waste_percent: Int, pack: Int) -> Int {
   var packs = 0
   while packs * pack * 100 < amount * (100 + waste_percent) { packs += 1 }
   packs
+}
+
+fn expect_refused(rejects: [Reject]) {
+  for reject in rejects {
+    job = reject.drawing.job()
+    match reject.reason {
+      :exactly(reason) => {
+        expect estimate.quote(job) fails problem and problem == reason
+      }
+      :bad_opening(wall, number) => {
+        expect estimate.quote(job) fails Problem.bad_opening(named, at, _)
+          and (named, at) == (wall, number)
+      }
+    }
+  }
 }
 
 fn Drawing.compare_walls(self, walls: [WallSummary]) {
@@ -493,35 +564,10 @@ fn Drawing.compare_extras(self, threshold: Int, lines: [HeightCharge]) -> Int {
   total
 }
 
-// Raises the extras that begin above the ground and lower than `height`, to begin there.
-fn raise_extras(extras: [Extra], height: Int) -> List<Extra> {
-  extras.map(extra => Extra {
-    ..extra,
-    above: if extra.above == 0 { 0 } else { max(extra.above, height) },
-  })
-}
-
-// Expects the library to refuse an extra that begins lower than a brick, and then one that begins
-// lower than a block. It raises both kinds.
-fn Drawing.raise_low_extras(edit self) {
-  for_bricks = raise_extras(@extras, @brick.height)
-  if for_bricks != @extras {
-    expect estimate.quote(@job()) fails Problem.extra_lower_than_brick
-  }
-
-  @extras = for_bricks
-
-  lining = @lining else return
-  for_blocks = raise_extras(lining.extras, lining.block.height)
-  if for_blocks != lining.extras {
-    expect estimate.quote(@job()) fails Problem.extra_lower_than_block
-  }
-
-  @lining = Lining { ..lining, extras: for_blocks }
-}
-
 fn compare_with_model(plan: Plan, lining: LiningPlan? = none) {
-  drawing = draw(plan, lining)
+  Draft { drawing, rejects } = draw(plan, lining)
+  expect_refused(rejects)
+
   cell = drawing.cell_tenths
   var job = drawing.job()
   job.materials.bricks.pack_size = 10
@@ -658,12 +704,14 @@ fn compare_whole_with_parts(plan: Plan, panes: Panes, to_end: Margin, lining: Li
   whole = Hole { x: panes.x, y: panes.y, width, height: 3 * plan.bed + panes.tiers.sum() }
   wall = Elevation { length: panes.x + width + to_end, height: panes.wall_height(plan.bed) }
   halfway = ExtraPlan { above: wall.height / 2, cents_per_thousand: 10_000 }
-  drawing = draw(Plan { ..plan, extras: [halfway] }, lining)
+  Draft { drawing, rejects } = draw(Plan { ..plan, extras: [halfway] }, lining)
+  expect_refused(rejects)
 
   quotes = [[whole], parts].map(holes => {
-    var alone = Drawing { ..drawing, sides: [Elevation { ..wall, holes }] }
-    alone.enlarge_small_walls()
-    var job = alone.job()
+    var alone = Draft { drawing: Drawing { ..drawing, sides: [Elevation { ..wall, holes }] } }
+    alone.mend_walls()
+    expect_refused(alone.rejects)
+    var job = alone.drawing.job()
     job.rates.opening_threshold_m2 = 0
     estimate.quote(job)
   })
@@ -716,8 +764,11 @@ test "real bricks and blocks are cut as in the model, wherever a wall or an open
     real_unit(440, 215, 215),
   )
 
-  var drawing = Drawing { cell_tenths: 25, bond: each(Bond.all), brick }
-  drawing.widen_narrow_brick()
+  var draft = start_draft(25, each(Bond.all), brick)
+  draft.mend_brick()
+  expect_refused(draft.rejects)
+
+  var drawing = draft.drawing
   (pitch, gauge) = (drawing.pitch(), drawing.gauge())
 
   // The longest pattern repeats after three and a half stretchers.

@@ -126,8 +126,8 @@ it's a share of. The amount is 0 if there's no discount, and is already off both
 ## What's proved, and what's tested
 
 The proofs go by **the measurement**: formulas for the area of the walls, less their openings and the
-corners that you list, and for the ties. They're in src/exact.stet, src/exact_cavity.stet and
-src/exact_ties.stet. That those formulas fit a real wall is only tested. They count as if every offcut
+corners that you list, and for the ties. They're in exact.stet, exact_cavity.stet and
+exact_ties.stet, in src/proofs/. That those formulas fit a real wall is only tested. They count as if every offcut
 were used, so your waste has to cover those that aren't.
 
 These are **proved** of every quote that the library returns:
@@ -172,7 +172,7 @@ With a cavity, these are **proved** too:
 - Adding a cavity never changes how many bricks the walls take or how many you buy, and never lowers
   the total. It may get the job refused, though.
 
-It's also **proved** that a job is refused if it has any of these faults, which src/sound.stet
+It's also **proved** that a job is refused if it has any of these faults, which src/proofs/faults.stet
 defines:
 
 - no walls, or a brick that's too wide or too narrow for a bond with headers

@@ -3,13 +3,13 @@ import ./corners { Ends }
 import ./job { Corner, Job, Opening, Wall }
 import ./masonry { Brick, Millimeters }
 import ./problem { OpeningFault, Problem }
+import ./proofs/faults
 import ./rates { HeightRate }
-import ./sound
 
 pub fn check(job: Job) {
-  claim succeeds == sound.can_be_built(job)
+  claim succeeds == faults.can_be_built(job)
   claim if fails problem {
-    sound.has_fault(job, problem) and not sound.misleads(job, problem)
+    faults.has_fault(job, problem) and not faults.misleads(job, problem)
   }
 
   if job.walls.is_empty() { fail Problem.no_walls }
@@ -22,10 +22,10 @@ pub fn check(job: Job) {
 
 // This is apart from `check`, since any other reason comes first, even totals that are too large.
 pub fn check_extras(job: Job) {
-  proved require sound.can_be_built(job)
-  claim succeeds == sound.has_sound_extras(job)
+  proved require faults.can_be_built(job)
+  claim succeeds == faults.has_sound_extras(job)
   claim if fails problem {
-    sound.has_fault(job, problem) and not sound.misleads(job, problem)
+    faults.has_fault(job, problem) and not faults.misleads(job, problem)
   }
 
   if any_begins_within(job.rates.at_height, job.masonry.brick) {
@@ -59,8 +59,8 @@ fn check_cavity_width(width: Millimeters) {
 }
 
 fn check_corners(list: [Corner]) {
-  claim succeeds == sound.has_sound_corners(list)
-  claim if fails problem { sound.has_corner_fault(list, problem) }
+  claim succeeds == faults.has_sound_corners(list)
+  claim if fails problem { faults.has_corner_fault(list, problem) }
 
   for at, corner in list {
     if corner.end_of == corner.start_of { fail Problem.corner_with_itself(corner.end_of) }
@@ -78,11 +78,11 @@ fn clash(a: Corner, b: Corner) -> Bool {
 
 fn check_wall(job: Job, name: Str, wall: Wall, ends: Ends) {
   proved require corners.are_ends_of(job, job.corners, name, ends)
-  proved require sound.has_sound_cavity(job)
-  claim succeeds == sound.is_sound_wall(job, name, wall)
-  claim if fails problem { sound.has_wall_fault(job, name, wall, problem) }
-  claim if not sound.holds_a_brick(job.masonry, wall) { fails :smaller_than_brick(_) }
-  claim if not sound.holds_a_block(job, wall) {
+  proved require faults.has_sound_cavity(job)
+  claim succeeds == faults.is_sound_wall(job, name, wall)
+  claim if fails problem { faults.has_wall_fault(job, name, wall, problem) }
+  claim if not faults.holds_a_brick(job.masonry, wall) { fails :smaller_than_brick(_) }
+  claim if not faults.holds_a_block(job, wall) {
     fails :smaller_than_brick(_) or fails :smaller_than_block(_)
   }
 

@@ -1,9 +1,9 @@
 // Where walls meet. Both walls are measured to the outside of their corner, so both include it, up
 // to the top of the lower one.
-import ./exact
 import ./job { Corner, Job }
 import ./problem { Problem }
-import ./sound
+import ./proofs/exact
+import ./proofs/faults
 
 // The heights up to which a wall's two ends are corners, in tenths of a millimeter. It's 0 for an
 // end that meets no other wall.
@@ -19,9 +19,9 @@ pub fn shared_height(job: Job, corner: Corner) -> Int {
 
 // The result has an entry for every wall.
 pub fn ends_by_wall(job: Job) -> Map<Text, Ends> {
-  proved require sound.has_sound_corners(job.corners)
-  claim succeeds == sound.has_walls_for_corners(job)
-  claim if fails problem { sound.has_fault(job, problem) }
+  proved require faults.has_sound_corners(job.corners)
+  claim succeeds == faults.has_walls_for_corners(job)
+  claim if fails problem { faults.has_fault(job, problem) }
   claim if succeeds { has_every_wall(job, job.corners, result) }
 
   var ends = Map.of(job.walls.keys(), name => (name, Ends {}))

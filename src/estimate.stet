@@ -4,9 +4,6 @@ import ./cavity { Cavity }
 import ./checked
 import ./corners
 import ./cuts
-import ./exact
-import ./exact_cavity
-import ./exact_ties
 import ./inner
 import ./job { Job }
 import ./labor { Labor }
@@ -14,8 +11,11 @@ import ./masonry { Liters, Millimeters }
 import ./materials { CavityOrder, Order }
 import ./measure { Scope }
 import ./money { Money }
-import ./setback
-import ./sound
+import ./proofs/exact
+import ./proofs/exact_cavity
+import ./proofs/exact_ties
+import ./proofs/faults
+import ./proofs/trimmed_walls
 import ./ties
 
 pub data Quote {
@@ -36,18 +36,21 @@ pub data WallSummary { name: Text, courses: Int, built_height: Millimeters, cuts
 pub fn quote(job: Job) -> Quote {
   // A job that can't be built is refused, for a fault that it has. Any other is priced, unless its
   // totals are too large or an extra for height begins too low.
-  claim if not sound.can_be_built(job) { fails problem and sound.has_fault(job, problem) }
-  claim if sound.can_be_built(job) and sound.has_sound_extras(job) { succeeds or fails :too_large }
-  claim if sound.can_be_built(job) and not sound.has_sound_extras(job) {
-    fails :too_large or (fails problem and sound.has_fault(job, problem))
+  claim if not faults.can_be_built(job) { fails problem and faults.has_fault(job, problem) }
+  claim if faults.can_be_built(job) and faults.has_sound_extras(job) {
+    succeeds or fails :too_large
   }
 
-  claim if fails problem { not sound.misleads(job, problem) }
+  claim if faults.can_be_built(job) and not faults.has_sound_extras(job) {
+    fails :too_large or (fails problem and faults.has_fault(job, problem))
+  }
+
+  claim if fails problem { not faults.misleads(job, problem) }
 
   // Whatever the checks are, no quote has a wall that's smaller than a brick, or one with a joint
   // of more than 30 mm down its middle.
   claim if succeeds {
-    every _, wall in job.walls { sound.holds_a_brick(job.masonry, wall) }
+    every _, wall in job.walls { faults.holds_a_brick(job.masonry, wall) }
   }
 
   // Nor is any inner leaf smaller than a block, once it's been shortened at its corners.
@@ -130,12 +133,12 @@ pub fn quote(job: Job) -> Quote {
 }
 
 fn measure_inner_leaf(job: Job, cavity: Cavity) -> InnerLeaf {
-  proved require sound.can_be_built(job) and job.cavity == cavity
+  proved require faults.can_be_built(job) and job.cavity == cavity
   claim succeeds or fails :too_large
   claim if succeeds { is_right_inner_leaf(job, cavity, result) }
 
   leaf = inner.leaf(job, cavity)
-  proof setback.leaf_has_area(job, cavity, leaf, 0, 0)
+  proof trimmed_walls.leaf_has_area(job, cavity, leaf, 0, 0)
   proof exact.measured_quantities_fill_walls(leaf)
   proof exact_ties.leaf_has_ties(job, cavity, leaf)
   blocks = measure.bricks(leaf, Scope {})
@@ -144,7 +147,7 @@ fn measure_inner_leaf(job: Job, cavity: Cavity) -> InnerLeaf {
 }
 
 fn summarize_walls(job: Job) -> List<WallSummary> {
-  proved require sound.can_be_built(job)
+  proved require faults.can_be_built(job)
   claim succeeds and are_right_summaries(job, result)
 
   ends = corners.ends_by_wall(job)

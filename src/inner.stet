@@ -1,19 +1,21 @@
 // Sets out the inner leaf of a job's cavity walls.
 import ./cavity { Cavity }
 import ./corners
-import ./exact_cavity
 import ./job { Job, Opening, Wall }
 import ./masonry { Masonry, Millimeters }
 import ./materials { Materials }
+import ./proofs/exact_cavity
+import ./proofs/faults
+import ./proofs/trimmed_walls
 import ./rates { Rates }
-import ./setback
-import ./sound
 
 // Returns the inner leaf as a job of its own, whose bricks are the blocks. So it's measured, cut
 // and paid for by the same code as the outer leaf.
 pub fn leaf(job: Job, cavity: Cavity) -> Job {
-  proved require sound.can_be_built(job) and job.cavity == cavity
-  claim succeeds and setback.is_inner_leaf(job, cavity, result) and sound.can_be_built(result)
+  proved require faults.can_be_built(job) and job.cavity == cavity
+  claim succeeds
+    and trimmed_walls.is_inner_leaf(job, cavity, result)
+    and faults.can_be_built(result)
   claim succeeds
     and result.rates.per_thousand_bricks == cavity.per_thousand_blocks
     and result.rates.at_height == cavity.at_height
@@ -26,16 +28,16 @@ pub fn leaf(job: Job, cavity: Cavity) -> Job {
     invariant walls.keys() == job.walls.keys()
     invariant every done, outer in job.walls {
       _rest.has(done)
-        or (walls.has(done) and setback.is_behind(job, cavity, done, outer, walls[done]))
+        or (walls.has(done) and trimmed_walls.is_behind(job, cavity, done, outer, walls[done]))
     }
 
-    prove sound.is_sound_wall(job, name, wall)
+    prove faults.is_sound_wall(job, name, wall)
     prove corners.are_ends_of(job, job.corners, name, ends[name])
     at_start: Millimeters = if ends[name].start > 0 { distance } else { 0 }
     at_end: Millimeters = if ends[name].end > 0 { distance } else { 0 }
     prove at_start.units == exact_cavity.at_start(job, cavity, name)
     prove at_end.units == exact_cavity.at_end(job, cavity, name)
-    prove setback.can_trim(wall, at_start.units, at_end.units)
+    prove trimmed_walls.can_trim(wall, at_start.units, at_end.units)
     walls[name] = trim(wall, at_start, at_end)
   }
 
@@ -51,15 +53,15 @@ pub fn leaf(job: Job, cavity: Cavity) -> Job {
     corners: job.corners,
   }
 
-  proof setback.leaf_can_be_built(job, cavity, inner)
+  proof trimmed_walls.leaf_can_be_built(job, cavity, inner)
   inner
 }
 
 // Takes a length off each end. The openings stay where they are, so they're nearer to the new
 // start.
 fn trim(wall: Wall, at_start: Millimeters, at_end: Millimeters) -> Wall {
-  proved require setback.can_trim(wall, at_start.units, at_end.units)
-  claim setback.is_trimmed(wall, result, at_start.units, at_end.units)
+  proved require trimmed_walls.can_trim(wall, at_start.units, at_end.units)
+  claim trimmed_walls.is_trimmed(wall, result, at_start.units, at_end.units)
 
   Wall {
     length: wall.length - at_start - at_end,

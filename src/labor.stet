@@ -1,18 +1,18 @@
 // Prices the bricklayer's work.
 import ./cavity { Cavity }
 import ./checked
-import ./coverage
-import ./exact
-import ./exact_cavity
 import ./inner
 import ./job { Job }
 import ./masonry { Distance }
 import ./materials { Percent, hundred_percent }
 import ./measure { Scope }
 import ./money { Money, Price }
+import ./proofs/area_bounds
+import ./proofs/exact
+import ./proofs/exact_cavity
+import ./proofs/faults
+import ./proofs/trimmed_walls
 import ./rates { DiscountRate, HeightRate }
-import ./setback
-import ./sound
 
 pub data Labor {
   laying: Charge,  // for every brick, as if the small openings were solid wall
@@ -36,7 +36,7 @@ pub data HeightCharge { above: Distance, charge: Charge }
 pub data Discount { percent: Percent = 0, charges: Money = 0, amount: Money = 0 }
 
 internal fn price(job: Job) -> Labor {
-  proved require sound.can_be_built(job)
+  proved require faults.can_be_built(job)
   claim succeeds or fails :too_large
   claim if succeeds { exact.is_right_labor(job, result) }
   claim if succeeds { result.at_height.all(line => line.charge.amount >= 0) }
@@ -75,7 +75,7 @@ internal fn price(job: Job) -> Labor {
 }
 
 fn price_blocks(job: Job, cavity: Cavity) -> LeafLabor {
-  proved require sound.can_be_built(job) and job.cavity == cavity
+  proved require faults.can_be_built(job) and job.cavity == cavity
   claim succeeds or fails :too_large
   claim if succeeds {
     exact_cavity.is_right_labor(job, cavity, result) and is_fair(result)
@@ -86,7 +86,7 @@ fn price_blocks(job: Job, cavity: Cavity) -> LeafLabor {
     exact.paid_bricks(leaf, height) == exact_cavity.paid_blocks(job, cavity, height)
   } by {
     spec level = height - height % exact.gauge(leaf.masonry)
-    setback.leaf_has_area(job, cavity, leaf, level, job.rates.opening_threshold_m2.units)
+    trimmed_walls.leaf_has_area(job, cavity, leaf, level, job.rates.opening_threshold_m2.units)
   }
 
   price_leaf(leaf)
@@ -94,7 +94,7 @@ fn price_blocks(job: Job, cavity: Cavity) -> LeafLabor {
 
 // What's charged for each leaf. The rest is charged once, however many there are.
 fn price_leaf(job: Job) -> LeafLabor {
-  proved require sound.can_be_built(job)
+  proved require faults.can_be_built(job)
   claim succeeds or fails :too_large
   claim if succeeds { exact.is_right_laying(job, result.laying, result.at_height) }
   claim if succeeds { is_fair(result) }
@@ -107,12 +107,12 @@ fn price_leaf(job: Job) -> LeafLabor {
     at_height.push(line)
   }
 
-  proof coverage.paid_bricks_shrink_with_height(job)
+  proof area_bounds.paid_bricks_shrink_with_height(job)
   LeafLabor { laying, at_height, total }
 }
 
 fn height_charge(job: Job, rate: HeightRate) -> HeightCharge {
-  proved require sound.can_be_built(job)
+  proved require faults.can_be_built(job)
   claim succeeds or fails :too_large
   claim if succeeds { exact.is_right_extra(job, rate, result) }
   claim if succeeds { result.charge.amount >= 0 }
@@ -122,7 +122,7 @@ fn height_charge(job: Job, rate: HeightRate) -> HeightCharge {
 }
 
 fn paid_bricks_above(job: Job, height: Distance) -> Int {
-  proved require sound.can_be_built(job)
+  proved require faults.can_be_built(job)
 
   level = job.masonry.last_course_line(height)
   measure.bricks(job, Scope { level, threshold: job.rates.opening_threshold_m2 })

@@ -4,8 +4,8 @@
 // millimeter. So nothing is rounded unless the code says so.
 import ./bond { Bond }
 import ./checked
-import ./exact
-import ./sound
+import ./proofs/exact
+import ./proofs/faults
 
 pub type Millimeters = Decimal(1)
 pub type Liters = Decimal(1)
@@ -64,7 +64,7 @@ internal fn Masonry.bricks_to_fill(self, area: Int) -> Int {
 // Mortar fills all of the wall that isn't brick, including the joint between two leaves.
 internal fn Masonry.mortar_to_lay(self, bricks: Int) -> Liters {
   claim if succeeds { result.units == exact.mortar(self, bricks) }
-  claim if succeeds and bricks >= 0 and not sound.is_too_wide(self) { result >= 0 }
+  claim if succeeds and bricks >= 0 and not faults.is_too_wide(self) { result >= 0 }
 
   // These are the volumes behind the face of one stretcher, where each leaf has one brick.
   wall = checked.times(@pitch() * @gauge(), @thickness().units)

@@ -5,11 +5,11 @@
 // standard bricks come to exactly four.
 import ./checked
 import ./corners
-import ./coverage
-import ./exact
 import ./job { Corner, Job, Opening, Wall }
 import ./masonry { Area, Masonry }
-import ./sound
+import ./proofs/area_bounds
+import ./proofs/exact
+import ./proofs/faults
 
 // What to measure. The defaults take in the whole of the walls, and leave out every opening.
 pub data Scope {
@@ -19,7 +19,7 @@ pub data Scope {
 
 // Fractions of a brick are added up before they're rounded.
 internal fn bricks(job: Job, scope: Scope) -> Int {
-  proved require sound.can_be_built(job)
+  proved require faults.can_be_built(job)
   claim succeeds or fails :too_large
   claim if succeeds {
     result == exact.bricks(job, scope.level, scope.threshold.units)
@@ -44,7 +44,7 @@ internal fn bricks(job: Job, scope: Scope) -> Int {
 
   // What's left is the exact area, which is never negative.
   prove area == exact.area(job, level, threshold)
-  proof coverage.area_shrinks_with_height(job, level, level, threshold)
+  proof area_bounds.area_shrinks_with_height(job, level, level, threshold)
   job.masonry.bricks_to_fill(area)
 }
 

@@ -2,9 +2,9 @@
 // was entered, with no joint added and no height rounded up to a course.
 import ./cavity { Cavity }
 import ./checked
-import ./exact_ties
 import ./job { Job, Opening, Wall }
 import ./problem { Problem }
+import ./proofs/exact_ties
 
 const meter = 10_000  // in tenths of a millimeter
 

@@ -1,14 +1,14 @@
 // Rules that compare the quotes for two jobs. Each function quotes a job, adds one thing to it and
 // quotes it again. Nothing calls them, since they're only here for their claims.
-import ./cavity { Cavity }
-import ./estimate { quote }
+import ../cavity { Cavity }
+import ../estimate { quote }
+import ../job { Corner, Job, Opening, Wall }
+import ../labor { Discount, Labor }
+import ../masonry { Masonry }
+import ../materials
+import ../rates { DiscountRate, HeightRate, Rates }
 import ./exact
 import ./exact_cavity
-import ./job { Corner, Job, Opening, Wall }
-import ./labor { Discount, Labor }
-import ./masonry { Masonry }
-import ./materials
-import ./rates { DiscountRate, HeightRate, Rates }
 
 // Any opening leaves less brickwork, and never takes more bricks. One that has room for a brick and
 // the joints around it takes fewer.

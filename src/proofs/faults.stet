@@ -1,9 +1,9 @@
 // What makes a job one that can be built, and what each reason for refusing one means. Like
 // exact.stet, this is only for claims, and shares no helper with the code.
+import ../job { Corner, Job, Opening, Wall }
+import ../masonry { Masonry }
+import ../problem { OpeningFault, Problem }
 import ./exact
-import ./job { Corner, Job, Opening, Wall }
-import ./masonry { Masonry }
-import ./problem { OpeningFault, Problem }
 
 pub spec fn can_be_built(job: Job) -> Bool {
   opaque

@@ -3,15 +3,15 @@
 //
 // A corner is taken off the wall that ends in it. A wall ends in at most one, and that corner and
 // the wall's openings are rectangles on its face that don't overlap.
+import ../job { Corner, Job, Opening, Wall }
+import ../masonry { Masonry }
 import ./exact
-import ./job { Corner, Job, Opening, Wall }
-import ./masonry { Masonry }
-import ./packing { Rectangle }
-import ./sound
+import ./faults
+import ./rectangles { Rectangle }
 
 // There's never more brickwork above a higher level than above a lower one, nor less than none.
 pub proof fn area_shrinks_with_height(job: Job, low: Int, high: Int, threshold: Int) {
-  require sound.can_be_built(job), 0 <= low <= high
+  require faults.can_be_built(job), 0 <= low <= high
   claim exact.area(job, low, threshold) >= exact.area(job, high, threshold) >= 0
 
   spec walls = job.walls.entry_list()
@@ -35,7 +35,7 @@ pub proof fn area_shrinks_with_height(job: Job, low: Int, high: Int, threshold: 
 }
 
 pub proof fn paid_bricks_shrink_with_height(job: Job) {
-  require sound.can_be_built(job)
+  require faults.can_be_built(job)
   claim every low: Size, high: Size {
     if low <= high {
       exact.paid_bricks(job, low) >= exact.paid_bricks(job, high) >= 0
@@ -46,7 +46,7 @@ pub proof fn paid_bricks_shrink_with_height(job: Job) {
 }
 
 proof fn fewer_are_paid_above(job: Job, low: Int, high: Int) {
-  require sound.can_be_built(job), 0 <= low <= high
+  require faults.can_be_built(job), 0 <= low <= high
   claim exact.paid_bricks(job, low) >= exact.paid_bricks(job, high) >= 0
 
   spec gauge = exact.gauge(job.masonry)
@@ -68,7 +68,7 @@ spec fn share(job: Job, name: Text, corner: Corner, level: Int) -> Int {
 }
 
 proof fn area_by_wall(job: Job, level: Int, threshold: Int) {
-  require sound.has_walls_for_corners(job)
+  require faults.has_walls_for_corners(job)
 
   spec walls = job.walls.entry_list()
   claim exact.area(job, level, threshold)
@@ -84,8 +84,8 @@ proof fn area_by_wall(job: Job, level: Int, threshold: Int) {
 }
 
 proof fn own_area_shrinks(job: Job, name: Text, wall: Wall, low: Int, high: Int, threshold: Int) {
-  require sound.has_sound_corners(job.corners), sound.is_sound_wall(job, name, wall)
-  require sound.has_sound_cavity(job), job.walls.get(name) == wall, 0 <= low <= high
+  require faults.has_sound_corners(job.corners), faults.is_sound_wall(job, name, wall)
+  require faults.has_sound_cavity(job), job.walls.get(name) == wall, 0 <= low <= high
   claim own_area(job, name, wall, low, threshold) >= own_area(job, name, wall, high, threshold) >= 0
 
   if job.corners.find_where(corner => corner.end_of == name) is some(at) {
@@ -123,7 +123,7 @@ proof fn face_shrinks(
   high: Int,
   threshold: Int,
 ) {
-  require sound.has_sound_openings(masonry, wall), has_room_for_corner(masonry, wall, height)
+  require faults.has_sound_openings(masonry, wall), has_room_for_corner(masonry, wall, height)
   require 0 <= low <= high
   claim face_area(masonry, wall, height, low, threshold)
     >= face_area(masonry, wall, height, high, threshold)
@@ -170,7 +170,7 @@ proof fn band_has_room(
   high: Int,
   threshold: Int,
 ) {
-  require sound.has_sound_openings(masonry, wall), has_room_for_corner(masonry, wall, height)
+  require faults.has_sound_openings(masonry, wall), has_room_for_corner(masonry, wall, height)
   require 0 <= low <= high
   claim face_area(masonry, wall, height, low, threshold)
     >= face_area(masonry, wall, height, high, threshold)
@@ -187,16 +187,16 @@ proof fn band_has_room(
   // The gaps don't overlap each other or the corner, so they all fit in the band.
   prove every later in 0..gaps.size {
     every earlier in 0..later {
-      packing.is_empty(packing.overlap(gaps[later], gaps[earlier]))
+      rectangles.is_empty(rectangles.overlap(gaps[later], gaps[earlier]))
     }
   }
 
   // This is where it matters that no opening cuts into a corner.
-  prove every shape in gaps { packing.is_empty(packing.overlap(corner, shape)) }
-  packing.fit_in_frame(gaps + [corner], frame)
+  prove every shape in gaps { rectangles.is_empty(rectangles.overlap(corner, shape)) }
+  rectangles.fit_in_frame(gaps + [corner], frame)
 
   prove every opening in wall.openings {
-    packing.area(packing.overlap(gap(masonry, wall, opening, threshold), frame))
+    rectangles.area(rectangles.overlap(gap(masonry, wall, opening, threshold), frame))
       >= taken_between(masonry, wall, opening, low, high, threshold)
   } by {
     gap_is_measured(masonry, wall, opening, low, high, threshold)
@@ -204,7 +204,7 @@ proof fn band_has_room(
 
   spec taken =
     wall.openings.sum(opening => taken_between(masonry, wall, opening, low, high, threshold))
-  prove packing.covered(gaps, frame) >= taken
+  prove rectangles.covered(gaps, frame) >= taken
   prove taken
     == wall.openings.sum(opening => exact.opening_area(masonry, wall, opening, low, threshold))
       - wall.openings.sum(opening => exact.opening_area(masonry, wall, opening, high, threshold))
@@ -238,11 +238,13 @@ proof fn gap_is_measured(
   high: Int,
   threshold: Int,
 ) {
-  require sound.has_sound_openings(masonry, wall), sound.is_inside(opening, wall), 0 <= low <= high
+  require faults.has_sound_openings(masonry, wall),
+    faults.is_inside(opening, wall),
+    0 <= low <= high
 
   spec shape = gap(masonry, wall, opening, threshold)
   spec frame = band(masonry, wall, low, high)
-  claim packing.area(packing.overlap(shape, frame))
+  claim rectangles.area(rectangles.overlap(shape, frame))
     >= taken_between(masonry, wall, opening, low, high, threshold)
 
   area_between(shape, frame, low, high)
@@ -259,7 +261,7 @@ proof fn seam_fits_side(
   high: Int,
   threshold: Int,
 ) {
-  require sound.has_sound_openings(masonry, wall), 0 <= low <= high
+  require faults.has_sound_openings(masonry, wall), 0 <= low <= high
 
   spec shape = gap(masonry, wall, opening, threshold)
   spec side = exact.rise(shape.bottom, shape.top, low) - exact.rise(shape.bottom, shape.top, high)
@@ -277,12 +279,12 @@ proof fn seam_fits_side(
   }
 
   spec gaps = wall.openings.map(before => gap(masonry, wall, before, threshold))
-  packing.fit_in_frame(gaps, column)
-  prove packing.area(column) == if shape.left == 0 { 0 } else { side }
+  rectangles.fit_in_frame(gaps, column)
+  prove rectangles.area(column) == if shape.left == 0 { 0 } else { side }
   prove every before in wall.openings {
     exact.seam_height(masonry, wall, before, opening, low, threshold)
         - exact.seam_height(masonry, wall, before, opening, high, threshold)
-      <= packing.area(packing.overlap(gap(masonry, wall, before, threshold), column))
+      <= rectangles.area(rectangles.overlap(gap(masonry, wall, before, threshold), column))
   }
 
   spec seam = wall.openings.sum(
@@ -291,7 +293,7 @@ proof fn seam_fits_side(
     - wall.openings.sum(
       before => exact.seam_height(masonry, wall, before, opening, high, threshold)
     )
-  prove seam <= packing.covered(gaps, column)
+  prove seam <= rectangles.covered(gaps, column)
 }
 
 // What a shape has between two levels is what it has above the one and not above the other.
@@ -301,11 +303,11 @@ proof fn area_between(shape: Rectangle, frame: Rectangle, low: Int, high: Int) {
   require shape.bottom == shape.top or frame.left <= shape.left <= shape.right <= frame.right
 
   spec width = shape.right - shape.left
-  claim packing.area(packing.overlap(shape, frame))
+  claim rectangles.area(rectangles.overlap(shape, frame))
     == width * exact.rise(shape.bottom, shape.top, low)
       - width * exact.rise(shape.bottom, shape.top, high)
 
-  spec inside = packing.overlap(shape, frame)
+  spec inside = rectangles.overlap(shape, frame)
   spec rise = exact.rise(shape.bottom, shape.top, low) - exact.rise(shape.bottom, shape.top, high)
 
   // With its height settled, what's left is one product.

@@ -2,11 +2,11 @@
 //
 // The code sets out shorter walls, and moves their openings. This gets there another way: it builds
 // the walls in blocks as they were entered, and takes off a strip at each end that's a corner.
-import ./cavity { Cavity }
+import ../cavity { Cavity }
+import ../job { Job }
+import ../labor { LeafLabor }
+import ../masonry { Masonry }
 import ./exact
-import ./job { Job }
-import ./labor { LeafLabor }
-import ./masonry { Masonry }
 
 pub spec fn blockwork(job: Job, cavity: Cavity) -> Masonry {
   Masonry { brick: cavity.block, joints: job.masonry.joints, bond: :stretcher }

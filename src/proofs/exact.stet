@@ -2,11 +2,11 @@
 // claims. It shares no helper with the code, so that a slip in one can't change both.
 //
 // Lengths are in tenths of a millimeter, areas in squares of those, and money in cents.
-import ./job { Corner, Job, Opening, Wall }
-import ./labor { Charge, HeightCharge, Labor }
-import ./masonry { Masonry }
-import ./money { Price }
-import ./rates { HeightRate }
+import ../job { Corner, Job, Opening, Wall }
+import ../labor { Charge, HeightCharge, Labor }
+import ../masonry { Masonry }
+import ../money { Price }
+import ../rates { HeightRate }
 
 pub spec fn gauge(masonry: Masonry) -> Int { masonry.brick.height.units + masonry.joints.bed.units }
 

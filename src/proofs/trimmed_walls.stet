@@ -1,11 +1,11 @@
 // Proves that the inner leaf of a job that can be built can be built too, and that it measures what
 // exact_cavity.stet says.
-import ./cavity { Cavity }
+import ../cavity { Cavity }
+import ../job { Job, Opening, Wall }
+import ../masonry { Masonry }
 import ./exact
 import ./exact_cavity
-import ./job { Job, Opening, Wall }
-import ./masonry { Masonry }
-import ./sound
+import ./faults
 
 // The leaf is the wall, less `start` at one end and `end` at the other.
 pub spec fn is_trimmed(wall: Wall, leaf: Wall, start: Int, end: Int) -> Bool {
@@ -46,19 +46,19 @@ pub spec fn is_inner_leaf(job: Job, cavity: Cavity, leaf: Job) -> Bool {
 }
 
 pub proof fn leaf_can_be_built(job: Job, cavity: Cavity, leaf: Job) {
-  require sound.can_be_built(job), job.cavity == cavity, is_inner_leaf(job, cavity, leaf)
-  claim sound.can_be_built(leaf)
+  require faults.can_be_built(job), job.cavity == cavity, is_inner_leaf(job, cavity, leaf)
+  claim faults.can_be_built(leaf)
 
-  prove every name, wall in leaf.walls { sound.is_sound_wall(leaf, name, wall) } by {
+  prove every name, wall in leaf.walls { faults.is_sound_wall(leaf, name, wall) } by {
     wall_is_sound(job, cavity, leaf, name, job.walls[name], wall)
   }
 }
 
 proof fn wall_is_sound(job: Job, cavity: Cavity, leaf: Job, name: Text, outer: Wall, inner: Wall) {
-  require job.cavity == cavity, sound.is_sound_wall(job, name, outer)
+  require job.cavity == cavity, faults.is_sound_wall(job, name, outer)
   require leaf.masonry == exact_cavity.blockwork(job, cavity), leaf.cavity is none
   require leaf.corners == job.corners, is_behind(job, cavity, name, outer, inner)
-  claim sound.is_sound_wall(leaf, name, inner)
+  claim faults.is_sound_wall(leaf, name, inner)
 }
 
 pub proof fn leaf_has_area(job: Job, cavity: Cavity, leaf: Job, level: Int, threshold: Int) {

@@ -1,12 +1,12 @@
 // What a cavity's ties should come to, and a proof that it's never negative. Like exact.stet, this
 // is only for claims.
-import ./cavity { Cavity }
+import ../cavity { Cavity }
+import ../job { Job, Opening, Wall }
+import ../masonry { Masonry }
 import ./exact_cavity
-import ./job { Job, Opening, Wall }
-import ./masonry { Masonry }
-import ./packing { Rectangle }
-import ./setback
-import ./sound
+import ./faults
+import ./rectangles { Rectangle }
+import ./trimmed_walls
 
 // A wall's length times its entered height, less every opening.
 pub spec fn face(wall: Wall) -> Int {
@@ -58,7 +58,7 @@ pub spec fn for_leaf(leaf: Job, cavity: Cavity) -> Int {
 }
 
 pub proof fn leaf_has_ties(job: Job, cavity: Cavity, leaf: Job) {
-  require setback.is_inner_leaf(job, cavity, leaf), sound.can_be_built(leaf)
+  require trimmed_walls.is_inner_leaf(job, cavity, leaf), faults.can_be_built(leaf)
   claim 0 <= for_leaf(leaf, cavity) == ties(job, cavity)
 
   spec (outer, inner) = (job.walls.entry_list(), leaf.walls.entry_list())
@@ -82,7 +82,7 @@ pub proof fn leaf_has_ties(job: Job, cavity: Cavity, leaf: Job) {
   prove walls.sum(wall => jambs(wall)) == job.walls.values().sum(wall => jambs(wall))
 
   prove every wall in inner { face(wall.value) >= 0 and jambs(wall.value) >= 0 } by {
-    prove sound.is_sound_wall(leaf, wall.key, wall.value)
+    prove faults.is_sound_wall(leaf, wall.key, wall.value)
     nothing_is_negative(leaf.masonry, wall.value)
   }
 
@@ -91,7 +91,7 @@ pub proof fn leaf_has_ties(job: Job, cavity: Cavity, leaf: Job) {
 }
 
 proof fn trimming_keeps_jambs(wall: Wall, leaf: Wall, start: Int, end: Int) {
-  require setback.is_trimmed(wall, leaf, start, end), setback.can_trim(wall, start, end)
+  require trimmed_walls.is_trimmed(wall, leaf, start, end), trimmed_walls.can_trim(wall, start, end)
   claim face(leaf) == face(wall) - (start + end) * wall.height.units
   claim jambs(leaf) == jambs(wall)
 
@@ -107,12 +107,12 @@ spec fn shape(opening: Opening) -> Rectangle {
 
 // Openings don't overlap, so they have no more area than their wall.
 proof fn nothing_is_negative(masonry: Masonry, wall: Wall) {
-  require sound.has_sound_openings(masonry, wall)
+  require faults.has_sound_openings(masonry, wall)
   claim face(wall) >= 0 and jambs(wall) >= 0
 
   spec shapes = wall.openings.map(opening => shape(opening))
   spec frame = Rectangle { left: 0, right: wall.length.units, bottom: 0, top: wall.height.units }
-  packing.fit_in_frame(shapes, frame)
+  rectangles.fit_in_frame(shapes, frame)
 
   prove every opening in wall.openings { jambs_of(wall, opening) >= 0 } by {
     contacts_fit_sides(masonry, wall, opening)
@@ -121,23 +121,23 @@ proof fn nothing_is_negative(masonry: Masonry, wall: Wall) {
 
 // Nor do they have more than a column that's one unit wide, and stands just beside an opening.
 proof fn contacts_fit_sides(masonry: Masonry, wall: Wall, opening: Opening) {
-  require sound.has_sound_openings(masonry, wall), sound.is_inside(opening, wall)
+  require faults.has_sound_openings(masonry, wall), faults.is_inside(opening, wall)
   claim jambs_of(wall, opening) >= 0
 
   spec shapes = wall.openings.map(other => shape(other))
   spec gap = shape(opening)
   spec near = Rectangle { ..gap, left: max(gap.left - 1, 0), right: gap.left }
   spec far = Rectangle { ..gap, left: gap.right, right: min(gap.right + 1, wall.length.units) }
-  packing.fit_in_frame(shapes, near)
-  packing.fit_in_frame(shapes, far)
+  rectangles.fit_in_frame(shapes, near)
+  rectangles.fit_in_frame(shapes, far)
   prove every other in wall.openings {
-    contact(other, opening) <= packing.area(packing.overlap(shape(other), near))
+    contact(other, opening) <= rectangles.area(rectangles.overlap(shape(other), near))
   }
 
   prove every other in wall.openings {
-    contact(opening, other) <= packing.area(packing.overlap(shape(other), far))
+    contact(opening, other) <= rectangles.area(rectangles.overlap(shape(other), far))
   }
 
-  prove wall.openings.sum(other => contact(other, opening)) <= packing.covered(shapes, near)
-  prove wall.openings.sum(other => contact(opening, other)) <= packing.covered(shapes, far)
+  prove wall.openings.sum(other => contact(other, opening)) <= rectangles.covered(shapes, near)
+  prove wall.openings.sum(other => contact(opening, other)) <= rectangles.covered(shapes, far)
 }

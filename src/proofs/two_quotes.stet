@@ -3,7 +3,7 @@
 import ../cavity { Cavity }
 import ../estimate { quote }
 import ../job { Corner, Job, Opening, Wall }
-import ../labor { Discount, Labor }
+import ../labor { Discount, HeightCharge, Labor }
 import ../masonry { Masonry }
 import ../materials
 import ../rates { DiscountRate, HeightRate, Rates }
@@ -40,51 +40,8 @@ pub fn small_opening_keeps_labor(job: Job, name: Text, opening: Opening) -> Bool
 
   opened = with_opening(job, name, opening)
   (before, after) = (quote(job).labor, quote(opened).labor)
-  spec threshold = job.rates.opening_threshold_m2.units
-  prove every level: Int {
-    exact.area(opened, level, threshold) == exact.area(job, level, threshold)
-  } by {
-    opening_comes_off_wall(
-      job.masonry,
-      job.walls[name],
-      opened.walls[name],
-      opening,
-      level,
-      threshold,
-    )
-  }
-
-  prove every height: Int {
-    exact.paid_bricks(opened, height) == exact.paid_bricks(job, height)
-  }
-
-  spec extras = before.at_height.map(line => line.charge.amount.units)
-  prove after.at_height.map(line => line.charge.amount.units) == extras
-  prove after.at_height.sum(line => line.charge.amount.units) == extras.sum()
-  prove after.blocks?.total == before.blocks?.total by {
-    if job.cavity is some(cavity) {
-      spec masonry = exact_cavity.blockwork(job, cavity)
-      prove every level: Int {
-        exact_cavity.area(opened, cavity, level, threshold)
-          == exact_cavity.area(job, cavity, level, threshold)
-      } by {
-        opening_comes_off_wall(
-          masonry,
-          job.walls[name],
-          opened.walls[name],
-          opening,
-          level,
-          threshold,
-        )
-      }
-
-      same_blocks_earn_the_same(job, opened, cavity, before, after)
-    }
-  }
-
-  prove after.openings.amount >= before.openings.amount
-  prove after.discount.charges >= before.discount.charges
-  proof higher_charges_leave_no_less(job.rates, before.discount, after.discount)
+  proof small_opening_keeps_paid_area(job, opened, name, opening)
+  proof more_to_charge_never_lowers_labor(job, opened, before, after)
   after.laying.amount == before.laying.amount and after.total >= before.total
 }
 
@@ -111,22 +68,8 @@ pub fn height_never_lowers_labor(job: Job, extra: HeightRate) -> Bool {
   var raised = job
   raised.rates.at_height.push(extra)
   (before, after) = (quote(job).labor, quote(raised).labor)
-  prove every height: Int {
-    exact.paid_bricks(raised, height) == exact.paid_bricks(job, height)
-  }
-
-  spec extras = before.at_height.map(line => line.charge.amount.units)
-  spec added = after.at_height[extras.size].charge.amount.units
-  prove after.at_height.map(line => line.charge.amount.units) == extras + [added]
-  prove after.at_height.sum(line => line.charge.amount.units) == extras.sum() + added
-  prove after.blocks?.total == before.blocks?.total by {
-    if job.cavity is some(cavity) {
-      same_blocks_earn_the_same(job, raised, cavity, before, after)
-    }
-  }
-
-  prove after.discount.charges >= before.discount.charges
-  proof higher_charges_leave_no_less(job.rates, before.discount, after.discount)
+  proof same_walls_have_same_area(job, raised)
+  proof more_to_charge_never_lowers_labor(job, raised, before, after)
   after.total >= before.total
 }
 
@@ -137,24 +80,12 @@ pub fn cavity_only_adds(job: Job, cavity: Cavity) -> Bool {
 
   lined = Job { ..job, cavity }
   (before, after) = (quote(job), quote(lined))
-  prove every level: Int, threshold: Int {
-    exact.area(lined, level, threshold) == exact.area(job, level, threshold)
-  }
-
-  prove every height: Int {
-    exact.paid_bricks(lined, height) == exact.paid_bricks(job, height)
-  }
-
+  proof same_walls_have_same_area(job, lined)
   prove after.bricks == before.bricks and after.mortar >= before.mortar
   proof materials.more_never_costs_less(
     job.materials, before.bricks, before.mortar, after.mortar, before.materials, after.materials,
   )
-
-  spec extras = before.labor.at_height.map(line => line.charge.amount.units)
-  prove after.labor.at_height.map(line => line.charge.amount.units) == extras
-  prove after.labor.at_height.sum(line => line.charge.amount.units) == extras.sum()
-  prove (after.labor.blocks?.total.units else 0) >= 0
-  prove after.labor.total >= before.labor.total
+  proof more_to_charge_never_lowers_labor(job, lined, before.labor, after.labor)
   after.bricks == before.bricks
     and after.materials.bricks == before.materials.bricks
     and after.labor.laying == before.labor.laying
@@ -169,14 +100,7 @@ pub fn discount_only_lowers_labor(job: Job, larger: DiscountRate) -> Bool {
 
   cheaper = Job { ..job, rates: Rates { ..job.rates, discount_percent: larger } }
   (before, after) = (quote(job), quote(cheaper))
-  prove every level: Int, threshold: Int {
-    exact.area(cheaper, level, threshold) == exact.area(job, level, threshold)
-  }
-
-  prove every height: Int {
-    exact.paid_bricks(cheaper, height) == exact.paid_bricks(job, height)
-  }
-
+  proof same_walls_have_same_area(job, cheaper)
   prove after.bricks == before.bricks
   prove after.inner_leaf?.blocks == before.inner_leaf?.blocks
   prove after.inner_leaf?.ties == before.inner_leaf?.ties
@@ -184,18 +108,7 @@ pub fn discount_only_lowers_labor(job: Job, larger: DiscountRate) -> Bool {
   prove after.materials.cavity == before.materials.cavity
   prove after.materials.mortar == before.materials.mortar
   prove after.materials == before.materials
-  prove after.labor.at_height == before.labor.at_height
-  prove after.labor.blocks == before.labor.blocks by {
-    if job.cavity is some(cavity) {
-      same_blocks_earn_the_same(job, cheaper, cavity, before.labor, after.labor)
-    }
-  }
-
-  prove after.labor.discount.charges == before.labor.discount.charges
-  proof mul_monotonic(
-    job.rates.discount_percent.units, larger.units, before.labor.discount.charges.units,
-  )
-  prove after.labor.discount.amount >= before.labor.discount.amount
+  proof larger_discount_never_raises_labor(job, cheaper, before.labor, after.labor)
   after.bricks == before.bricks
     and after.inner_leaf?.blocks == before.inner_leaf?.blocks
     and after.inner_leaf?.ties == before.inner_leaf?.ties
@@ -267,55 +180,14 @@ pub fn height_never_lowers_labor_for_blocks(job: Job, cavity: Cavity, extra: Hei
   higher = Cavity { ..cavity, at_height: cavity.at_height + [extra] }
   raised = Job { ..job, cavity: copy higher }
   (before, after) = (quote(job).labor, quote(raised).labor)
-  prove every height: Int {
-    exact.paid_bricks(raised, height) == exact.paid_bricks(job, height)
-  }
-
-  prove every level: Int {
-    exact_cavity.strips(raised, higher, level) == exact_cavity.strips(job, cavity, level)
-  }
-
-  prove every height: Int {
-    exact_cavity.paid_blocks(raised, higher, height)
-      == exact_cavity.paid_blocks(job, cavity, height)
-  }
-
-  spec extras = before.at_height.map(line => line.charge.amount.units)
-  prove after.at_height.map(line => line.charge.amount.units) == extras
-  prove after.at_height.sum(line => line.charge.amount.units) == extras.sum()
-  prove (after.blocks?.total.units else 0) >= (before.blocks?.total.units else 0) by {
-    if before.blocks is some(had) and after.blocks is some(has) {
-      spec amounts = had.at_height.map(line => line.charge.amount.units)
-      spec added = has.at_height[amounts.size].charge.amount.units
-      prove has.at_height.map(line => line.charge.amount.units) == amounts + [added]
-      prove has.at_height.sum(line => line.charge.amount.units) == amounts.sum() + added
-    }
-  }
-
-  prove after.discount.charges >= before.discount.charges
-  proof higher_charges_leave_no_less(job.rates, before.discount, after.discount)
+  proof same_walls_have_same_area(job, raised)
+  proof more_to_charge_never_lowers_labor(job, raised, before, after)
   after.total >= before.total
 }
 
 fn with_opening(job: Job, name: Text, opening: Opening) -> Job {
   require job.walls.has(name)
-  claim identical(result, Job { ..job, walls: result.walls })
-  claim result.walls.has(name) and adds_opening(job.walls[name], result.walls[name], opening)
-  claim every level: Int, threshold: Int {
-    exact.area(result, level, threshold)
-      == exact.area(job, level, threshold)
-        - exact.wall_area(job.masonry, job.walls[name], level, threshold)
-        + exact.wall_area(job.masonry, result.walls[name], level, threshold)
-  }
-
-  claim every cavity: Cavity, level: Int, threshold: Int {
-    masonry = exact_cavity.blockwork(job, cavity)
-    exact_cavity.area(result, cavity, level, threshold)
-      == exact_cavity.area(job, cavity, level, threshold)
-        - exact.wall_area(masonry, job.walls[name], level, threshold)
-        + exact.wall_area(masonry, result.walls[name], level, threshold)
-  }
-
+  claim is_with_opening(job, result, name, opening)
   claim result.walls.values().sum(wall => wall.openings.size)
     == job.walls.values().sum(wall => wall.openings.size) + 1
 
@@ -343,6 +215,27 @@ fn with_opening(job: Job, name: Text, opening: Opening) -> Job {
   }
 
   opened
+}
+
+// The named wall has one more opening, so each leaf's area changes by just as much as that wall's.
+spec fn is_with_opening(job: Job, opened: Job, name: Text, opening: Opening) -> Bool {
+  before = job.walls.get(name) else return false
+  after = opened.walls.get(name) else return false
+  identical(opened, Job { ..job, walls: opened.walls })
+    and adds_opening(before, after, opening)
+    and (every level: Int, threshold: Int {
+      exact.area(opened, level, threshold)
+        == exact.area(job, level, threshold)
+          - exact.wall_area(job.masonry, before, level, threshold)
+          + exact.wall_area(job.masonry, after, level, threshold)
+    })
+    and every cavity: Cavity, level: Int, threshold: Int {
+      masonry = exact_cavity.blockwork(job, cavity)
+      exact_cavity.area(opened, cavity, level, threshold)
+        == exact_cavity.area(job, cavity, level, threshold)
+          - exact.wall_area(masonry, before, level, threshold)
+          + exact.wall_area(masonry, after, level, threshold)
+    }
 }
 
 spec fn adds_opening(wall: Wall, opened: Wall, opening: Opening) -> Bool {
@@ -397,29 +290,173 @@ proof fn seam_grows(
       )
 }
 
-proof fn same_blocks_earn_the_same(
-  job: Job,
-  other: Job,
-  cavity: Cavity,
-  before: Labor,
-  after: Labor,
-) {
-  require job.cavity == cavity, other.cavity == cavity, other.masonry == job.masonry
-  require labor.has_right_blocks(job, before), labor.has_right_blocks(other, after)
+// `quote` claims all of this of its labor.
+spec fn is_labor_of(job: Job, work: Labor) -> Bool {
+  exact.is_right_labor(job, work)
+    and work.at_height.all(line => line.charge.amount >= 0)
+    and labor.has_right_blocks(job, work)
+    and exact.is_right_discount(job, work)
+    and work.discount.charges >= 0
+    and labor.adds_up(work, job.rates.minimum_day_charge)
+}
+
+// Above any level, the other job has as much brickwork that earns labor.
+spec fn has_same_paid_brickwork(job: Job, other: Job) -> Bool {
+  threshold = job.rates.opening_threshold_m2.units
+  other.masonry == job.masonry
+    and other.rates.opening_threshold_m2.units == threshold
+    and every level: Int {
+      exact.area(other, level, threshold) == exact.area(job, level, threshold)
+    }
+}
+
+// The same for blockwork, if the first job has any.
+spec fn has_same_paid_blockwork(job: Job, other: Job) -> Bool {
+  cavity = job.cavity else return true
+  other_cavity = other.cavity else return false
+  threshold = job.rates.opening_threshold_m2.units
+  other_cavity.block == cavity.block and every level: Int {
+    exact_cavity.area(other, other_cavity, level, threshold)
+      == exact_cavity.area(job, cavity, level, threshold)
+  }
+}
+
+spec fn has_same_paid_area(job: Job, other: Job) -> Bool {
+  has_same_paid_brickwork(job, other) and has_same_paid_blockwork(job, other)
+}
+
+// Each leaf of the first job has the same rate for laying in the other, and the same extras for
+// height. The other may have more extras after those.
+spec fn keeps_laying_rates(job: Job, other: Job) -> Bool {
+  other.rates.per_thousand_bricks == job.rates.per_thousand_bricks
+    and begins_with(other.rates.at_height, job.rates.at_height)
+    and if job.cavity is some(cavity) {
+      other.cavity is some(other_cavity)
+        and other_cavity.per_thousand_blocks == cavity.per_thousand_blocks
+        and begins_with(other_cavity.at_height, cavity.at_height)
+    }
+}
+
+spec fn begins_with<T: Exact>(all: [T], first: [T]) -> Bool {
+  first.size <= all.size and every at in 0..first.size { all[at] == first[at] }
+}
+
+spec fn sum_of_extras(lines: [HeightCharge]) -> Int { lines.sum(line => line.charge.amount.units) }
+
+proof fn same_walls_have_same_area(job: Job, other: Job) {
+  require other.masonry == job.masonry, identical(other.walls, job.walls)
+  require other.corners == job.corners
+  require other.rates.opening_threshold_m2 == job.rates.opening_threshold_m2
+  require if job.cavity is some(cavity) {
+    other.cavity is some(same) and (same.width, same.block) == (cavity.width, cavity.block)
+  }
+
+  claim exact.area(other, 0, 0) == exact.area(job, 0, 0)
+  claim has_same_paid_area(job, other)
+
+  if job.cavity is some(cavity) and other.cavity is some(same) {
+    prove every level: Int {
+      exact_cavity.strips(other, same, level) == exact_cavity.strips(job, cavity, level)
+    }
+  }
+}
+
+proof fn small_opening_keeps_paid_area(job: Job, opened: Job, name: Text, opening: Opening) {
+  require is_with_opening(job, opened, name, opening)
 
   spec threshold = job.rates.opening_threshold_m2.units
 
-  require other.rates.opening_threshold_m2.units == threshold
-  require every level: Int {
-    exact_cavity.area(other, cavity, level, threshold)
-      == exact_cavity.area(job, cavity, level, threshold)
+  require opening.width.units * opening.height.units <= threshold
+
+  claim has_same_paid_area(job, opened)
+
+  spec (wall, opened_wall) = (job.walls[name], opened.walls[name])
+  prove every masonry: Masonry, level: Int {
+    exact.wall_area(masonry, opened_wall, level, threshold)
+      == exact.wall_area(masonry, wall, level, threshold)
+  } by {
+    opening_comes_off_wall(masonry, wall, opened_wall, opening, level, threshold)
+  }
+}
+
+proof fn same_bricks_earn_the_same(job: Job, other: Job, before: Labor, after: Labor) {
+  require is_labor_of(job, before), is_labor_of(other, after)
+  require has_same_paid_area(job, other), keeps_laying_rates(job, other)
+  claim after.laying == before.laying and begins_with(after.at_height, before.at_height)
+
+  prove every height: Int {
+    exact.paid_bricks(other, height) == exact.paid_bricks(job, height)
+  }
+}
+
+proof fn same_blocks_earn_the_same(job: Job, other: Job, before: Labor, after: Labor) {
+  require is_labor_of(job, before), is_labor_of(other, after)
+  require has_same_paid_area(job, other), keeps_laying_rates(job, other)
+  claim if before.blocks is some(had) {
+    after.blocks is some(has)
+      and has.laying == had.laying
+      and begins_with(has.at_height, had.at_height)
   }
 
-  claim after.blocks == before.blocks
+  if job.cavity is some(cavity) and other.cavity is some(other_cavity) {
+    prove every height: Int {
+      exact_cavity.paid_blocks(other, other_cavity, height)
+        == exact_cavity.paid_blocks(job, cavity, height)
+    }
+  }
+}
 
+proof fn more_extras_earn_no_less(fewer: [HeightCharge], more: [HeightCharge]) {
+  require begins_with(more, fewer), more.all(line => line.charge.amount >= 0)
+  claim sum_of_extras(more) >= sum_of_extras(fewer)
+
+  prove more == fewer + more[fewer.size..]
+}
+
+// The other job has all the first one's charges, at the same rates. It may also have more openings,
+// more extras for height, or a cavity.
+proof fn more_to_charge_never_lowers_labor(job: Job, other: Job, before: Labor, after: Labor) {
+  require is_labor_of(job, before), is_labor_of(other, after)
+  require has_same_paid_area(job, other), keeps_laying_rates(job, other)
+  require other.rates == Rates { ..job.rates, at_height: other.rates.at_height }
+  require after.openings.count >= before.openings.count, other.corners == job.corners
+  claim after.laying == before.laying and after.total >= before.total
+
+  same_bricks_earn_the_same(job, other, before, after)
+  more_extras_earn_no_less(before.at_height, after.at_height)
+  same_blocks_earn_the_same(job, other, before, after)
+  if before.blocks is some(had) and after.blocks is some(has) {
+    more_extras_earn_no_less(had.at_height, has.at_height)
+  }
+
+  prove (after.blocks?.total.units else 0) >= (before.blocks?.total.units else 0)
+  prove after.openings.amount >= before.openings.amount
+  prove after.discount.charges >= before.discount.charges
+  higher_charges_leave_no_less(job.rates, before.discount, after.discount)
+}
+
+proof fn larger_discount_never_raises_labor(job: Job, cheaper: Job, before: Labor, after: Labor) {
+  spec larger = cheaper.rates.discount_percent
+
+  require identical(cheaper, Job { ..job, rates: Rates { ..job.rates, discount_percent: larger } })
+  require larger >= job.rates.discount_percent
+  require is_labor_of(job, before), is_labor_of(cheaper, after)
+
+  claim after.laying == before.laying and after.at_height == before.at_height
+  claim after.blocks == before.blocks
+  claim after.total <= before.total
+
+  same_walls_have_same_area(job, cheaper)
+  same_bricks_earn_the_same(job, cheaper, before, after)
+  same_blocks_earn_the_same(job, cheaper, before, after)
+  prove after.at_height == before.at_height
   if before.blocks is some(had) and after.blocks is some(has) {
     prove has.at_height == had.at_height
   }
+
+  prove after.discount.charges == before.discount.charges
+  mul_monotonic(job.rates.discount_percent.units, larger.units, before.discount.charges.units)
+  prove after.discount.amount >= before.discount.amount
 }
 
 // The discount grows with the charges, but never by more than they do.

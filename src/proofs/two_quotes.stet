@@ -1,7 +1,7 @@
 // Rules that compare the quotes for two jobs. Each function quotes a job, adds one thing to it and
 // quotes it again. Nothing calls them, since they're only here for their claims.
 import ../cavity { Cavity }
-import ../estimate { quote }
+import ../estimate { Quote, quote }
 import ../job { Corner, Job, Opening, Wall }
 import ../labor { Discount, HeightCharge, Labor }
 import ../masonry { Masonry }
@@ -9,6 +9,7 @@ import ../materials
 import ../rates { DiscountRate, HeightRate, Rates }
 import ./exact
 import ./exact_cavity
+import ./faults
 
 // Any opening leaves less brickwork, and never takes more bricks. One that has room for a brick and
 // the joints around it takes fewer.
@@ -19,11 +20,7 @@ pub fn every_opening_saves_bricks(job: Job, name: Text, opening: Opening) -> Pro
   opened = with_opening(job, name, opening)
   (before, after) = (quote(job), quote(opened))
   spec inside = (opening.width.units - job.masonry.joints.perpend.units) * opening.height.units
-
-  // The second job was quoted, so its new opening passed the checks.
-  prove opening.width > job.masonry.joints.perpend
-  proof opening_covers_its_inside(job.masonry, job.walls[name], opening)
-  proof opening_comes_off_wall(job.masonry, job.walls[name], opened.walls[name], opening, 0, 0)
+  proof opening_saves_its_inside(job.masonry, job.walls[name], opened.walls[name], opening)
   proof less_area_takes_fewer_bricks(job, opened)
   proof_only(
     exact.area(opened, 0, 0) < exact.area(job, 0, 0)
@@ -51,7 +48,7 @@ pub fn corner_comes_off_once(job: Job, corner: Corner) -> ProofOnly<Bool> {
 
   joined = Job { ..job, corners: job.corners + [corner] }
   (before, after) = (quote(job), quote(joined))
-  prove exact.area(joined, 0, 0) == exact.area(job, 0, 0) - exact.corner_area(job, corner, 0)
+  proof corner_comes_off_area(job, joined, corner)
   proof less_area_takes_fewer_bricks(job, joined)
   proof_only(
     exact.area(joined, 0, 0) == exact.area(job, 0, 0) - exact.corner_area(job, corner, 0)
@@ -101,13 +98,8 @@ pub fn discount_only_lowers_labor(job: Job, larger: DiscountRate) -> Bool {
   cheaper = Job { ..job, rates: Rates { ..job.rates, discount_percent: larger } }
   (before, after) = (quote(job), quote(cheaper))
   proof same_walls_have_same_area(job, cheaper)
-  prove after.bricks == before.bricks
-  prove after.inner_leaf?.blocks == before.inner_leaf?.blocks
-  prove after.inner_leaf?.ties == before.inner_leaf?.ties
   prove after.mortar == before.mortar
-  prove after.materials.cavity == before.materials.cavity
-  prove after.materials.mortar == before.materials.mortar
-  prove after.materials == before.materials
+  proof same_quantities_have_same_order(job, before, after)
   proof larger_discount_never_raises_labor(job, cheaper, before.labor, after.labor)
   after.bricks == before.bricks
     and after.inner_leaf?.blocks == before.inner_leaf?.blocks
@@ -137,9 +129,7 @@ pub fn every_opening_saves_blocks(
   (before, after) = (quote(job).inner_leaf, quote(opened).inner_leaf)
   spec masonry = exact_cavity.blockwork(job, cavity)
   spec inside = (opening.width.units - masonry.joints.perpend.units) * opening.height.units
-  prove opening.width > masonry.joints.perpend
-  proof opening_covers_its_inside(masonry, job.walls[name], opening)
-  proof opening_comes_off_wall(masonry, job.walls[name], opened.walls[name], opening, 0, 0)
+  proof opening_saves_its_inside(masonry, job.walls[name], opened.walls[name], opening)
   proof less_area_takes_fewer_blocks(job, opened, cavity)
   proof_only(
     exact_cavity.area(opened, cavity, 0, 0) < exact_cavity.area(job, cavity, 0, 0)
@@ -160,9 +150,11 @@ pub fn inner_corner_comes_off_once(job: Job, cavity: Cavity, corner: Corner) -> 
   spec shared = exact.corner_area(exact_cavity.in_blocks(job, cavity), corner, 0)
   spec strips = exact_cavity.strips(joined, cavity, 0) - exact_cavity.strips(job, cavity, 0)
   proof corner_adds_strips(job, joined, cavity, corner)
-  prove exact.area(exact_cavity.in_blocks(joined, cavity), 0, 0)
-    == exact.area(exact_cavity.in_blocks(job, cavity), 0, 0) - shared
-  prove shared >= 0
+  proof corner_comes_off_area(
+    exact_cavity.in_blocks(job, cavity),
+    exact_cavity.in_blocks(joined, cavity),
+    corner,
+  )
   proof less_area_takes_fewer_blocks(job, joined, cavity)
   proof_only(
     exact_cavity.area(joined, cavity, 0, 0)
@@ -435,6 +427,16 @@ proof fn more_to_charge_never_lowers_labor(job: Job, other: Job, before: Labor, 
   higher_charges_leave_no_less(job.rates, before.discount, after.discount)
 }
 
+proof fn same_quantities_have_same_order(job: Job, before: Quote, after: Quote) {
+  require materials.is_right_order(job.materials, before.bricks, before.mortar, before.materials)
+  require materials.is_right_order(job.materials, after.bricks, after.mortar, after.materials)
+  require after.bricks == before.bricks, after.mortar == before.mortar
+  require after.materials.cavity == before.materials.cavity
+  claim after.materials == before.materials
+
+  prove after.materials.mortar == before.materials.mortar
+}
+
 proof fn larger_discount_never_raises_labor(job: Job, cheaper: Job, before: Labor, after: Labor) {
   spec larger = cheaper.rates.discount_percent
 
@@ -487,15 +489,25 @@ proof fn less_area_takes_fewer_blocks(job: Job, less: Job, cavity: Cavity) {
   claim if saved >= exact.brick_area(exact_cavity.blockwork(job, cavity)) { has < had }
 }
 
+proof fn corner_comes_off_area(job: Job, joined: Job, corner: Corner) {
+  require joined.masonry == job.masonry, identical(joined.walls, job.walls)
+  require joined.corners == job.corners + [corner]
+  claim exact.area(job, 0, 0) - exact.area(joined, 0, 0) == exact.corner_area(job, corner, 0) >= 0
+}
+
 proof fn corner_adds_strips(job: Job, joined: Job, cavity: Cavity, corner: Corner) {
   require joined.masonry == job.masonry, identical(joined.walls, job.walls)
   require joined.corners == job.corners + [corner], cavity.width >= 0
   claim exact_cavity.strips(joined, cavity, 0) >= exact_cavity.strips(job, cavity, 0)
 }
 
-proof fn opening_covers_its_inside(masonry: Masonry, wall: Wall, opening: Opening) {
-  require opening.width > masonry.joints.perpend
+proof fn opening_saves_its_inside(masonry: Masonry, wall: Wall, opened: Wall, opening: Opening) {
+  require adds_opening(wall, opened, opening), faults.has_sound_openings(masonry, opened)
 
   spec inside = (opening.width.units - masonry.joints.perpend.units) * opening.height.units
-  claim exact.opening_area(masonry, wall, opening, 0, 0) >= inside > 0
+  claim exact.wall_area(masonry, wall, 0, 0) - exact.wall_area(masonry, opened, 0, 0) >= inside > 0
+
+  prove opening.width > masonry.joints.perpend
+  prove exact.opening_area(masonry, wall, opening, 0, 0) >= inside > 0
+  opening_comes_off_wall(masonry, wall, opened, opening, 0, 0)
 }

@@ -34,8 +34,8 @@ pub data InnerLeaf { walls: List<WallSummary>, blocks: Int, ties: Int, mortar: L
 pub data WallSummary { name: Text, courses: Int, built_height: Millimeters, cuts: Int }
 
 pub fn quote(job: Job) -> Quote {
-  // A job that can't be built is refused, for a fault that it has. Any other is priced, unless its
-  // totals are too large or an extra for height begins too low.
+  // Refusals: a job that can't be built is refused, for a fault that it has, and the reasons keep
+  // their order. Any other is priced, unless its totals are too large or an extra begins too low.
   claim if not faults.can_be_built(job) { fails problem and faults.has_fault(job, problem) }
   claim if faults.can_be_built(job) and faults.has_sound_extras(job) {
     succeeds or fails :too_large
@@ -47,13 +47,29 @@ pub fn quote(job: Job) -> Quote {
 
   claim if fails problem { not faults.misleads(job, problem) }
 
-  // Whatever the checks are, no quote has a wall that's smaller than a brick, or one with a joint
-  // of more than 30 mm down its middle.
+  // Walls: each is listed with its courses. Whatever the checks are, none is smaller than a brick,
+  // or has a joint of more than 30 mm down its middle.
+  claim if succeeds { are_right_summaries(job, result.walls) }
   claim if succeeds {
     every _, wall in job.walls { faults.holds_a_brick(job.masonry, wall) }
   }
 
-  // Nor is any inner leaf smaller than a block, once it's been shortened at its corners.
+  claim if succeeds { 0 <= exact.middle_joint(job.masonry) <= 300 }
+
+  // Bricks and mortar: they match the measurement, and between them they fill the walls.
+  claim if succeeds { result.bricks == exact.bricks(job, 0, 0) }
+  claim if succeeds {
+    outer_mortar(result) == exact.mortar(job.masonry, result.bricks)
+  }
+
+  claim if succeeds { result.bricks >= 0 and result.mortar >= 0 }
+  claim if succeeds {
+    exact.fills_walls(job.masonry, exact.area(job, 0, 0), result.bricks, outer_mortar(result))
+  }
+
+  // The inner leaf: it's measured and ordered as the outer one is, with its ties. None is smaller
+  // than a block, once it's been shortened at its corners.
+  claim if succeeds { has_right_cavity(job, result) }
   claim if succeeds and job.cavity is some(cavity) {
     every name, wall in job.walls {
       wall.length.units - exact_cavity.shortening(job, cavity, name) >= cavity.block.width.units
@@ -61,9 +77,24 @@ pub fn quote(job: Job) -> Quote {
     }
   }
 
-  claim if succeeds { 0 <= exact.middle_joint(job.masonry) <= 300 }
+  // Materials: each has the fewest packs that cover it and its waste, and no cost is negative.
+  claim if succeeds {
+    materials.is_right_order(job.materials, result.bricks, result.mortar, result.materials)
+  }
 
-  // Nor does any extra begin partway up the first brick or block, as one in meters would.
+  claim if succeeds { materials.is_never_negative(result.materials) }
+
+  // Charges: each is the measured count at the bricklayer's own rate.
+  claim if succeeds { exact.is_right_labor(job, result.labor) }
+  claim if succeeds { labor.has_right_blocks(job, result.labor) }
+
+  // Extras for height: none lowers the price of a course, or earns on bricks that aren't there. Nor
+  // does any begin partway up the first brick or block, as one in meters would.
+  claim if succeeds { result.labor.at_height.all(line => line.charge.amount >= 0) }
+  claim if succeeds {
+    labor.has_nested_extras(result.labor.laying, result.labor.at_height)
+  }
+
   claim if succeeds {
     every line in result.labor.at_height {
       line.above == 0 or line.above >= job.masonry.brick.height
@@ -74,38 +105,13 @@ pub fn quote(job: Job) -> Quote {
     every line in blocks.at_height { line.above == 0 or line.above >= cavity.block.height }
   }
 
-  claim if succeeds { are_right_summaries(job, result.walls) }
-  claim if succeeds { result.bricks == exact.bricks(job, 0, 0) }
-  claim if succeeds {
-    outer_mortar(result) == exact.mortar(job.masonry, result.bricks)
-  }
-
-  claim if succeeds {
-    exact.fills_walls(job.masonry, exact.area(job, 0, 0), result.bricks, outer_mortar(result))
-  }
-
-  claim if succeeds { has_right_cavity(job, result) }
-  claim if succeeds { exact.is_right_labor(job, result.labor) }
-  claim if succeeds { labor.has_right_blocks(job, result.labor) }
+  // The discount: it's the job's share of the charges, never negative and never more than they are.
   claim if succeeds { exact.is_right_discount(job, result.labor) }
-
-  // A discount never adds to the price, and never takes off more than the work was charged at.
   claim if succeeds {
     0 <= result.labor.discount.amount <= result.labor.discount.charges
   }
 
-  // Height never lowers the price of a course, and never earns on bricks that aren't there.
-  claim if succeeds { result.labor.at_height.all(line => line.charge.amount >= 0) }
-  claim if succeeds {
-    labor.has_nested_extras(result.labor.laying, result.labor.at_height)
-  }
-
-  claim if succeeds {
-    materials.is_right_order(job.materials, result.bricks, result.mortar, result.materials)
-  }
-
-  claim if succeeds { result.bricks >= 0 and result.mortar >= 0 }
-  claim if succeeds { materials.is_never_negative(result.materials) }
+  // Totals: the lines add up, and the labor is never below the minimum day charge.
   claim if succeeds { labor.adds_up(result.labor, job.rates.minimum_day_charge) }
   claim if succeeds {
     result.total.units == result.materials.total.units + result.labor.total.units

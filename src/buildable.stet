@@ -1,10 +1,9 @@
-// Refuses a job that can't be built, or whose extras for height look to be in meters.
+// Refuses a job that can't be built.
 import ./corners { Ends }
 import ./job { Corner, Job, Opening, Wall }
 import ./masonry { Brick, Millimeters }
 import ./problem { OpeningFault, Problem }
 import ./proofs/faults
-import ./rates { HeightRate }
 
 pub fn check(job: Job) {
   claim succeeds == faults.can_be_built(job)
@@ -18,27 +17,6 @@ pub fn check(job: Job) {
   check_corners(job.corners)
   ends = corners.ends_by_wall(job)
   for name, wall in job.walls { check_wall(job, name, wall, ends[name]) }
-}
-
-// This is apart from `check`, since any other reason comes first, even totals that are too large.
-pub fn check_extras(job: Job) {
-  proved require faults.can_be_built(job)
-  claim succeeds == faults.has_sound_extras(job)
-  claim if fails problem {
-    faults.has_fault(job, problem) and not faults.misleads(job, problem)
-  }
-
-  if any_begins_within(job.rates.at_height, job.masonry.brick) {
-    fail Problem.extra_lower_than_brick
-  }
-
-  if job.cavity is some(cavity) and any_begins_within(cavity.at_height, cavity.block) {
-    fail Problem.extra_lower_than_block
-  }
-}
-
-fn any_begins_within(extras: [HeightRate], brick: Brick) -> Bool {
-  extras.any(extra => 0 < extra.above < brick.height)
 }
 
 const widest_middle_joint: Millimeters = 30

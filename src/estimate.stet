@@ -4,6 +4,7 @@ import ./cavity { Cavity }
 import ./checked
 import ./corners
 import ./cuts
+import ./height_extras
 import ./inner
 import ./job { Job }
 import ./labor { Labor }
@@ -118,10 +119,8 @@ pub fn quote(job: Job) -> Quote {
   }
 
   buildable.check(job)
-  bricks = measure.bricks(job, Scope {})
-  var mortar = job.masonry.mortar_to_lay(bricks)
-  proof exact.measured_quantities_fill_walls(job)
-
+  outer = measure_leaf(job)
+  var mortar = outer.mortar
   var inner_leaf: InnerLeaf? = none, for_cavity: CavityOrder? = none
   if job.cavity is some(cavity) {
     leaf = measure_inner_leaf(job, cavity)
@@ -130,12 +129,38 @@ pub fn quote(job: Job) -> Quote {
     inner_leaf = leaf
   }
 
-  order = job.materials.order(bricks, mortar, for_cavity)
+  order = job.materials.order(outer.bricks, mortar, for_cavity)
   work = labor.price(job)
   total = money.plus(order.total, work.total)
-  buildable.check_extras(job)
+
+  // Every other reason for a refusal comes ahead of this one, and only the pricing can find that
+  // the totals are too large.
+  height_extras.check(job)
+
+  // This counts the bricks' cuts, which takes the longest, so it waits until nothing can refuse the
+  // job.
   walls = summarize_walls(job)
-  Quote { walls, bricks, inner_leaf, mortar, materials: order, labor: work, total }
+  Quote { walls, bricks: outer.bricks, inner_leaf, mortar, materials: order, labor: work, total }
+}
+
+// What one leaf takes, before waste. An inner leaf's bricks are its blocks.
+data Quantities { bricks: Int, mortar: Liters }
+
+fn measure_leaf(leaf: Job) -> Quantities {
+  proved require faults.can_be_built(leaf)
+  claim succeeds or fails :too_large
+  claim if succeeds { 0 <= result.bricks == exact.bricks(leaf, 0, 0) }
+  claim if succeeds {
+    0 <= result.mortar.units == exact.mortar(leaf.masonry, result.bricks)
+  }
+
+  claim if succeeds {
+    exact.fills_walls(leaf.masonry, exact.area(leaf, 0, 0), result.bricks, result.mortar.units)
+  }
+
+  bricks = measure.bricks(leaf, Scope {})
+  proof exact.measured_quantities_fill_walls(leaf)
+  Quantities { bricks, mortar: leaf.masonry.mortar_to_lay(bricks) }
 }
 
 fn measure_inner_leaf(job: Job, cavity: Cavity) -> InnerLeaf {
@@ -145,10 +170,8 @@ fn measure_inner_leaf(job: Job, cavity: Cavity) -> InnerLeaf {
 
   leaf = inner.leaf(job, cavity)
   proof trimmed_walls.leaf_has_area(job, cavity, leaf, 0, 0)
-  proof exact.measured_quantities_fill_walls(leaf)
   proof exact_ties.leaf_has_ties(job, cavity, leaf)
-  blocks = measure.bricks(leaf, Scope {})
-  mortar = leaf.masonry.mortar_to_lay(blocks)
+  Quantities { bricks: blocks, mortar } = measure_leaf(leaf)
   InnerLeaf { walls: summarize_walls(leaf), blocks, ties: ties.count(leaf, cavity), mortar }
 }
 

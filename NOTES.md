@@ -30,7 +30,7 @@
   no cost for them.
 - A bond with headers is refused unless the brick's length is from twice its width to 30 mm over
   that, whatever the joints. That reason comes ahead of any about a wall or a corner.
-- A header is set out at half a stretcher, and mortar makes up the rest, as it does between leaves.
+- A header is set out at half a stretcher, and mortar makes up the rest, as it does down the wall's middle.
 - A wall is refused if it's shorter than the brick is wide, or lower than the brick is high. That
   goes by the sizes as entered, in every bond, and a wall that equals either size is quoted.
 - That reason comes ahead of any about the wall's openings, or its room for its corners.

@@ -4,7 +4,8 @@
 // Places along a course are counted from the start of the wall in quarters of a stretcher with its
 // joint. So a stretcher covers four, and a header two.
 
-// A bond with headers makes a wall that's two bricks' widths thick, so it has two leaves.
+// The column is how many bricks deep the wall is. It's named `leaves` because callers can read it,
+// but everywhere else a leaf is one side of a cavity. So use `bricks_deep` here.
 pub table Bond        | leaves: Int {
   stretcher           | 1
   english             | 2
@@ -13,7 +14,10 @@ pub table Bond        | leaves: Int {
   flemish_garden_wall | 2
 }
 
-internal fn Bond.has_headers(self) -> Bool { @leaves == 2 }
+// How many stretchers lie side by side through the wall. A header is as long as two are wide.
+internal fn Bond.bricks_deep(self) -> Int { @leaves }
+
+internal fn Bond.has_headers(self) -> Bool { @bricks_deep() == 2 }
 
 // A course repeats some stretchers and then some headers. One repeat begins at `offset`.
 pub type Course { stretchers: u8 = 0, headers: u8 = 0, offset: u8 = 0 }
@@ -47,5 +51,8 @@ pub fn Course.face_at(self, quarter: Int) -> Face {
   Face { from, to: from + size }
 }
 
-// Counts the bricks behind whole faces. Where there are two leaves, a stretcher hides another.
-internal fn Bond.bricks_behind(self, faces: Face) -> Int { (faces.to - faces.from) * @leaves / 4 }
+// Counts the bricks behind whole faces. In a wall that's two bricks deep, a stretcher hides
+// another.
+internal fn Bond.bricks_behind(self, faces: Face) -> Int {
+  (faces.to - faces.from) * @bricks_deep() / 4
+}

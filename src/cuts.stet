@@ -122,6 +122,6 @@ fn Row.cuts_to_fit(self, face: Face, room: Int, is_corner: Bool) -> Int {
   header = fortieths(@masonry.brick.width.units) + @joint()
   if can_turn and (room - header).abs() <= @joint() { return 0 }
 
-  // A closer is narrower than a header, and reaches through both leaves.
+  // A closer is narrower than a header, and reaches through the wall.
   if room < header { 1 } else { @masonry.bond.bricks_behind(face) }
 }

@@ -54,22 +54,23 @@ internal fn Masonry.last_course_line(self, height: Distance) -> Size {
 }
 
 // Counts the whole bricks behind an area of wall face. A header shows half the face of a stretcher,
-// and reaches through both leaves, so only the number of leaves matters and not the pattern.
+// and reaches through the wall, so only how many bricks deep it is matters, and not the pattern.
 internal fn Masonry.bricks_to_fill(self, area: Int) -> Int {
   proved require area >= 0
 
-  checked.scale_up(area, @bond.leaves, @pitch() * @gauge())
+  checked.scale_up(area, @bond.bricks_deep(), @pitch() * @gauge())
 }
 
-// Mortar fills all of the wall that isn't brick, including the joint between two leaves.
+// Mortar fills all of the wall that isn't brick, including any joint down its middle.
 internal fn Masonry.mortar_to_lay(self, bricks: Int) -> Liters {
   claim if succeeds { result.units == exact.mortar(self, bricks) }
   claim if succeeds and bricks >= 0 and not faults.is_too_wide(self) { result >= 0 }
 
-  // These are the volumes behind the face of one stretcher, where each leaf has one brick.
+  // These are the volumes behind the face of one stretcher, where there are `deep` bricks.
+  deep = @bond.bricks_deep()
   wall = checked.times(@pitch() * @gauge(), @thickness().units)
-  clay = checked.times(@brick.length.units * @brick.height.units, @brick.width.units * @bond.leaves)
-  Liters.units(checked.scale_up(bricks, wall - clay, @bond.leaves * volume_of_deciliter))
+  clay = checked.times(@brick.length.units * @brick.height.units, @brick.width.units * deep)
+  Liters.units(checked.scale_up(bricks, wall - clay, deep * volume_of_deciliter))
 }
 
 const volume_of_deciliter = 100_000_000  // in cubes of a tenth of a millimeter

@@ -29,7 +29,7 @@ pub data Drawing {
   lining: Lining? = none,
 }
 
-fn Drawing.leaves(self) -> Int {
+fn Drawing.bricks_deep(self) -> Int {
   if @bond is :stretcher { 1 } else { 2 }
 }
 
@@ -66,11 +66,11 @@ fn Drawing.is_open(self, side: Int, hole: Hole, x: Int, y: Int) -> Bool {
 
 // Headers need a brick whose length is from twice its width to 30 mm over that.
 pub fn Drawing.is_brick_too_wide(self) -> Bool {
-  @leaves() == 2 and @brick.width + @brick.width > @brick.length
+  @bricks_deep() == 2 and @brick.width + @brick.width > @brick.length
 }
 
 pub fn Drawing.is_brick_too_narrow(self) -> Bool {
-  @leaves() == 2 and @mm(@brick.length - @brick.width - @brick.width) > 30
+  @bricks_deep() == 2 and @mm(@brick.length - @brick.width - @brick.width) > 30
 }
 
 pub fn Elevation.is_smaller_than(self, unit: Unit) -> Bool {
@@ -125,8 +125,8 @@ pub fn Drawing.bricks(self, above: Int, threshold: Int) -> Int {
     cells += layer.count(is_filled => is_filled)
   }
 
-  // The cells behind the face of one stretcher have a brick for each leaf.
-  (cells * @leaves()).ceil_div(@pitch() * @gauge() * (@thickness() + joint))
+  // The cells behind the face of one stretcher have as many bricks as the wall is deep.
+  (cells * @bricks_deep()).ceil_div(@pitch() * @gauge() * (@thickness() + joint))
 }
 
 // Each course of a bond is where its first brick begins, and the lengths that repeat from there.
@@ -151,7 +151,7 @@ fn Drawing.slots(self, side: Int, course: Int) -> List<Slot> {
   while from < 4 * @sides[side].length {
     quarters = lengths[slots.size % lengths.size]
     to = from + quarters * @pitch()
-    slots.push(Slot { from, to, bricks: if quarters == 4 { @leaves() } else { 1 } })
+    slots.push(Slot { from, to, bricks: if quarters == 4 { @bricks_deep() } else { 1 } })
     from = to
   }
 
@@ -215,7 +215,7 @@ fn Drawing.cuts_in_run(self, side: Int, course: Int, start: Int, end: Int) -> In
     if right - left - joint <= joint { continue }
 
     is_at_corner = (left == 0 and @meets(side, -1, y)) or (right == wall_end and @meets(side, 1, y))
-    is_header = (right - left - header).abs() <= joint and (@leaves() == 2 or is_at_corner)
+    is_header = (right - left - header).abs() <= joint and (@bricks_deep() == 2 or is_at_corner)
     if right - left >= slot.to - slot.from - joint or is_header { continue }
     cuts += if right - left < header { 1 } else { slot.bricks }
   }
@@ -269,9 +269,9 @@ pub fn Drawing.ties(self, lining: Lining) -> Int {
 
 pub fn Drawing.deciliters(self, bricks: Int) -> Int {
   // These are the cells behind the face of one stretcher. A deciliter has 100 cubic centimeters.
-  clay = @brick.length * @brick.width * @brick.height * @leaves()
+  clay = @brick.length * @brick.width * @brick.height * @bricks_deep()
   space = @pitch() * @gauge() * @thickness()
-  (bricks * (space - clay)).ceil_div(100 * (100 / @cell_tenths).pow(3) * @leaves())
+  (bricks * (space - clay)).ceil_div(100 * (100 / @cell_tenths).pow(3) * @bricks_deep())
 }
 
 // Buys one pack at a time, until there's enough with the waste.

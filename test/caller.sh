@@ -9,7 +9,7 @@ stet add "$library" trade/wall_estimate
 cp "$library/examples/garden-wall.json" "$library/examples/cavity-extension.json" src/
 
 cat > src/main.stet <<'END'
-import trade/wall_estimate { Cavity, Discount, InnerLeaf, Job, Opening, Problem, Wall }
+import trade/wall_estimate { Bond, Cavity, Discount, InnerLeaf, Job, Opening, Problem, Wall }
 
 const garden_wall: Str = embed "garden-wall.json"
 const extension: Str = embed "cavity-extension.json"
@@ -43,6 +43,7 @@ fn main() {
   job.rates.discount_percent = 2.5
   discount: Discount = wall_estimate.quote(job).labor.discount
   Console.print("{discount.amount} off {discount.charges}")
+  Console.print("{job.masonry.bond.leaves} and {Bond.english.leaves} bricks deep")
 }
 END
 
@@ -55,4 +56,5 @@ the brick is too narrow for a bond with headers: its length can be at most 30 mm
 221 blocks and 58 ties
 520.00 to buy, and 460.10 to lay
 42.75 off 1710.32
+1 and 2 bricks deep
 END

@@ -10,7 +10,7 @@ import ../rates { HeightRate }
 
 pub spec fn gauge(masonry: Masonry) -> Int { masonry.brick.height.units + masonry.joints.bed.units }
 
-spec fn leaves(masonry: Masonry) -> Int {
+spec fn bricks_deep(masonry: Masonry) -> Int {
   if masonry.bond is :stretcher { 1 } else { 2 }
 }
 
@@ -113,15 +113,15 @@ pub spec fn brick_area(masonry: Masonry) -> Int {
 }
 
 pub spec fn bricks(job: Job, level: Int, threshold: Int) -> Int {
-  (area(job, level, threshold) * leaves(job.masonry)).ceil_div(brick_area(job.masonry))
+  (area(job, level, threshold) * bricks_deep(job.masonry)).ceil_div(brick_area(job.masonry))
 }
 
 // A liter is a cube of 100 mm, and Liters count in tenths.
 spec fn deciliter() -> Int { 1000 * 1000 * 1000 / 10 }
 
-// The width of the joint down the middle of a wall, between its leaves. One leaf has none.
+// The width of the joint down the middle of a wall. One that's a single brick deep has none.
 pub spec fn middle_joint(masonry: Masonry) -> Int {
-  thickness(masonry) - leaves(masonry) * masonry.brick.width.units
+  thickness(masonry) - bricks_deep(masonry) * masonry.brick.width.units
 }
 
 // The mortar that goes with the face of one stretcher, joint by joint. The code gets there another
@@ -134,9 +134,9 @@ spec fn joints_volume(masonry: Masonry) -> Int {
     + length * height * middle_joint(masonry)
 }
 
-// The mortar for `count` bricks, in tenths of a liter. That face has a brick in each leaf.
+// The mortar for `count` bricks, in tenths of a liter. That face has `bricks_deep` behind it.
 pub spec fn mortar(masonry: Masonry, count: Int) -> Int {
-  (count * joints_volume(masonry)).ceil_div(leaves(masonry) * deciliter())
+  (count * joints_volume(masonry)).ceil_div(bricks_deep(masonry) * deciliter())
 }
 
 // Nothing runs out before the walls are up: between them, the bricks and the mortar fill them.
@@ -203,11 +203,16 @@ pub proof fn measured_quantities_fill_walls(job: Job) {
   spec clay = masonry.brick.length.units * masonry.brick.width.units * masonry.brick.height.units
 
   // Behind a stretcher's face, the joints and the bricks make up the whole wall.
-  prove joints_volume(masonry) + leaves(masonry) * clay == brick_area(masonry) * thickness(masonry)
+  prove joints_volume(masonry) + bricks_deep(masonry) * clay
+    == brick_area(masonry) * thickness(masonry)
   multiply_both_sides(
-    joints_volume(masonry) + leaves(masonry) * clay,
+    joints_volume(masonry) + bricks_deep(masonry) * clay,
     brick_area(masonry) * thickness(masonry),
     count,
   )
-  mul_monotonic(area(job, 0, 0) * leaves(masonry), count * brick_area(masonry), thickness(masonry))
+  mul_monotonic(
+    area(job, 0, 0) * bricks_deep(masonry),
+    count * brick_area(masonry),
+    thickness(masonry),
+  )
 }

@@ -83,27 +83,42 @@ fn Row.quarter(self) -> Int { @masonry.pitch() }
 fn Row.joint(self) -> Int { fortieths(@masonry.joints.perpend.units) }
 fn Row.face_at(self, place: Int) -> Face { @course.face_at(place / @quarter()) }
 
+// The first brick that reaches past `left`. A face includes the joint after its brick, so this
+// looks one joint further on, to skip a brick that has only its joint there.
+fn Row.first_face_after(self, left: Int) -> Face { @face_at(fortieths(left) + @joint()) }
+
+// The last brick that begins before `right`. This looks one fortieth back, to skip a brick that
+// begins exactly there.
+fn Row.last_face_before(self, right: Int) -> Face { @face_at(fortieths(right) - 1) }
+
 fn Row.bricks_between(self, left: Int, right: Int) -> Int {
-  first = @face_at(fortieths(left) + @joint())
-  last = @face_at(fortieths(right) - 1)
+  first = @first_face_after(left)
+  last = @last_face_before(right)
 
   // A stretch that lies within a joint meets no brick.
   if last.to <= first.from { return 0 }
   @masonry.bond.bricks_behind(Face { from: first.from, to: last.to })
 }
 
-// A bricklayer makes up a difference of one joint's width by opening or tightening the joints, so a
-// piece of that size is never laid. `room` is for the piece and its own joint.
-fn Row.is_sliver(self, room: Int) -> Bool { room - @joint() <= @joint() }
+// The difference in length that a bricklayer makes up by opening or tightening the joints, without
+// cutting anything. It's one joint's width.
+fn Row.allowance(self) -> Int { @joint() }
+
+// A piece that's within the allowance is never laid. `room` is for the piece and its own joint.
+fn Row.is_sliver(self, room: Int) -> Bool { room - @joint() <= @allowance() }
 
 // Only the first and the last brick of a run can be cut.
 fn Row.cuts_in_run(self, start: Edge, end: Edge) -> Int {
+  // Like a face, the run is measured with a joint after its last brick.
   from = fortieths(start.at)
   to = fortieths(end.at) + @joint()
+
+  // The whole run may be a sliver, or be empty, as where an opening is at the end of the wall. It
+  // would come to no cuts below too, but this saves looking up bricks that aren't there.
   if @is_sliver(to - from) { return 0 }
 
-  first = @face_at(from + @joint())
-  last = @face_at(to - @joint() - 1)
+  first = @first_face_after(start.at)
+  last = @last_face_before(end.at)
   if first == last {
     return @cuts_to_fit(first, to - from, start.is_corner or end.is_corner)
   }
@@ -114,13 +129,16 @@ fn Row.cuts_in_run(self, start: Edge, end: Edge) -> Int {
 
 // Counts the cuts where the pattern wants `face`, and there's `room` for it and its joint.
 fn Row.cuts_to_fit(self, face: Face, room: Int, is_corner: Bool) -> Int {
+  // A run that's longer than a sliver may still have one at either end.
   if @is_sliver(room) { return 0 }
-  if room >= (face.to - face.from) * @quarter() - @joint() { return 0 }
+
+  whole = (face.to - face.from) * @quarter()
+  if room >= whole - @allowance() { return 0 }
 
   // A brick can be turned to show its end if the wall is thick enough, or goes around a corner.
   can_turn = @masonry.bond.has_headers() or is_corner
   header = fortieths(@masonry.brick.width.units) + @joint()
-  if can_turn and (room - header).abs() <= @joint() { return 0 }
+  if can_turn and (room - header).abs() <= @allowance() { return 0 }
 
   // A closer is narrower than a header, and reaches through the wall.
   if room < header { 1 } else { @masonry.bond.bricks_behind(face) }

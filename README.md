@@ -1,11 +1,50 @@
 # Bricklayer's wall estimate
 
-A library that prices brick walls, with a small command that drives it. Give it your walls,
+This program helps a bricklayer to price a garden wall or an extension. You give it your walls,
 openings, brick and joint sizes, bond and rates. It counts the courses, bricks, cuts and mortar,
-adds waste, rounds the materials up to packs, and returns a quote. For cavity walls, the same quote
-has the inner leaf of blocks, and its ties.
+adds waste, rounds the materials up to packs, and gives you a quote. For cavity walls, the same quote
+has the inner leaf of blocks, and its ties. It's a library, with a small command that drives it.
 
-## The command
+## Before you quote
+
+Each of these limits can make a quote wrong, and the quote won't warn you.
+
+**Every length is in millimeters, and not every slip is caught.**
+
+- **Centimeters aren't caught.** A wall of 674 by 180 is quoted as millimeters. In Flemish bond, that's
+  19 bricks, where the wall of 6,740 by 1,800 that you meant takes 1,440.
+- **An opening that's typed in meters isn't always caught,** though a wall or an extra for height nearly
+  always is. An opening's height is only refused if it's no more than a bed joint. So with joints of
+  2 mm, or none, one that's 910 by 2.1 is priced as a slit. A `sill` or a `from_start` of 0.9 is taken
+  as 0.9 mm.
+
+**The walls are measured simply.**
+
+- **Bricks are counted by area, as if every offcut were used.** Your waste has to cover those that
+  aren't. That matters most in a narrow pier.
+- **Bricks are taken to be solid.** The mortar's waste has to cover frogs and holes.
+- **Every corner is priced as a right angle,** and nothing checks that a ring of walls closes.
+- **All the walls start at one level.** They also share one brick, one bond and one pair of joint sizes.
+- **Openings that touch are still separate for labor,** since each has its own frame. Each earns your
+  extra for an opening, and is compared with your threshold by itself. So one opening that's entered
+  in parts can cost more than the same one whole.
+
+**A cavity wall has three more limits.** The walls that you enter are its outer leaf, and the blocks
+behind them are its inner leaf.
+
+- **An inner leaf is rounded up to its own whole course, even past the top of the bricks.** With blocks
+  of 215 mm and joints of 10 mm, it's 2,250 mm high behind a wall of 2,100. The quote buys and charges
+  for all of that top course.
+- **Every corner is taken to turn toward the inner leaf,** so the inner leaf is shorter at each one. A
+  corner that turns the other way, such as the inside angle of an L, is priced like any other, which
+  gives too few blocks and ties.
+- **A tall wall that meets a low one may be short of blocks.** Its inner leaf is shorter at that corner
+  for its whole height, even above the low wall, since the job can't say how you'll close that end.
+  You can [work out the blocks to add](#adding-blocks-above-a-low-wall).
+
+## Getting a quote
+
+In this folder, build the command, and run it on a job:
 
     stet build
     tmp/main examples/garden-wall.json
@@ -31,50 +70,85 @@ That prints:
 
     Total                                                              2,820.10
 
-With no file, it reads standard input. It exits with 1 if it refuses the job, and says why, with 2
-if the command line is wrong or the file can't be read, and with 3 if a quote or the help can't be
-written.
+With no file, the command reads the job from standard input. Its exit code says how it went:
 
-## The job
+- It exits with 0 when it has printed the quote or the help.
+- It exits with 1 if it refuses the job, and it says why.
+- It exits with 2 if the command line is wrong, or the file can't be read.
+- It exits with 3 if the quote or the help can't be written, as on a full disk.
+- A closed pipe ends it by a signal, SIGPIPE, and not with 3. A shell shows that as 141.
 
-Start from a copy of [garden-wall.json](examples/garden-wall.json) or
+## Writing a job
+
+A job is a JSON file. Start from a copy of [garden-wall.json](examples/garden-wall.json) or
 [extension.json](examples/extension.json). Lengths are in **millimeters**, to one decimal place, and
 prices are in your own currency, with no tax added.
 
-| Field | What it holds |
-|-|-|
-| `masonry.brick`, `masonry.joints` | The brick's size, the `bed` joint under it and the `perpend` joint beside it. |
-| `masonry.bond` | `stretcher`, for a wall as thick as a brick is wide. `english`, `flemish`, `english_garden_wall` or `flemish_garden_wall`, for one as thick as a brick is long. Those four have headers, so the brick's length has to be from twice its width to 30 mm over that. Stretcher bond takes any brick or block. |
-| `materials.bricks` | The waste in percent, and a pack's size and price. |
-| `materials.mortar` | The waste in percent. For each ingredient, the kilograms in a cubic meter of mortar, and a pack's weight and price. If someone else supplies the mortar, type `"ingredients": {}`, with braces and not square brackets. |
-| `rates.per_thousand_bricks` | Your rate for laying. |
-| `rates.at_height` | Optional. Each extra is charged on every course whose top is higher than its `above`. Extras add up, so a course that's above two of them earns both. An `above` that's more than 0 and less than the brick's height is refused, whatever its price, as one that's typed in meters nearly always is. Any other fault in the job is given first. |
-| `rates.per_opening`, `rates.per_corner` | An extra for each one. |
-| `rates.opening_threshold_m2` | Every opening comes off the bricks, but only one with more square meters than this comes off the labor. |
-| `rates.minimum_day_charge` | The least that the job's labor comes to, even with a discount. |
-| `rates.discount_percent` | Optional. From 0 to 100, to one decimal place. That share of your charges for laying, height, openings and corners is rounded down to a cent, and comes off the labor, on a line of its own. Nothing comes off the materials. If what's left is under your minimum day charge, it's topped up to that, so a job that's already at the minimum saves nothing. |
-| `walls` | Each wall by name. Measure its `length` along the outside, to the outside of any corner. Its `height` is rounded up to a whole course. A wall that's shorter than the brick is wide, or lower than the brick is high, is refused, as one that's typed in meters nearly always is. |
-| a wall's `openings` | Optional. Each has a `width` and a `height`, is `from_start` along the wall, and has its `sill` above the wall's foot, which is 0 if it's left out. For another shape, such as a door with a window beside it, enter rectangles that touch. They are still separate openings for labor, since each has its own frame: each earns `per_opening`, and is compared with the threshold by itself. |
-| `corners` | Optional. Each joins the `end_of` one wall to the `start_of` another. If a wall butts into the side of another, measure it to that face, and list no corner. |
+### Masonry and materials
 
-**An opening that's typed in meters isn't always caught,** since nothing in the job can tell it from
-one in millimeters. Its height is only refused if it's no more than a bed joint, so with joints of
-2 mm, or none, one that's 910 by 2.1 is priced as a slit. A `sill` of 0.9 is always taken as 0.9 mm.
+- `masonry.brick` is the brick's size. `masonry.joints` has the `bed` joint under it, and the `perpend`
+  joint beside it.
+- `masonry.bond` is the laying pattern. `stretcher` makes a wall as thick as a brick is wide, and takes
+  any brick or block. `english`, `flemish`, `english_garden_wall` and `flemish_garden_wall` make one as
+  thick as a brick is long. Those four have headers, which lie across the wall, so the brick's length
+  has to be from twice its width to 30 mm over that, whatever the joints.
+- `materials.bricks` has the waste in percent, and a pack's size and price.
+- `materials.mortar` has the waste in percent. For each ingredient, it has the kilograms in a cubic
+  meter of mortar, and a pack's weight and price. If someone else supplies the mortar, type
+  `"ingredients": {}`, with braces and not square brackets. The quote then gives the liters, and has no
+  cost for them.
+
+### Rates
+
+These are the fields of `rates`.
+
+- `per_thousand_bricks` is your rate for laying.
+- `at_height` is an optional list of extras. Each is charged on every course whose top is higher than
+  its `above`. Extras add up, so a course that's above two of them earns both. An `above` that's more
+  than 0 and less than the brick's height is refused, whatever its price.
+- `per_opening` and `per_corner` are an extra for each opening or corner, whatever its size.
+- `opening_threshold_m2` is an area. Every opening comes off the bricks, but only one with more square
+  meters than this comes off the labor.
+- `minimum_day_charge` is the least that the whole job's labor comes to, even with a discount.
+  Materials come on top.
+- `discount_percent` is optional, and goes from 0 to 100, to one decimal place. That share of your
+  charges for laying, height, openings and corners is rounded down to a cent, and comes off the labor,
+  on a line of its own. Nothing comes off the materials. If what's left is under your minimum day
+  charge, it's topped up to that, so a job that's already at the minimum saves nothing.
+
+### Walls, openings and corners
+
+- `walls` has each wall by name. Measure its `length` along the outside, to the outside of any corner.
+  Its `height` is rounded up to a whole course. A wall is refused if, as you enter it, it's shorter
+  than the brick is wide, or lower than the brick is high.
+- A wall's `openings` are optional. Each has a `width` and a `height`, is `from_start` along the wall,
+  and has its `sill` above the wall's foot, which is 0 if it's left out. For another shape, such as a
+  door with a window beside it, enter rectangles that touch.
+- `corners` are optional. Each joins the `end_of` one wall to the `start_of` another, and two walls can
+  share only one. If a wall butts into the side of another, measure it to that face, and list no corner.
 
 ### Cavity walls
 
 A job may have a `cavity`, as [cavity-extension.json](examples/cavity-extension.json) does. That makes
-all its walls cavity walls. The walls that you enter are the outer leaf, and behind each stands one of
-blocks, in stretcher bond. [The quote](examples/cavity-extension.txt) gains a table for the inner
-leaf, and lines for blocks, ties and laying the blocks.
+all its walls cavity walls. Behind each wall that you enter stands one of blocks, in stretcher bond.
+[The quote](examples/cavity-extension.txt) gains a table for that inner leaf, and lines for blocks, ties
+and laying the blocks. These are the fields of `cavity`.
 
-**Every corner is taken to turn toward the inner leaf,** so the inner leaf is shorter at each one. A
-corner that turns the other way, such as the inside angle of an L, can't be entered as such. It's
-priced like any other, which gives too few blocks and ties.
+- `width` is the gap between the leaves, from 25 to 300 mm.
+- `block` is the block's size. It's laid with the same joints as the bricks.
+- `blocks` and `ties` each have the waste in percent, and a pack's size and price.
+- `ties_per_m2` is the ties for each square meter of inner leaf, and `ties_per_jamb_m` is the ties for
+  each meter of an opening's upright sides. Each is zero or more, to one decimal place.
+- `per_thousand_blocks` is your rate for laying blocks.
+- `at_height` is an optional list of extras for the courses of blocks, like those in `rates`, which are
+  only for bricks. An `above` that's more than 0 and less than the block's height is refused.
 
-**A tall wall that meets a low one may be short of blocks.** Its inner leaf is shorter at that corner
-for its whole height, even above the low wall, since the job can't say how you'll close that end. If
-you'll run the inner leaf to the wall's end above the low one, add these blocks for each such corner:
+[NOTES.md](NOTES.md) has the finer rules.
+
+### Adding blocks above a low wall
+
+Where a tall cavity wall meets a low one, you may want to run the inner leaf to the wall's end above the
+low one. If so, add these blocks for each such corner:
 
 1. Add the outer leaf's thickness to the cavity's width. That's the length that's missing.
 2. Multiply by the difference between the two walls' built heights, in the quote's Inner leaf table.
@@ -83,18 +157,6 @@ you'll run the inner leaf to the wall's end above the low one, add these blocks 
 With the settings of cavity-extension.json, walls of 3,000 by 5,400 and 3,000 by 450 that share a
 corner get 162 blocks, or 171 with waste. (102.5 + 100) × (5,400 − 450) ÷ (450 × 225) is 9.9, so add
 10, which makes 172 before waste. The quote has no waste, ties, mortar or labor for those you add.
-
-| Field of `cavity` | What it holds |
-|-|-|
-| `width` | The gap between the leaves, from 25 to 300 mm. |
-| `block` | The block's size. It's laid with the same joints as the bricks. |
-| `blocks`, `ties` | The waste in percent, and a pack's size and price. |
-| `ties_per_m2` | The ties for each square meter of inner leaf. It's zero or more, to one decimal place. |
-| `ties_per_jamb_m` | The same for each meter of an opening's upright sides. |
-| `per_thousand_blocks` | Your rate for laying blocks. |
-| `at_height` | Optional. Extras for the courses of blocks, like those in `rates`, which are only for bricks. An `above` that's more than 0 and less than the block's height is refused. |
-
-[NOTES.md](NOTES.md) has the finer rules, and any question that's still open.
 
 ## The library
 
@@ -126,9 +188,9 @@ it's a share of. The amount is 0 if there's no discount, and is already off both
 ## What's proved, and what's tested
 
 The proofs go by **the measurement**: formulas for the area of the walls, less their openings and the
-corners that you list, and for the ties. They're in exact.stet, exact_cavity.stet and
-exact_ties.stet, in src/proofs/. That those formulas fit a real wall is only tested. They count as if every offcut
-were used, so your waste has to cover those that aren't.
+corners that you list, and for the ties. They're in exact.stet, exact_cavity.stet and exact_ties.stet,
+in src/proofs/. That those formulas fit a real wall is only tested, and no proof lifts the limits under
+[Before you quote](#before-you-quote).
 
 These are **proved** of every quote that the library returns:
 
@@ -185,8 +247,7 @@ defines:
   into a corner
 - an extra for height that begins above 0 and lower than its brick or block is high
 
-A job with none of these faults is quoted, unless it's refused as too large. Nothing checks that a
-ring of walls closes.
+A job with none of these faults is quoted, unless it's refused as too large.
 
 The reason given is **proved** to be a fault that the job has, in the wall, opening or corners that it
 names, unless it's that the job is too large. If there are several:
@@ -200,7 +261,7 @@ names, unless it's that the job is too large. If there are several:
 
 The proofs begin at a `Job` and end at a `Quote` or a `Problem`. The rest is **only tested**:
 
-- **The cuts, and that the measurement is that of a real wall.** Whole quotes are compared with a
+- **That the cuts are right, and that the measurement is that of a real wall.** Whole quotes are compared with a
   slow model that draws the walls on a grid and lays each brick, for generated sizes of brick and up
   to four extras for height. Cuts are also compared for six real bricks and blocks, including one of
   440 by 100 mm, as the end of a wall and an opening move along each bond. Those that are too narrow
@@ -211,9 +272,10 @@ The proofs begin at a `Job` and end at a `Quote` or a `Problem`. The rest is **o
 - **That an opening has the same bricks, blocks, ties, mortar and cuts whether it's entered whole or
   in parts.**
 - **That a discount leaves the cuts as they were.**
-- **Which reason is given for an opening that has several faults.**
+- **That the right reason is given for an opening that has several faults.**
 - **That a job of ordinary size isn't refused as too large,** and that being too large comes ahead of
   an extra that begins too low.
 - **That no job makes the library panic.** Some of its sums are checked for overflow at run time, and
   the proofs say nothing about a call that such a check stops.
-- **Reading the file, printing the quote and the wording of a refusal.**
+- **That the file is read and the quote is printed correctly,** and that each refusal has the right words
+  and exit code.

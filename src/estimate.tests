@@ -193,6 +193,20 @@ test "a corner is only shared up to the top of the lower wall" {
   expect quote(joined(each([low, high], [high, low]))).bricks == 4 * 4 + 4 * 10 - 2
 }
 
+// README.md warns of the next three.
+test "a wall in centimeters is quoted as millimeters" {
+  expect quote(job_of([Wall { length: 674, height: 180 }], :flemish)).bricks == 19
+  expect quote(job_of([Wall { length: 6740, height: 1800 }], :flemish)).bricks == 1440
+}
+
+test "an inner leaf is rounded up to its own course, even past the top of the bricks" {
+  priced = quote(with_cavity(job_of([Wall { length: 4490, height: 2100 }])))
+  expect priced.walls[0].built_height == 2100
+  expect priced.inner_leaf.map(leaf => leaf.walls[0].built_height) == 2250
+  expect priced.inner_leaf?.blocks == 10 * 10
+  expect priced.labor.blocks?.laying.count == 10 * 10
+}
+
 // README.md works through this job, to show how many blocks to add.
 test "a tall wall's inner leaf stops short of its corner even above a low wall" {
   (tall, low) = (Wall { length: 3000, height: 5400 }, Wall { length: 3000, height: 450 })

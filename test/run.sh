@@ -35,6 +35,10 @@ expect_text out usage
 
 expect_exit 2 "$PROGRAM" --no-such-option
 
+# A closed pipe ends the command by SIGPIPE. This pipe's only reader is closed before it starts.
+mkfifo pipe
+expect_exit 141 sh -c 'exec 3<> pipe 4> pipe 3<&-; "$0" "$1" >&4' "$PROGRAM" "$examples/extension.json"
+
 if [ -w /dev/full ]; then
   expect_exit 3 sh -c '"$0" "$1" > /dev/full' "$PROGRAM" "$examples/extension.json"
   expect_text err 'the output is incomplete'

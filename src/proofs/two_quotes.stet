@@ -126,6 +126,8 @@ pub fn height_never_lowers_labor(job: Job, extra: HeightRate) -> Bool {
   var raised = job
   raised.rates.at_height.push(extra)
   (before, after) = (quote(job).labor, quote(raised).labor)
+
+  // An extra changes no area, so the old charges stay as they were.
   proof same_walls_have_same_area(job, raised)
   proof more_to_charge_never_lowers_labor(job, raised, before, after)
   after.total >= before.total
@@ -139,6 +141,8 @@ pub fn height_never_lowers_labor_for_blocks(job: Job, cavity: Cavity, extra: Hei
   higher = Cavity { ..cavity, at_height: cavity.at_height + [extra] }
   raised = Job { ..job, cavity: copy higher }
   (before, after) = (quote(job).labor, quote(raised).labor)
+
+  // An extra changes no area, so the old charges stay as they were.
   proof same_walls_have_same_area(job, raised)
   proof more_to_charge_never_lowers_labor(job, raised, before, after)
   after.total >= before.total
@@ -154,7 +158,6 @@ pub fn cavity_only_adds(job: Job, cavity: Cavity) -> Bool {
   lined = Job { ..job, cavity }
   (before, after) = (quote(job), quote(lined))
   proof same_walls_have_same_area(job, lined)
-  prove after.bricks == before.bricks and after.mortar >= before.mortar
   proof materials.more_never_costs_less(
     job.materials, before.bricks, before.mortar, after.mortar, before.materials, after.materials,
   )

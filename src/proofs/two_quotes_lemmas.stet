@@ -67,7 +67,6 @@ proof fn opening_saves_its_inside(masonry: Masonry, wall: Wall, opened: Wall, op
   spec inside = (opening.width.units - masonry.joints.perpend.units) * opening.height.units
   claim exact.wall_area(masonry, wall, 0, 0) - exact.wall_area(masonry, opened, 0, 0) >= inside > 0
 
-  prove opening.width > masonry.joints.perpend
   prove exact.opening_area(masonry, wall, opening, 0, 0) >= inside > 0
   opening_comes_off_wall(masonry, wall, opened, opening, 0, 0)
 }
@@ -188,12 +187,6 @@ proof fn same_walls_have_same_area(job: Job, other: Job) {
 
   claim exact.area(other, 0, 0) == exact.area(job, 0, 0)
   claim has_same_paid_area(job, other)
-
-  if job.cavity is some(cavity) and other.cavity is some(same) {
-    prove every level: Int {
-      exact_cavity.strips(other, same, level) == exact_cavity.strips(job, cavity, level)
-    }
-  }
 }
 
 proof fn small_opening_keeps_paid_area(job: Job, opened: Job, name: Text, opening: Opening) {
@@ -296,8 +289,6 @@ proof fn same_blocks_earn_the_same(job: Job, other: Job, before: Labor, after: L
 proof fn more_extras_earn_no_less(fewer: [HeightCharge], more: [HeightCharge]) {
   require begins_with(more, fewer), more.all(line => line.charge.amount >= 0)
   claim sum_of_extras(more) >= sum_of_extras(fewer)
-
-  prove more == fewer + more[fewer.size..]
 }
 
 // The discount grows with the charges, but never by more than they do.
@@ -321,13 +312,8 @@ proof fn larger_discount_never_raises_labor(job: Job, cheaper: Job, before: Labo
   claim after.blocks == before.blocks
   claim after.total <= before.total
 
-  same_walls_have_same_area(job, cheaper)
   same_bricks_earn_the_same(job, cheaper, before, after)
   same_blocks_earn_the_same(job, cheaper, before, after)
-  prove after.at_height == before.at_height
-  if before.blocks is some(had) and after.blocks is some(has) {
-    prove has.at_height == had.at_height
-  }
 
   prove after.discount.charges == before.discount.charges
   mul_monotonic(job.rates.discount_percent.units, larger.units, before.discount.charges.units)

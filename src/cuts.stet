@@ -83,13 +83,15 @@ fn Row.quarter(self) -> Int { @masonry.pitch() }
 fn Row.joint(self) -> Int { fortieths(@masonry.joints.perpend.units) }
 fn Row.face_at(self, place: Int) -> Face { @course.face_at(place / @quarter()) }
 
+// The next two are inline, since as calls they add guards to the loop over the courses.
+
 // The first brick that reaches past `left`. A face includes the joint after its brick, so this
 // looks one joint further on, to skip a brick that has only its joint there.
-fn Row.first_face_after(self, left: Int) -> Face { @face_at(fortieths(left) + @joint()) }
+inline fn Row.first_face_after(self, left: Int) -> Face { @face_at(fortieths(left) + @joint()) }
 
 // The last brick that begins before `right`. This looks one fortieth back, to skip a brick that
 // begins exactly there.
-fn Row.last_face_before(self, right: Int) -> Face { @face_at(fortieths(right) - 1) }
+inline fn Row.last_face_before(self, right: Int) -> Face { @face_at(fortieths(right) - 1) }
 
 fn Row.bricks_between(self, left: Int, right: Int) -> Int {
   first = @first_face_after(left)
